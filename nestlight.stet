@@ -1,0 +1,3 @@
+// Colors streaming wiki source that embeds scripts and settings inside one another.
+
+pub module
