@@ -1,0 +1,31 @@
+// A set of bytes that takes one load to test. An AsciiSet won't do, since words and delimiters can
+// have bytes outside ASCII.
+
+import ./description { Problem }
+
+pub type ByteSet { members: [Bool; 256] }
+
+pub fn ByteSet.new() -> ByteSet { ByteSet { members: [false; 256] } }
+
+// Reads a set from a description. A set with half of a character in it could end a span inside one.
+pub fn ByteSet.of_ascii(chars: Str) -> ByteSet fails Problem {
+  if not chars.is_ascii() { fail :not_ascii(chars) }
+
+  var set = ByteSet.new()
+  for byte in chars.bytes { set.add(byte) }
+  set
+}
+
+pub fn ByteSet.add(edit self, byte: u8) { @members[byte] = true }
+
+pub fn ByteSet.has(self, byte: u8) -> Bool { @members[byte] }
+
+// Returns where the run of this set's bytes that begins at `start` ends.
+pub fn ByteSet.run_end(self, text: [u8], start: Size) -> Size {
+  require start <= text.size
+  claim start <= result <= text.size
+
+  var at = start
+  while at < text.size and @has(text[at]) { at += 1 }
+  at
+}
