@@ -7,6 +7,12 @@ pub type ByteSet { members: [Bool; 256] }
 
 pub fn ByteSet.new() -> ByteSet { ByteSet { members: [false; 256] } }
 
+pub fn ByteSet.of_bytes_where(is_member: fn(u8) -> Bool) -> ByteSet {
+  var set = ByteSet.new()
+  for byte in 0..256 { set.members[byte] = is_member(u8(byte)) }
+  set
+}
+
 // Reads a set from a description. A set with half of a character in it could end a span inside one.
 pub fn ByteSet.of_ascii(chars: Str) -> ByteSet fails Problem {
   if not chars.is_ascii() { fail :not_ascii(chars) }
@@ -17,6 +23,12 @@ pub fn ByteSet.of_ascii(chars: Str) -> ByteSet fails Problem {
 }
 
 pub fn ByteSet.add(edit self, byte: u8) { @members[byte] = true }
+
+pub fn ByteSet.add_all(edit self, other: ByteSet) {
+  for byte in 0..256 {
+    if other.members[byte] { @members[byte] = true }
+  }
+}
 
 pub fn ByteSet.has(self, byte: u8) -> Bool { @members[byte] }
 

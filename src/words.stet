@@ -31,10 +31,7 @@ pub fn Vocabulary.new(language: Language) -> Vocabulary fails Problem {
     ignores_case: language.ignores_case,
   }
 
-  for byte in 0..256 {
-    if is_word_byte(u8(byte)) { vocabulary.word_bytes.add(u8(byte)) }
-  }
-
+  vocabulary.word_bytes.add_all(ByteSet.of_bytes_where(is_word_byte))
   for keyword in language.keywords { vocabulary.add_keyword(keyword) }
   vocabulary
 }

@@ -1,0 +1,189 @@
+// Checks a delimiter's pieces, and matches them against a line.
+
+import ./byte_set { ByteSet }
+import ./description { Piece, Problem }
+import ./words { is_word_byte }
+
+// What a run's bytes are kept as.
+type Capture = nothing | marker | language_name
+
+// A Piece, with its set of characters as a table.
+type Step =
+  | text(List<u8>)
+  | run(chars: ByteSet, at_least: Size, capture: Capture)
+  | same_marker
+  | through(text: List<u8>, not_past: ByteSet)
+  | line_start
+  | line_end
+  | word_edge
+
+pub type Delimiter {
+  steps: List<Step> = [],
+  ignores_case: Bool,
+  max_run: Size,
+
+  // Every match begins with one of these.
+  first_bytes: ByteSet = ByteSet.new(),
+
+  // Whether a piece so far needs some text, so that no later one can be the first to match any.
+  needs_text: Bool = false,
+}
+
+// `marker` and `language_name` are empty if the delimiter has no such piece.
+pub data Match { end: Size, marker: [u8], language_name: [u8] }
+
+pub fn Delimiter.opener(pieces: [Piece], ignores_case: Bool, max_run: Size) -> Delimiter
+    fails Problem {
+  var delimiter = Delimiter { ignores_case, max_run }
+  for i, piece in pieces {
+    is_misplaced = match piece {
+      :same_marker => true
+      :marker(_, _) => pieces[..i].any(earlier => earlier is :marker(_, _))
+      :language_name(_, _) => pieces[..i].any(earlier => earlier is :language_name(_, _))
+      else => false
+    }
+
+    if is_misplaced { fail :misplaced_piece(piece) }
+    delimiter.add(piece, piece)
+  }
+
+  if not delimiter.needs_text { fail :empty_delimiter }
+  delimiter
+}
+
+pub fn Delimiter.closer(
+  pieces: [Piece],
+  opener: [Piece],
+  ignores_case: Bool,
+  max_run: Size,
+) -> Delimiter fails Problem {
+  var delimiter = Delimiter { ignores_case, max_run }
+  for piece in pieces {
+    match piece {
+      :marker(_, _) | :language_name(_, _) => fail :misplaced_piece(piece)
+      :same_marker => {
+        marker = opener.first_where(it => it is :marker(_, _)) else fail :misplaced_piece(piece)
+        delimiter.add(piece, marker)
+      }
+      else => delimiter.add(piece, piece)
+    }
+  }
+
+  if not delimiter.needs_text { fail :empty_delimiter }
+  delimiter
+}
+
+// `shape` says what text the piece can match. For `same_marker`, it's the opener's marker.
+fn Delimiter.add(edit self, piece: Piece, shape: Piece) fails Problem {
+  @steps.push(step_for(piece))
+  if @needs_text { return }
+
+  match step_for(shape) {
+    :text(text) => if text.first() is some(first) {
+      @first_bytes.add_all(ByteSet.of_bytes_where(byte => @is_same(byte, first)))
+      @needs_text = true
+    }
+    :run(chars, at_least, _) => {
+      @first_bytes.add_all(chars)
+      @needs_text = at_least > 0
+    }
+    :through(text, _) => {
+      @first_bytes.add_all(ByteSet.of_bytes_where(byte => not continues_char(byte)))
+      @needs_text = not text.is_empty()
+    }
+    :same_marker | :line_start | :line_end | :word_edge => {}
+  }
+}
+
+fn step_for(piece: Piece) -> Step fails Problem {
+  match piece {
+    :text(text) => :text(one_line(text))
+    :run(chars, at_least) => :run(ByteSet.of_ascii(chars), at_least, :nothing)
+    :marker(chars, at_least) => :run(ByteSet.of_ascii(chars), at_least, :marker)
+    :language_name(chars, at_least) => :run(ByteSet.of_ascii(chars), at_least, :language_name)
+    :same_marker => :same_marker
+    :through(text, not_past) => :through(one_line(text), ByteSet.of_ascii(not_past))
+    :line_start => :line_start
+    :line_end => :line_end
+    :word_edge => :word_edge
+  }
+}
+
+fn one_line(text: Str) -> List<u8> fails Problem {
+  if text.has('\n') { fail :line_break_in_delimiter }
+  copy text.bytes
+}
+
+// Whether the byte is one of those after the first in a UTF-8 character.
+pub fn continues_char(byte: u8) -> Bool { byte is 0x80..=0xBF }
+
+// Adds the bytes at which a match can begin, other than at the start of a line.
+pub fn Delimiter.add_starts_to(self, edit starts: ByteSet) {
+  if @steps.first() is not some(:line_start) { starts.add_all(@first_bytes) }
+}
+
+// `line` has no line break. A closer is given the marker that its opener matched.
+pub fn Delimiter.match_at(self, line: [u8], start: Size, open_marker: [u8] = []) -> Match? {
+  from line
+  require start < line.size
+  claim if result is some(found) { start < found.end <= line.size }
+
+  if not @first_bytes.has(line[start]) { return none }
+
+  var at = start, marker = line[..0], language_name = line[..0]
+  for step in @steps {
+    end = try @step_end(step, line, at, open_marker)
+    if step is :run(_, _, :marker) { marker = line[at..end] }
+    if step is :run(_, _, :language_name) { language_name = line[at..end] }
+    at = end
+  }
+
+  // Only a damaged checkpoint can do this, by giving a marker that's too short.
+  if at == start { return none }
+  Match { end: at, marker, language_name }
+}
+
+fn Delimiter.step_end(self, step: Step, line: [u8], at: Size, open_marker: [u8]) -> Size? {
+  require at <= line.size
+  claim if result is some(end) { at <= end <= line.size }
+
+  // No piece reads far past `max_run`, or a long line of near misses would take quadratic time.
+  reach = at + min(@max_run, line.size - at)
+
+  match step {
+    :text(text) => if @has_text(line, at, text) { return at + text.size }
+    :run(chars, at_least, _) => {
+      end = chars.run_end(line[..reach], at)
+      is_too_long = end < line.size and chars.has(line[end])
+      if end - at >= at_least and not is_too_long { return end }
+    }
+    :same_marker => if line[at..].starts_with(open_marker) { return at + open_marker.size }
+    :through(text, not_past) => for from in at..=reach {
+      if @has_text(line, from, text) { return from + text.size }
+      if from < line.size and not_past.has(line[from]) { break }
+    }
+    :line_start => if at == 0 { return at }
+    :line_end => if at == line.size { return at }
+    :word_edge => {
+      is_in_word = 0 < at < line.size and is_word_byte(line[at - 1]) and is_word_byte(line[at])
+      if not is_in_word { return at }
+    }
+  }
+
+  none
+}
+
+fn Delimiter.has_text(self, line: [u8], at: Size, text: [u8]) -> Bool {
+  claim if result { at + text.size <= line.size }
+
+  if text.size > line.size - at { return false }
+  for i, byte in text {
+    if not @is_same(line[at + i], byte) { return false }
+  }
+
+  true
+}
+
+fn Delimiter.is_same(self, a: u8, b: u8) -> Bool {
+  a == b or (@ignores_case and a.lower_ascii() == b.lower_ascii())
+}

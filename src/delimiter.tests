@@ -1,0 +1,65 @@
+const long_bracket: List<Piece> = [:text("["), :marker("=", 0), :text("[")]
+
+const tag: List<Piece> = [
+  :text("<code"),
+  :word_edge,
+  :through("lang=", ">"),
+  :language_name("alu", 1),
+  :through(">", ""),
+]
+
+// Returns the text that the opener matches at `at`, with runs of up to 8 bytes.
+fn opened(pieces: [Piece], line: Str, at: Size = 0, ignores_case: Bool = false) -> Text? {
+  found = try Delimiter.opener(pieces, ignores_case, 8).match_at(line, at)
+  copy line[at..found.end]
+}
+
+test "an opener keeps the author's marker, and its closer has to repeat it" {
+  found = try Delimiter.opener(long_bracket, false, 8).match_at("x[==[y", 1)
+  expect found.end == 5 and found.marker == "==".bytes
+
+  closer = Delimiter.closer([:text("]"), :same_marker, :text("]")], long_bracket, false, 8)
+  expect closer.match_at("]==]", 0, found.marker)?.end == 4
+  expect closer.match_at(each("]]", "]=]", "]===]", "]=="), 0, found.marker) is none
+}
+
+test "a tag names its language among other attributes" {
+  found = try Delimiter.opener(tag, false, 8).match_at("<code a lang=lua b>x", 0)
+  expect found.end == 19 and found.language_name == "lua".bytes
+  expect opened(tag, each("<code>lang=lua>", "<codex lang=lua>", "<code lang=>", "<code")) is none
+}
+
+test "case matters unless the language ignores it" {
+  expect opened(tag, "<CODE LANG=lua>") is none
+  expect opened(tag, "<CODE LANG=lua>", ignores_case: true) == "<CODE LANG=lua>"
+  expect opened([:text("rem")], "REM", ignores_case: true) == "REM"
+}
+
+test "a delimiter can be tied to the start and the end of its line" {
+  alone: List<Piece> = [:line_start, :run(" ", 0), :text("END"), :line_end]
+  expect opened(alone, "END") == "END" and opened(alone, "  END") == "  END"
+  expect opened(alone, "xEND", at: 1) is none and opened(alone, "END;") is none
+}
+
+test "a piece takes up to max_run bytes, and never just part of a longer run" {
+  expect opened([:text("#"), :marker("=", 1)], "#========") == "#========"
+  expect opened([:text("#"), :marker("=", 1)], "#=========") is none
+  expect opened([:text("<"), :through(">", "")], "<12345678>") == "<12345678>"
+  expect opened([:text("<"), :through(">", "")], "<123456789>") is none
+}
+
+test "a delimiter that could match nothing, or never match, is refused" {
+  expect opened([], "x") fails :empty_delimiter
+  expect opened([:line_start, :text(""), :run("a", 0)], "x") fails :empty_delimiter
+  expect Delimiter.closer([:same_marker], long_bracket, false, 8) fails :empty_delimiter
+  expect opened([:text("a\nb")], "x") fails :line_break_in_delimiter
+  expect opened([:run("é", 1)], "x") fails :not_ascii("é")
+}
+
+test "a piece is refused where it has no meaning" {
+  expect opened([:text("a"), :same_marker], "x") fails :misplaced_piece(:same_marker)
+  expect opened([:marker("a", 1), :marker("b", 1)], "x") fails :misplaced_piece(:marker("b", 1))
+  expect opened(tag + [:language_name("a", 1)], "x") fails :misplaced_piece(_)
+  expect Delimiter.closer([:same_marker], tag, false, 8) fails :misplaced_piece(:same_marker)
+  expect Delimiter.closer(long_bracket, long_bracket, false, 8) fails :misplaced_piece(_)
+}
