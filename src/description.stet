@@ -18,6 +18,73 @@ pub data Language {
 
   // Whether the case of ASCII letters is ignored in keywords and delimiters.
   ignores_case: Bool = false,
+
+  // Where several of these could open, the longest opener wins. A tie goes to the first comment,
+  // then the first string, and then the first embed.
+  comments: List<CommentRule> = [],
+  strings: List<StringRule> = [],
+  embeds: List<EmbedRule> = [],
+
+  // Whether this language's closing marker ends it even inside a string, as `</script>` does.
+  ends_inside_strings: Bool = false,
+
+  // The same for comments.
+  ends_inside_comments: Bool = true,
+}
+
+// A comment with no `close` ends with its line.
+pub data CommentRule {
+  open: List<Piece>,
+  close: List<Piece> = [],
+
+  // Whether each `open` inside the comment needs a `close` of its own, if it has the same marker.
+  nests: Bool = false,
+}
+
+// A string with no `close` ends with its line.
+pub data StringRule {
+  open: List<Piece>,
+  close: List<Piece> = [],
+
+  // Whether it also ends with its line if it has a `close`. An escaped line break continues it.
+  ends_with_line: Bool = false,
+
+  // This takes the meaning from the next character.
+  escape: Char? = none,
+
+  // The languages that can be embedded in the string, as with `${` in JavaScript.
+  embeds: List<EmbedRule> = [],
+}
+
+// A part of the page that's in another language. One with no `close` ends with its line.
+pub data EmbedRule {
+  open: List<Piece>,
+  close: List<Piece> = [],
+
+  // The embedded language, unless `open` has a `language_name` that matches a known one.
+  language: Text,
+
+  // Whether it also ends with its line if it has a `close`.
+  ends_with_line: Bool = false,
+
+  // Whether its end also ends the languages that are still open inside it. That suits a tag or a
+  // fence, and not a bracket such as `}}`, which an inner language may use for something else.
+  closes_inner: Bool = false,
+}
+
+// These keep checkpoints small and highlighting fast, whatever a page's author writes. From the
+// opener that would go over `max_depth` or `max_marker_bytes`, a page is labeled `over_limit`.
+pub data Limits {
+  // How many languages, strings and comments can be open at once, inside the page's own language.
+  // A comment counts once, however deeply it nests.
+  max_depth: Size = 40,
+
+  // The total size of the authors' markers that are open at once.
+  max_marker_bytes: Size = 128,
+
+  // The most bytes in one run of a delimiter, or that `through` passes over. Text that needs more
+  // isn't a delimiter.
+  max_run: Size = 256,
 }
 
 // A delimiter is a list of pieces that match one after another, within one line. A piece takes as
@@ -39,7 +106,16 @@ pub type Piece =
   // Anywhere but between two letters, digits, underscores or characters outside ASCII.
   | word_edge
 
+// `language` is the name in the description that's wrong.
+pub data BadDescription { language: Text, problem: Problem }
+
+BadDescription is Shown {
+  fn text(self) -> Text { "in the description of {@language}, {@problem}" }
+}
+
 pub type Problem =
+  | repeated_name
+  | unknown_language(Text)
   | not_a_word(Text)
   | not_ascii(Text)
   | empty_delimiter
@@ -49,6 +125,8 @@ pub type Problem =
 Problem is Shown {
   fn text(self) -> Text {
     match self {
+      :repeated_name => "the name is already taken"
+      :unknown_language(name) => "the embedded language {name} has no description"
       :not_a_word(keyword) => "the keyword \"{keyword}\" isn't one word"
       :not_ascii(chars) => "the set \"{chars}\" has a character outside ASCII"
       :empty_delimiter => "a delimiter could match no text at all"

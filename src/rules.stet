@@ -1,0 +1,176 @@
+// Checks a list of descriptions, and turns it into the tables that a line is scanned with.
+
+import ./byte_set { ByteSet }
+import ./delimiter { Delimiter }
+import ./description {
+  BadDescription, CommentRule, EmbedRule, Language, Limits, Piece, Problem, StringRule,
+}
+import ./words { Vocabulary }
+
+pub type Kind = comment | string | embed
+
+// What to look for in a language's code, or inside a string or a comment.
+pub data Mode {
+  // The regions that can open here, in the order that breaks a tie.
+  openers: List<Size> = [],
+
+  // No opener, closer or escape begins at any other byte, unless that's the first of its line.
+  stops: ByteSet = ByteSet.new(),
+}
+
+// A kind of comment, string or embed.
+pub data Region {
+  kind: Kind,
+  open: Delimiter,
+  close: Delimiter?,
+  ends_with_line: Bool,
+
+  // The language of what's inside, unless the opener names one.
+  language: Size,
+
+  escape: Delimiter? = none,
+  nests: Bool = false,
+  closes_inner: Bool = false,
+
+  // An embed uses its language's mode instead.
+  mode: Mode = Mode {},
+}
+
+// One language.
+pub data Syntax {
+  vocabulary: Vocabulary,
+  mode: Mode,
+  ends_inside_strings: Bool,
+  ends_inside_comments: Bool,
+}
+
+pub type Rules {
+  pub readonly languages: List<Syntax> = [],
+  pub readonly regions: List<Region> = [],
+  pub readonly limits: Limits,
+
+  // Each language's position, by its name in lower case.
+  positions: Map<List<u8>, Size> = Map(),
+}
+
+pub fn Rules.new(languages: [Language], limits: Limits) -> Rules fails BadDescription {
+  var rules = Rules { limits }
+  for position, language in languages {
+    if rules.find_language(language.name) is not none {
+      fail BadDescription { language: language.name, problem: :repeated_name }
+    }
+
+    rules.positions[language.name.bytes.lower_ascii()] = position
+  }
+
+  for language in languages {
+    rules.add_language(language) catch problem {
+      fail BadDescription { language: language.name, problem }
+    }
+  }
+
+  rules.stop_at_closers()
+  rules
+}
+
+pub fn Rules.find_language(self, name: [u8]) -> Size? { @positions.get(name.lower_ascii()) }
+
+pub fn Rules.language(self, position: Size) -> read Syntax {
+  @languages.get(position) else panic("a language's position comes from these rules")
+}
+
+pub fn Rules.region(self, position: Size) -> read Region {
+  @regions.get(position) else panic("a region's position comes from these rules")
+}
+
+fn Rules.add_language(edit self, language: Language) fails Problem {
+  var mode = Mode {}
+  for rule in language.comments { @add_region(@comment(rule, language), edit mode) }
+  for rule in language.strings {
+    var region = @string(rule, language)
+    for inner in rule.embeds { @add_region(@embed(inner, language), edit region.mode) }
+    @add_region(region, edit mode)
+  }
+
+  for rule in language.embeds { @add_region(@embed(rule, language), edit mode) }
+
+  @languages.push(Syntax {
+    vocabulary: Vocabulary.new(language),
+    mode,
+    ends_inside_strings: language.ends_inside_strings,
+    ends_inside_comments: language.ends_inside_comments,
+  })
+}
+
+// `outer` is the mode that the region can open in.
+fn Rules.add_region(edit self, take region: Region, edit outer: Mode) {
+  outer.openers.push(@regions.size)
+  region.open.add_starts_to(edit outer.stops)
+  @regions.push(region)
+}
+
+fn Rules.comment(self, rule: CommentRule, owner: Language) -> Region fails Problem {
+  var region = @new_region(:comment, rule.open, rule.close, owner)
+
+  // Nothing could close an inner comment that has no closer.
+  region.nests = rule.nests and not rule.close.is_empty()
+  if region.nests { region.open.add_starts_to(edit region.mode.stops) }
+  region
+}
+
+fn Rules.string(self, rule: StringRule, owner: Language) -> Region fails Problem {
+  var region = @new_region(:string, rule.open, rule.close, owner)
+  if rule.ends_with_line { region.ends_with_line = true }
+
+  if rule.escape is some(char) {
+    escape = Delimiter.opener([:text("{char}")], false, @limits.max_run)
+    escape.add_starts_to(edit region.mode.stops)
+    region.escape = escape
+  }
+
+  region
+}
+
+fn Rules.embed(self, rule: EmbedRule, owner: Language) -> Region fails Problem {
+  var region = @new_region(:embed, rule.open, rule.close, owner)
+  if rule.ends_with_line { region.ends_with_line = true }
+  region.language = @find_language(rule.language) else fail :unknown_language(rule.language)
+  region.closes_inner = rule.closes_inner
+  region
+}
+
+// `owner` is the language that's being added, which will be the next in the list.
+fn Rules.new_region(self, kind: Kind, open: [Piece], close: [Piece], owner: Language) -> Region
+    fails Problem {
+  if kind != :embed and open.first_where(piece => piece is :language_name(_, _)) is some(piece) {
+    fail :misplaced_piece(piece)
+  }
+
+  Region {
+    kind,
+    open: Delimiter.opener(open, owner.ignores_case, @limits.max_run),
+    close: if close.is_empty() {
+      none
+    } else {
+      Delimiter.closer(close, open, owner.ignores_case, @limits.max_run)
+    },
+    ends_with_line: close.is_empty(),
+    language: @languages.size,
+  }
+}
+
+// A string or a comment can end at its own closer, and anything can end at an embed's.
+fn Rules.stop_at_closers(edit self) {
+  var embed_closers = ByteSet.new()
+  for region in @regions {
+    if region.kind == :embed and region.close is some(close) {
+      close.add_starts_to(edit embed_closers)
+    }
+  }
+
+  for edit syntax in @languages { syntax.mode.stops.add_all(embed_closers) }
+  for edit region in @regions {
+    region.mode.stops.add_all(embed_closers)
+    if region.close is some(close) { close.add_starts_to(edit region.mode.stops) }
+  }
+}
