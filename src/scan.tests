@@ -1,0 +1,108 @@
+import ./description { Limits }
+import ./samples { languages, show }
+
+fn colored(language: Str, page: Str, limits: Limits = Limits {}) -> Text {
+  rules = Rules.new(languages, limits)
+  var stack = Stack.new(rules.find_language(language) else panic("no such sample"))
+  var shown = ""
+  for line in page.split_inclusive('\n') {
+    shown.add(show(line, scan_line(rules, line, edit stack)))
+  }
+
+  shown
+}
+
+test "a string hides keywords, comments and its escaped quote" {
+  expect colored("lua", `if"if--\"\é"1`)
+    == `lua.keyword(if)lua.string("if--)lua.escape(\"\é)lua.string(")lua.number(1)`
+}
+
+test "a one-line string or comment ends before the line break" {
+  br = each("\n", "\r\n")
+  expect colored("lua", "\"a{br}if") == "lua.string(\"a)lua.text({br})lua.keyword(if)"
+  expect colored("lua", "--a{br}if") == "lua.comment(--a)lua.text({br})lua.keyword(if)"
+}
+
+test "an escaped line break continues a string for one line" {
+  br = each("\n", "\r\n")
+  expect colored("lua", "\"\\{br}if\nif")
+    == "lua.string(\")lua.escape(\\)lua.string({br})lua.string(if)lua.text(\n)lua.keyword(if)"
+}
+
+test "the longest opener wins" {
+  expect colored("lua", "--[[a]]if") == "lua.comment(--[[a]])lua.keyword(if)"
+  expect colored("lua", "--[a]]if") == "lua.comment(--[a]]if)"
+}
+
+test "a nested comment ends at its own closer" {
+  expect colored("js", "/*/*\n*/let*/let") == "js.comment(/*/*\n)js.comment(*/let*/)js.keyword(let)"
+  expect colored("wiki", "<!--<!---->a") == "wiki.comment(<!--<!---->)a"
+}
+
+test "only the author's own marker nests or closes" {
+  expect colored("lua", "[=[]]]==]]=]if") == "lua.string([=[]]]==]]=])lua.keyword(if)"
+  expect colored("lua", "--[=[--[[]=]if") == "lua.comment(--[=[--[[]=])lua.keyword(if)"
+  expect colored("js", "<<ab\nabc\n ab\nab\nlet")
+    == "js.string(<<ab\n)js.string(abc\n)js.string( ab\n)js.string(ab)js.text(\n)js.keyword(let)"
+}
+
+test "an embed's delimiters belong to the language around it" {
+  expect colored("wiki", "if<LUA>if</Lua>if")
+    == "ifwiki.delimiter(<LUA>)lua.keyword(if)wiki.delimiter(</Lua>)if"
+}
+
+test "the author names a fence's language, and an unknown one gets the default" {
+  expect colored("wiki", "~~~~lua\n~~~\nif\n~~~~\nif")
+    == "wiki.delimiter(~~~~lua)lua.text(\n)lua.text(~~~\n)lua.keyword(if)lua.text(\n)wiki.delimiter(~~~~)\nif"
+  expect colored("wiki", "~~~cobol\nif") == "wiki.delimiter(~~~cobol)plain.text(\n)plain.text(if)"
+}
+
+test "a closer inside a string ends the language only if its description says so" {
+  expect colored("wiki", `<lua>"</lua>"if`)
+    == `wiki.delimiter(<lua>)lua.string("</lua>")lua.keyword(if)`
+  expect colored("wiki", `<js>"</js>"let`)
+    == `wiki.delimiter(<js>)js.string(")wiki.delimiter(</js>)"let`
+}
+
+test "a closer inside a comment ends the language only if its description says so" {
+  expect colored("wiki", "<lua>--[[--[[</lua>a")
+    == "wiki.delimiter(<lua>)lua.comment(--[[--[[)wiki.delimiter(</lua>)a"
+  expect colored("wiki", "<js>/*</js>") == "wiki.delimiter(<js>)js.comment(/*</js>)"
+}
+
+test "an escape doesn't hide an embed's closer" {
+  expect colored("wiki", `<js>"\</js>a`).ends_with(`js.escape(\)wiki.delimiter(</js>)a`)
+  expect colored("wiki", `<lua>"\</lua>`).ends_with(`lua.escape(\<)lua.string(/lua>)`)
+}
+
+test "every language that would end has to allow a closer inside a string" {
+  expect colored("wiki", `<js><lua>"</js>`).ends_with(`lua.string("</js>)`)
+  expect colored("wiki", `<ini><js>"</ini>`).ends_with(`js.string("</ini>)`)
+  expect colored("wiki", `<lua>'{{</lua>`).ends_with(`lua.delimiter({{)</lua>`)
+}
+
+test "a string can embed a language, which hides the string's closer" {
+  expect colored("lua", `'a{{'}}b'if`)
+    == `lua.string('a)lua.delimiter({{)'lua.delimiter(}})lua.string(b')lua.keyword(if)`
+}
+
+test "a tag ends the languages inside it, and a bracket doesn't" {
+  expect colored("wiki", "<js><lua>if</js>if").ends_with("lua.keyword(if)wiki.delimiter(</js>)if")
+  expect colored("wiki", `{{<lua>}}</lua>}}`)
+    == `wiki.delimiter({{<lua>)lua.text(}})wiki.delimiter(</lua>}})`
+}
+
+test "a one-line embed ends with its line, unless a string holds it open" {
+  expect colored("ini", "lua:--a\nif")
+    == "ini.delimiter(lua:)lua.comment(--a)ini.text(\n)ini.text(if)"
+  expect colored("ini", "lua:[[\n]]if\nif").ends_with("lua.keyword(if)ini.text(\n)ini.text(if)")
+  expect colored("ini", "js:\"\\\nlet").ends_with("js.escape(\\)ini.text(\n)ini.text(let)")
+}
+
+test "a page is over the limit from the opener that doesn't fit" {
+  limits = Limits { max_depth: 2, max_marker_bytes: 3 }
+  expect colored("wiki", `{{{{a}}}}b`, limits) == `wiki.delimiter({{{{)awiki.delimiter(}}}})b`
+  expect colored("wiki", `{{{{a{{}}` + "\nb", limits)
+    == `wiki.delimiter({{{{)awiki.over_limit({{}}` + "\n)wiki.over_limit(b)"
+  expect colored("wiki", "~~~lua\n[[]][=[", limits).ends_with("lua.string([[]])lua.over_limit([=[)")
+}
