@@ -2,7 +2,81 @@
 
 pub module
 
+import ./src/description
+import ./src/rules { Rules }
+import ./src/scan { scan_line }
 import ./src/spans
+import ./src/stack { Stack }
 
+pub type Language = description.Language
+pub type CommentRule = description.CommentRule
+pub type StringRule = description.StringRule
+pub type EmbedRule = description.EmbedRule
+pub type Piece = description.Piece
+pub type Limits = description.Limits
+pub type BadDescription = description.BadDescription
+pub type Problem = description.Problem
 pub type Label = spans.Label
 pub type Span = spans.Span
+
+// One line of the page. `size` counts its bytes, with its line break, and the spans cover them all.
+pub data Line { size: Size, spans: List<Span> }
+
+pub data UnknownLanguage { name: Text }
+
+UnknownLanguage is Shown {
+  fn text(self) -> Text { "the language {@name} has no description" }
+}
+
+// A set of languages that can embed one another. Make it once, and share it among pages and
+// threads.
+pub type Grammar { rules: Frozen<Rules> }
+
+export fn Grammar.new(languages: [Language], limits: Limits) -> Grammar fails BadDescription {
+  Grammar { rules: Frozen.of(Rules.new(languages, limits)) }
+}
+
+// Colors one page, as its text arrives.
+pub type Highlighter {
+  rules: Frozen<Rules>,
+
+  // What's open at the start of the unfinished line.
+  stack: Stack,
+  unfinished_line: List<u8> = [],
+}
+
+// Starts at the top of a page that's in the named language.
+export fn Highlighter.new(grammar: Grammar, language: Str) -> Highlighter fails UnknownLanguage {
+  position = grammar.rules.find_language(language) else fail UnknownLanguage { name: language }
+  Highlighter { rules: grammar.rules, stack: Stack.new(position) }
+}
+
+// Takes the next bytes of the page, and returns the lines that they complete. A chunk can end
+// anywhere, even inside a character.
+export fn Highlighter.push(edit self, chunk: [u8]) -> List<Line> {
+  var lines = List<Line>(), at = 0
+  while chunk[at..].find('\n') is some(offset) {
+    end = at + offset + 1
+    if @unfinished_line.is_empty() {
+      lines.push(color_line(@rules, chunk[at..end], edit @stack))
+    } else {
+      @unfinished_line.extend(chunk[at..end])
+      lines.push(color_line(@rules, @unfinished_line, edit @stack))
+      @unfinished_line.clear()
+    }
+
+    at = end
+  }
+
+  @unfinished_line.extend(chunk[at..])
+  lines
+}
+
+// Ends the page, and returns its last line, which is empty if the page ends with a line break.
+export fn Highlighter.finish(take self) -> Line {
+  color_line(@rules, @unfinished_line, edit @stack)
+}
+
+fn color_line(rules: Rules, line: [u8], edit stack: Stack) -> Line {
+  Line { size: line.size, spans: scan_line(rules, line, edit stack) }
+}
