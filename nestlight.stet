@@ -2,6 +2,7 @@
 
 pub module
 
+import ./src/checkpoint
 import ./src/description
 import ./src/rules { Rules }
 import ./src/scan { scan_line }
@@ -18,9 +19,18 @@ pub type BadDescription = description.BadDescription
 pub type Problem = description.Problem
 pub type Label = spans.Label
 pub type Span = spans.Span
+pub type Checkpoint = checkpoint.Checkpoint
+pub type BadCheckpoint = checkpoint.BadCheckpoint
 
-// One line of the page. `size` counts its bytes, with its line break, and the spans cover them all.
-pub data Line { size: Size, spans: List<Span> }
+// One line of the page.
+pub data Line {
+  // The state at the start of this line.
+  checkpoint: Checkpoint,
+
+  // The number of bytes, with the line break. The spans cover each of them once, in order.
+  size: Size,
+  spans: List<Span>,
+}
 
 pub data UnknownLanguage { name: Text }
 
@@ -51,6 +61,15 @@ export fn Highlighter.new(grammar: Grammar, language: Str) -> Highlighter fails 
   Highlighter { rules: grammar.rules, stack: Stack.new(position) }
 }
 
+// Starts at the line that the checkpoint came with. Push the page from that line's first byte.
+export fn Highlighter.resume(grammar: Grammar, from: Checkpoint) -> Highlighter
+    fails BadCheckpoint {
+  Highlighter { rules: grammar.rules, stack: checkpoint.load(grammar.rules, from) }
+}
+
+// Returns the checkpoint of the line that hasn't come out yet.
+export fn Highlighter.checkpoint(self) -> Checkpoint { checkpoint.save(@rules, @stack) }
+
 // Takes the next bytes of the page, and returns the lines that they complete. A chunk can end
 // anywhere, even inside a character.
 export fn Highlighter.push(edit self, chunk: [u8]) -> List<Line> {
@@ -78,5 +97,6 @@ export fn Highlighter.finish(take self) -> Line {
 }
 
 fn color_line(rules: Rules, line: [u8], edit stack: Stack) -> Line {
-  Line { size: line.size, spans: scan_line(rules, line, edit stack) }
+  start = checkpoint.save(rules, stack)
+  Line { checkpoint: start, size: line.size, spans: scan_line(rules, line, edit stack) }
 }

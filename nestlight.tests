@@ -41,3 +41,33 @@ test "a page can be cut anywhere" {
 test "a page can arrive a byte at a time" {
   expect from_top(page.bytes.chunks(1).list()) == from_top([page])
 }
+
+test "resuming at any line gives the lines that starting from the top does" {
+  whole = from_top([page])
+  var offset = 0
+  for number, line in whole {
+    resumed = Highlighter.resume(grammar(), line.checkpoint)
+    expect lines_of(resumed, [page.bytes[offset..]]) == whole[number..]
+    offset += line.size
+  }
+}
+
+test "a highlighter's checkpoint is that of its unfinished line" {
+  var highlighter = Highlighter.new(grammar(), "wiki")
+  _ = highlighter.push("<lua>\n")
+  start = highlighter.checkpoint()
+  _ = highlighter.push("[[")
+  expect highlighter.checkpoint() == start and highlighter.finish().checkpoint == start
+}
+
+test "lines that start in the same state have equal checkpoints" {
+  lines = from_top(["a\n<lua>[=[\nb]=]</lua>\n<lua>[==[\n"])
+  expect lines[0].checkpoint == lines[1].checkpoint and lines[1].checkpoint == lines[3].checkpoint
+  expect lines[2].checkpoint != lines[1].checkpoint and lines[2].checkpoint != lines[4].checkpoint
+}
+
+test "a page that's over the limit still is after resuming" {
+  lines = from_top([`{{`.repeat(41) + "\na"])
+  resumed = lines_of(Highlighter.resume(grammar(), lines[1].checkpoint), ["a"])
+  expect show("a", resumed[0].spans) == "wiki.over_limit(a)"
+}

@@ -1,5 +1,8 @@
 // What the caller says about each language, and what can be wrong with that.
 
+import crc
+import json { Json }
+
 pub data Language {
   name: Text,
 
@@ -105,6 +108,14 @@ pub type Piece =
   | line_end
   // Anywhere but between two letters, digits, underscores or characters outside ASCII.
   | word_edge
+
+Language is Json
+Limits is Json
+
+// A number that changes with the descriptions, their order or the limits.
+pub fn fingerprint(languages: [Language], limits: Limits) -> u32 {
+  crc.crc32(0, json.encode(languages) + json.encode(limits))
+}
 
 // `language` is the name in the description that's wrong.
 pub data BadDescription { language: Text, problem: Problem }

@@ -48,13 +48,14 @@ pub type Rules {
   pub readonly languages: List<Syntax> = [],
   pub readonly regions: List<Region> = [],
   pub readonly limits: Limits,
+  pub readonly fingerprint: u32,
 
   // Each language's position, by its name in lower case.
   positions: Map<List<u8>, Size> = Map(),
 }
 
 pub fn Rules.new(languages: [Language], limits: Limits) -> Rules fails BadDescription {
-  var rules = Rules { limits }
+  var rules = Rules { limits, fingerprint: description.fingerprint(languages, limits) }
   for position, language in languages {
     if rules.find_language(language.name) is not none {
       fail BadDescription { language: language.name, problem: :repeated_name }

@@ -20,6 +20,27 @@ pub data Ending { index: Size, end: Size }
 
 pub fn Stack.new(page_language: Size) -> Stack { Stack { page_language } }
 
+// Rebuilds a stack from outside data, or returns none if that doesn't fit the rules.
+pub fn Stack.restore(
+  rules: Rules,
+  page_language: Size,
+  take frames: List<Frame>,
+  is_over_limit: Bool,
+) -> Stack? {
+  stack = Stack { page_language, frames, is_over_limit }
+  if stack.fits(rules) { stack } else { none }
+}
+
+// Whether the stack is within the limits, and names only languages and regions that exist.
+pub fn Stack.fits(self, rules: Rules) -> Bool {
+  @page_language < rules.languages.size
+    and @frames.all(
+      frame => frame.region < rules.regions.size and frame.language < rules.languages.size
+    )
+    and @frames.size <= rules.limits.max_depth
+    and @frames.sum(frame => frame.marker.size) <= rules.limits.max_marker_bytes
+}
+
 pub fn Stack.language(self) -> Size {
   if @frames.last() is some(frame) { frame.language } else { @page_language }
 }

@@ -1,0 +1,69 @@
+import ./description { Limits }
+import ./samples { languages }
+import ./scan { scan_line }
+
+fn sample_rules() -> Rules { Rules.new(languages, Limits {}) }
+
+fn checkpoint_after(line: Str) -> Checkpoint {
+  rules = sample_rules()
+  var stack = Stack.new(0)
+  _ = scan_line(rules, line, edit stack)
+  save(rules, stack)
+}
+
+fn forged(saved: SavedStack) -> Checkpoint { seal(sample_rules(), bytes.encode(saved)) }
+
+test "a checkpoint takes 8 bytes, and 5 and the marker for each open region" {
+  expect checkpoint_after("text\n").bytes.size == 8
+  expect checkpoint_after("<lua>[==[\n").bytes.size == 8 + 5 + 5 + 2
+}
+
+test "nesting a comment hardly adds to a checkpoint" {
+  expect checkpoint_after("<js>" + "/* ".repeat(10_000) + "\n").bytes.size == 8 + 5 + 5 + 2
+}
+
+test "a checkpoint with a changed or a missing byte is refused" {
+  rules = sample_rules()
+  good = checkpoint_after("<lua>[==[\n")
+  for at in 0..good.bytes.size {
+    var changed = copy good
+    changed.bytes[at] ^= 1
+    expect load(rules, changed) fails BadCheckpoint {}
+    expect load(rules, Checkpoint { bytes: good.bytes[..at] }) fails BadCheckpoint {}
+  }
+}
+
+test "a checkpoint is refused once the descriptions or the limits have changed" {
+  saved = checkpoint_after("<lua>\n")
+  var changed = copy languages
+  changed[1].ends_inside_strings = true
+
+  expect load(sample_rules(), saved) succeeds
+  expect load(Rules.new(changed, Limits {}), saved) fails BadCheckpoint {}
+  expect load(Rules.new(languages, Limits { max_run: 9 }), saved) fails BadCheckpoint {}
+}
+
+test "a forged checkpoint can't name what isn't there, or go over the limits" {
+  rules = sample_rules()
+  frame: SavedFrame = (0, 0, [], 0)
+  expect load(rules, forged((0, List.filled(40, frame), false))) succeeds
+  expect load(rules, forged((0, List.filled(41, frame), false))) fails BadCheckpoint {}
+  expect load(
+    rules,
+    forged((0, [(0, 0, List.filled(129, u8('=')), 0)], false)),
+  ) fails BadCheckpoint {}
+  expect load(rules, forged((languages.size, [], false))) fails BadCheckpoint {}
+  expect load(rules, forged((0, [(rules.regions.size, 0, [], 0)], false))) fails BadCheckpoint {}
+  expect load(rules, forged((0, [(0, languages.size, [], 0)], false))) fails BadCheckpoint {}
+  expect load(rules, seal(rules, [])) fails BadCheckpoint {}
+}
+
+test "a forged frame that's accepted can't crash or hang a scan" {
+  rules = sample_rules()
+  for region in 0..rules.regions.size {
+    for line in ["/*--[[\n", "*/]]-->\"'</lua></js>\n", "\n", "a\n", "~~~"] {
+      var stack = load(rules, forged((0, [(region, 1, [], 1 << 56)], false)))
+      expect scan_line(rules, line, edit stack).last()?.end == line.size
+    }
+  }
+}
