@@ -1,0 +1,178 @@
+//! The wiki's descriptions of its languages.
+use stet_nestlight::Piece::{LineEnd, LineStart, SameMarker, WordEdge};
+use stet_nestlight::{CommentRule, EmbedRule, Language, Piece, StringRule};
+
+const LETTERS: &str = "abcdefghijklmnopqrstuvwxyzABCDEFGHIJKLMNOPQRSTUVWXYZ";
+
+/// A span's `language` is a position in this list.
+pub fn all() -> Vec<Language> {
+    vec![wiki(), template(), lua(), js(), ini(), Language::with_defaults("plain".into())]
+}
+
+fn wiki() -> Language {
+    let fence = EmbedRule {
+        closes_inner: true,
+        ..embed(
+            vec![LineStart, marker("`", 3), language_name(0)],
+            vec![LineStart, SameMarker, run("`"), run(" "), LineEnd],
+            "plain",
+        )
+    };
+    let sample = EmbedRule {
+        open: vec![
+            text("<syntaxhighlight"),
+            WordEdge,
+            through("lang=", ">"),
+            run("\"'"),
+            language_name(1),
+            through(">", "<"),
+        ],
+        ..tag("syntaxhighlight", "plain")
+    };
+
+    Language {
+        ignores_case: true,
+        keywords: words("__TOC__ __NOTOC__"),
+        punctuation: "=*#[]|".into(),
+        comments: vec![comment(vec![text("<!--")], vec![text("-->")])],
+        embeds: vec![
+            templates(),
+            embed(vec![text("{{{")], vec![text("}}}")], "template"),
+            fence,
+            sample,
+            tag("syntaxhighlight", "plain"),
+            tag("lua", "lua"),
+            tag("script", "js"),
+            EmbedRule { open: vec![text("<nowiki>")], ..tag("nowiki", "plain") },
+        ],
+        ..Language::with_defaults("wiki".into())
+    }
+}
+
+fn template() -> Language {
+    Language {
+        name: "template".into(),
+        keywords: words("#if #ifeq #switch #expr #invoke"),
+        word_chars: "#".into(),
+        punctuation: "|=:".into(),
+        has_numbers: true,
+        ..wiki()
+    }
+}
+
+/// A string in a Lua sample can hold `</lua>`.
+fn lua() -> Language {
+    let long_close = vec![text("]"), SameMarker, text("]")];
+    let long_string = StringRule {
+        close: long_close.clone(),
+        ..StringRule::with_defaults(vec![text("["), marker("=", 0), text("[")])
+    };
+
+    Language {
+        keywords: words(
+            "and break do else elseif end false for function goto if in local nil not or repeat \
+             return then true until while",
+        ),
+        punctuation: "+-*/%^#<>=~(){}[];:,.".into(),
+        has_numbers: true,
+        comments: vec![
+            comment(vec![text("--")], vec![]),
+            comment(vec![text("--["), marker("=", 0), text("[")], long_close),
+        ],
+        strings: vec![quoted("\""), quoted("'"), long_string],
+        ..Language::with_defaults("lua".into())
+    }
+}
+
+/// As in a browser, `</script>` ends a script even inside a string.
+fn js() -> Language {
+    Language {
+        keywords: words("const else false for function if let new null return true var while"),
+        word_chars: "$".into(),
+        punctuation: "+-*/%<>=!&|?(){}[];:,.".into(),
+        has_numbers: true,
+        comments: vec![
+            comment(vec![text("//")], vec![]),
+            comment(vec![text("/*")], vec![text("*/")]),
+        ],
+        strings: vec![
+            quoted("\""),
+            quoted("'"),
+            StringRule { ends_with_line: false, ..quoted("`") },
+        ],
+        ends_inside_strings: true,
+        ..Language::with_defaults("js".into())
+    }
+}
+
+/// The game's settings have comments that nest, heredocs, templates in strings, and Lua hooks.
+fn ini() -> Language {
+    let heredoc = StringRule {
+        close: vec![LineStart, SameMarker, LineEnd],
+        ..StringRule::with_defaults(vec![text("<<"), marker(LETTERS, 1), LineEnd])
+    };
+
+    Language {
+        keywords: words("true false"),
+        punctuation: "=[],".into(),
+        has_numbers: true,
+        comments: vec![
+            comment(vec![text(";")], vec![]),
+            CommentRule { nests: true, ..comment(vec![text("/*")], vec![text("*/")]) },
+        ],
+        strings: vec![StringRule { embeds: vec![templates()], ..quoted("\"") }, heredoc],
+        embeds: vec![embed(vec![WordEdge, text("lua:")], vec![], "lua")],
+        ..Language::with_defaults("ini".into())
+    }
+}
+
+fn templates() -> EmbedRule {
+    embed(vec![text("{{")], vec![text("}}")], "template")
+}
+
+fn tag(name: &str, language: &str) -> EmbedRule {
+    let open = vec![text(&format!("<{name}")), WordEdge, through(">", "<")];
+    let close = vec![text(&format!("</{name}")), run(" "), text(">")];
+    EmbedRule { closes_inner: true, ..embed(open, close, language) }
+}
+
+fn embed(open: Vec<Piece>, close: Vec<Piece>, language: &str) -> EmbedRule {
+    EmbedRule { close, ..EmbedRule::with_defaults(open, language.into()) }
+}
+
+fn comment(open: Vec<Piece>, close: Vec<Piece>) -> CommentRule {
+    CommentRule { close, ..CommentRule::with_defaults(open) }
+}
+
+fn quoted(quote: &str) -> StringRule {
+    StringRule {
+        close: vec![text(quote)],
+        ends_with_line: true,
+        escape: Some('\\'),
+        ..StringRule::with_defaults(vec![text(quote)])
+    }
+}
+
+fn text(text: &str) -> Piece {
+    Piece::Text(text.into())
+}
+
+fn run(chars: &str) -> Piece {
+    Piece::Run { chars: chars.into(), at_least: 0 }
+}
+
+fn marker(chars: &str, at_least: usize) -> Piece {
+    Piece::Marker { chars: chars.into(), at_least }
+}
+
+fn language_name(at_least: usize) -> Piece {
+    Piece::LanguageName { chars: LETTERS.into(), at_least }
+}
+
+fn through(text: &str, not_past: &str) -> Piece {
+    Piece::Through { text: text.into(), not_past: not_past.into() }
+}
+
+fn words(list: &str) -> Vec<String> {
+    list.split_whitespace().map(String::from).collect()
+}
