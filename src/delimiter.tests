@@ -63,3 +63,7 @@ test "a piece is refused where it has no meaning" {
   expect Delimiter.closer([:same_marker], tag, false, 8) fails :misplaced_piece(:same_marker)
   expect Delimiter.closer(long_bracket, long_bracket, false, 8) fails :misplaced_piece(_)
 }
+
+test "a delimiter never begins inside a character" {
+  expect Delimiter.opener([:through("=", "")], false, 1).match_at("é=", 1) is none
+}

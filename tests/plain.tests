@@ -1,0 +1,264 @@
+// A slow, plain highlighter, which says what the library has to do. It works straight from the
+// descriptions, labels one byte at a time, and calls none of the library's code.
+
+import nestlight { CommentRule, EmbedRule, Label, Language, Limits, Piece, StringRule }
+
+// A byte's label and language.
+pub type Color = (Label, Size)
+
+// A rule of any kind. `label` is what its delimiters get, and so says which kind.
+data Rule {
+  label: Label,
+  open: List<Piece>,
+  close: List<Piece>,
+  ends_with_line: Bool = false,
+  nests: Bool = false,
+  closes_inner: Bool = false,
+  escape: Char? = none,
+  embeds: List<EmbedRule> = [],
+  language: Text = "",
+}
+
+// `owner` is the language that has the rule. `depth` is 1 unless comments are nested.
+data Open { rule: Rule, owner: Size, language: Size, marker: List<u8>, depth: Int = 1 }
+data Found { end: Size, marker: List<u8> = [], name: List<u8> = [] }
+
+type Plain {
+  languages: List<Language>,
+  limits: Limits,
+  open: List<Open> = [],
+  is_over_limit: Bool = false,
+  line: List<u8> = [],
+
+  // A byte of code is `:text` here until its line's words are labeled.
+  colors: List<Color> = [],
+}
+
+// Colors a page that's in the first of the languages.
+pub fn colors(languages: [Language], limits: Limits, page: [u8]) -> List<Color> {
+  var plain = Plain { languages, limits }, all = List<Color>()
+  for line in page.split_inclusive('\n') {
+    plain.line = line.strip_suffix("\r\n") else line.strip_suffix("\n") else line
+    plain.colors = []
+    plain.read_line()
+    plain.label_words()
+    plain.fill(line.size, plain.background())
+    all.extend(plain.colors)
+  }
+
+  all
+}
+
+fn Plain.language(self) -> Size { @open.last()?.language else 0 }
+fn Plain.fill(edit self, end: Size, label: Label) { @colors.grow_to(end, (label, @language())) }
+
+fn Plain.char_end(self) -> Size {
+  (_, size) = @line.decode_char(@colors.size) else panic("the tests' pages are UTF-8")
+  @colors.size + size
+}
+
+fn Plain.background(self) -> Label {
+  if @is_over_limit { return :over_limit }
+  if @open.last() is some(top) and top.rule.label != :delimiter { top.rule.label } else { :text }
+}
+
+fn Plain.read_line(edit self) {
+  var is_escaped = false
+  while @colors.size < @line.size and not @is_over_limit {
+    if @try_close(is_escaped) {
+      is_escaped = false
+    } else if is_escaped {
+      @fill(@char_end(), :escape)
+      is_escaped = false
+    } else if @open.last()?.rule.escape is some(char)
+        and @line[@colors.size..].starts_with("{char}") {
+      @fill(@colors.size + char.utf8_size(), :escape)
+      is_escaped = true
+    } else if not @try_nest() and not @try_open() {
+      @fill(@char_end(), @background())
+    }
+  }
+
+  if @is_over_limit { return }
+  for index in reverse 0..@open.size {
+    rule = @open[index].rule
+    if (rule.ends_with_line or rule.close.is_empty()) and @can_end(index, is_escaped) {
+      @open.truncate(index)
+      is_escaped = false
+    }
+  }
+}
+
+fn Plain.can_end(self, index: Size, is_escaped: Bool) -> Bool {
+  inner = @open[index + 1..]
+  rule = @open[index].rule
+  if rule.label != :delimiter { return inner.is_empty() and not is_escaped }
+  if not rule.closes_inner and inner.any(open => open.rule.label == :delimiter) { return false }
+
+  for ended in index..@open.size {
+    if @open[ended].rule.label != :delimiter { continue }
+    language = @languages[@open[ended].language]
+    for open in @open[ended..] {
+      if open.rule.label == :string and not language.ends_inside_strings { return false }
+      if open.rule.label == :comment and not language.ends_inside_comments { return false }
+    }
+  }
+
+  true
+}
+
+fn Plain.try_close(edit self, is_escaped: Bool) -> Bool {
+  for index in reverse 0..@open.size {
+    open = copy @open[index]
+    if open.rule.close.is_empty() or not @can_end(index, is_escaped) { continue }
+    found = @find(open.rule.close, open.owner, open.marker) else continue
+
+    @colors.grow_to(found.end, (open.rule.label, open.owner))
+    @open[index].depth -= 1
+    if @open[index].depth == 0 { @open.truncate(index) }
+    return true
+  }
+
+  false
+}
+
+fn Plain.try_nest(edit self) -> Bool {
+  top = @open.last() else return false
+  if not top.rule.nests or top.rule.close.is_empty() { return false }
+  found = @find(top.rule.open, top.owner, []) else return false
+  if found.marker != top.marker { return false }
+
+  @fill(found.end, :comment)
+  @open[@open.size - 1].depth += 1
+  true
+}
+
+fn Plain.try_open(edit self) -> Bool {
+  owner = @language()
+  matches = @rules_here().filter_map(rule => (rule, try @find(rule.open, owner, [])))
+  longest = matches.map(((_, found)) => found.end).max() else return false
+  (rule, found) = matches.first_where(((_, it)) => it.end == longest) else panic("one is longest")
+
+  markers = @open.sum(open => open.marker.size) + found.marker.size
+  if @open.size + 1 > @limits.max_depth or markers > @limits.max_marker_bytes {
+    @is_over_limit = true
+    return true
+  }
+
+  @fill(found.end, rule.label)
+  language = @named(found.name) else @named(rule.language) else owner
+  @open.push(Open { rule, owner, language, marker: found.marker })
+  true
+}
+
+fn Plain.named(self, name: [u8]) -> Size? {
+  @languages.find_where(language => language.name.bytes.equals_no_case_ascii(name))
+}
+
+fn Plain.rules_here(self) -> List<Rule> {
+  if @open.last() is some(top) and top.rule.label != :delimiter {
+    return top.rule.embeds.map(of_embed)
+  }
+
+  language = @languages[@language()]
+  language.comments.map(of_comment)
+    + language.strings.map(of_string)
+    + language.embeds.map(of_embed)
+}
+
+fn of_comment(rule: CommentRule) -> Rule {
+  Rule { label: :comment, open: rule.open, close: rule.close, nests: rule.nests }
+}
+
+fn of_string(rule: StringRule) -> Rule {
+  StringRule { open, close, ends_with_line, escape, embeds } = rule
+  Rule { label: :string, open, close, ends_with_line, escape, embeds }
+}
+
+fn of_embed(rule: EmbedRule) -> Rule {
+  EmbedRule { open, close, language, ends_with_line, closes_inner } = rule
+  Rule { label: :delimiter, open, close, language, ends_with_line, closes_inner }
+}
+
+// Matches the pieces at the first byte that has no color yet.
+fn Plain.find(self, pieces: [Piece], owner: Size, marker: [u8]) -> Found? {
+  var found = Found { end: @colors.size }
+  for piece in pieces {
+    size = try @piece_size(piece, found.end, @languages[owner].ignores_case, marker)
+    if piece is :marker(_, _) { found.marker = @line[found.end..found.end + size] }
+    if piece is :language_name(_, _) { found.name = @line[found.end..found.end + size] }
+    found.end += size
+  }
+
+  found
+}
+
+fn Plain.piece_size(self, piece: Piece, at: Size, ignores_case: Bool, marker: [u8]) -> Size? {
+  rest = @line[at..]
+  match piece {
+    :text(text) => if fold(rest, ignores_case).starts_with(fold(text, ignores_case)) {
+      return text.size
+    }
+    :run(chars, least) | :marker(chars, least) | :language_name(chars, least) => {
+      size = rest.find_where(byte => not chars.bytes.has(byte)) else rest.size
+      if least <= size <= @limits.max_run { return size }
+    }
+    :same_marker => if rest.starts_with(marker) { return marker.size }
+    :through(text, not_past) => {
+      size = try fold(rest, ignores_case).find_bytes(fold(text, ignores_case))
+      is_blocked = rest[..size].any(byte => not_past.bytes.has(byte))
+      if size <= @limits.max_run and not is_blocked { return size + text.size }
+    }
+    :line_start => if at == 0 { return 0 }
+    :line_end => if rest.is_empty() { return 0 }
+    :word_edge => if at == 0 or rest.is_empty() or not @line[at - 1..at + 1].all(is_wordy) {
+      return 0
+    }
+  }
+
+  none
+}
+
+fn fold(text: [u8], ignores_case: Bool) -> List<u8> {
+  if ignores_case { text.lower_ascii() } else { copy text }
+}
+
+fn is_wordy(byte: u8) -> Bool {
+  byte.is_letter() or byte.is_digit() or byte == '_' or byte > 127
+}
+
+fn Plain.word_end(self, start: Size, language: Language) -> Size {
+  var end = start
+  while end < @colors.size
+      and @colors[end].0 == :text
+      and (is_wordy(@line[end]) or language.word_chars.bytes.has(@line[end])) {
+    end += 1
+  }
+
+  end
+}
+
+fn Plain.label_words(edit self) {
+  var at = 0
+  while at < @colors.size {
+    language = copy @languages[@colors[at].1]
+    var end = @word_end(at, language), label = @colors[at].0
+    word = fold(@line[at..end], language.ignores_case)
+
+    if end == at {
+      end += 1
+      if label == :text and language.punctuation.bytes.has(@line[at]) { label = :punctuation }
+    } else if language.keywords.any(keyword => fold(keyword, language.ignores_case) == word) {
+      label = :keyword
+    } else if language.has_numbers and word[0].is_digit() {
+      label = :number
+      is_code = end + 1 < @colors.size and @colors[end].0 == :text and @colors[end + 1].0 == :text
+      if is_code and @line[end] == '.' and @line[end + 1].is_digit() {
+        end = @word_end(end + 1, language)
+      }
+    }
+
+    for i in at..end { @colors[i].0 = label }
+    at = end
+  }
+}

@@ -1,0 +1,180 @@
+// Compares the library with the plain highlighter, on random pages and random descriptions.
+
+import nestlight {
+  CommentRule, EmbedRule, Grammar, Highlighter, Language, Limits, Line, Piece, StringRule,
+}
+import random { Rng }
+import /src/samples
+import ./plain { Color }
+
+// Checks that each line is covered, that the colors are the plain version's, and that neither
+// chunks nor resuming change anything.
+fn check(languages: [Language], limits: Limits, page: Str, edit rng: Rng) {
+  grammar = Grammar.new(languages, limits)
+  lines = in_chunks(Highlighter.new(grammar, languages[0].name), page, edit rng)
+  expect lines.size == page.count("\n") + 1
+
+  var colors = List<Color>()
+  for number, line in lines {
+    offset = colors.size
+    resumed = Highlighter.resume(grammar, line.checkpoint)
+    expect in_chunks(resumed, page[offset..], edit rng) == lines[number..]
+
+    for span in line.spans {
+      expect offset + span.start == colors.size and span.start < span.end
+      expect page.bytes[offset + span.start..offset + span.end].utf8() is not none
+      colors.grow_to(offset + span.end, (span.label, span.language))
+    }
+
+    expect colors.size == offset + line.size
+  }
+
+  expect colors == plain.colors(languages, limits, page)
+}
+
+fn in_chunks(take highlighter: Highlighter, page: [u8], edit rng: Rng) -> List<Line> {
+  var lines = List<Line>()
+  for chunk in page.chunks(rng.between(1, 40)) { lines.append(highlighter.push(chunk)) }
+  lines.push(highlighter.finish())
+  lines
+}
+
+fn pick(edit rng: Rng, choices: [Str]) -> Text { copy choices[rng.below(choices.size)] }
+
+fn random_page(edit rng: Rng, parts: [Str]) -> Text {
+  List.filled_by(rng.below(80), _ => pick(edit rng, parts)).join("")
+}
+
+const sample_parts = [
+  "<lua>",
+  "</lua>",
+  "<JS>",
+  "</js>",
+  "<ini>",
+  "</ini>",
+  `{{`,
+  `}}`,
+  "<!--",
+  "-->",
+  "\n~~~",
+  "\n~~~\n",
+  "~",
+  "lua",
+  "js",
+  ":",
+  "--",
+  "[[",
+  "]]",
+  "[=[",
+  "]=]",
+  "\"",
+  "\"",
+  "'",
+  "\\",
+  "/*",
+  "*/",
+  "<<a",
+  "a",
+  "if",
+  "let",
+  "1",
+  ".",
+  " ",
+  "é",
+  "\n",
+  "\n",
+  "\r",
+]
+
+test "pages in the sample languages agree with the plain version" (seed: u64) {
+  var rng = random.new(seed)
+  for _ in 0..10 {
+    check(samples.languages, Limits {}, random_page(edit rng, sample_parts), edit rng)
+  }
+}
+
+// With so few characters, delimiters often overlap, tie and hide one another.
+const texts = ["<", ">", "<<", "a", "B", "=", "=>", "\\", "é", "1"]
+const sets = ["=", "ab", "<=", "B "]
+const names = ["a", "b", "ab"]
+const small_parts = ["<", ">", "a", "A", "b", "B", "=", "\\", "é", "1", ".", " ", "\n", "\r\n"]
+
+fn random_pieces(edit rng: Rng, special: Piece?) -> List<Piece> {
+  var pieces: List<Piece> = [:text(pick(edit rng, texts))]
+  for _ in 0..rng.below(2) {
+    piece: Piece = match rng.below(6) {
+      0 => :run(pick(edit rng, sets), rng.below(2))
+      1 => :through(pick(edit rng, texts), pick(edit rng, sets))
+      2 => :line_start
+      3 => :line_end
+      4 => :word_edge
+      else => :text(pick(edit rng, texts))
+    }
+
+    pieces.insert(rng.below(pieces.size + 1), piece)
+  }
+
+  if special is some(piece) { pieces.insert(rng.below(pieces.size + 1), piece) }
+  pieces
+}
+
+// Returns an opener and its closer.
+fn random_pair(edit rng: Rng) -> (List<Piece>, List<Piece>) {
+  has_marker = rng.chance(0.3)
+  marker: Piece = :marker(pick(edit rng, sets), rng.below(2))
+  open = random_pieces(edit rng, if has_marker { marker } else { none })
+  close = random_pieces(edit rng, if has_marker { :same_marker } else { none })
+  (open, if rng.chance(0.15) { [] } else { close })
+}
+
+fn random_embed(edit rng: Rng) -> EmbedRule {
+  (open, close) = random_pair(edit rng)
+  EmbedRule {
+    open: if rng.chance(0.3) { open + [:language_name("abB", 0)] } else { open },
+    close,
+    language: pick(edit rng, names),
+    ends_with_line: rng.chance(0.2),
+    closes_inner: rng.chance(0.5),
+  }
+}
+
+fn random_string(edit rng: Rng) -> StringRule {
+  (open, close) = random_pair(edit rng)
+  StringRule {
+    open,
+    close,
+    ends_with_line: rng.chance(0.4),
+    escape: if rng.chance(0.7) { rng.choice(['\\', 'é', 'a']) } else { none },
+    embeds: List.filled_by(rng.below(2), _ => random_embed(edit rng)),
+  }
+}
+
+fn random_comment(edit rng: Rng) -> CommentRule {
+  (open, close) = random_pair(edit rng)
+  CommentRule { open, close, nests: rng.chance(0.5) }
+}
+
+fn random_language(edit rng: Rng, name: Str) -> Language {
+  Language {
+    name,
+    keywords: List.filled_by(2, _ => pick(edit rng, ["a", "B", "ab", "é", "1"])),
+    word_chars: pick(edit rng, ["", "=", "."]),
+    punctuation: pick(edit rng, ["", "<>=."]),
+    has_numbers: rng.chance(0.5),
+    ignores_case: rng.chance(0.5),
+    comments: List.filled_by(rng.below(2), _ => random_comment(edit rng)),
+    strings: List.filled_by(rng.below(3), _ => random_string(edit rng)),
+    embeds: List.filled_by(rng.between(1, 3), _ => random_embed(edit rng)),
+    ends_inside_strings: rng.chance(0.5),
+    ends_inside_comments: rng.chance(0.5),
+  }
+}
+
+test "random descriptions agree with the plain version" (seed: u64) {
+  var rng = random.new(seed)
+  languages = names.map(name => random_language(edit rng, name))
+  tight = Limits { max_depth: rng.below(6), max_marker_bytes: rng.below(4), max_run: rng.below(4) }
+  for limits in [Limits {}, Limits {}, Limits {}, tight] {
+    check(languages, limits, random_page(edit rng, small_parts), edit rng)
+  }
+}
