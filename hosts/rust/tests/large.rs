@@ -1,0 +1,60 @@
+//! Pages of 2 MiB, ordinary and hostile. Work that grew with the square of that would take hours.
+//! To see the speeds, pass `--nocapture`.
+use preview::languages;
+use std::time::{Duration, Instant};
+use stet_nestlight::{Grammar, Highlighter, Limits, Line};
+
+const SIZE: usize = 2 << 20;
+
+/// What README.md gives as the largest checkpoint for these descriptions and the default limits.
+const MAX_CHECKPOINT: usize = 400;
+
+fn check(name: &str, start: &str, repeated: &[u8]) {
+    let page = [start.as_bytes(), &repeated.repeat(SIZE / repeated.len())].concat();
+    let grammar = Grammar::new(&languages::all(), &Limits::with_defaults()).unwrap();
+    let mut highlighter = Highlighter::new(&grammar, "wiki").unwrap();
+
+    let (mut covered, mut largest) = (0, 0);
+    let mut count = |line: Line| {
+        let end = line.spans.iter().fold(0, |end, span| {
+            assert!(span.start == end && span.end > end, "{name}");
+            span.end
+        });
+        covered += end;
+        largest = largest.max(line.checkpoint.bytes.len());
+    };
+
+    let started = Instant::now();
+    for chunk in page.chunks(16 * 1024) {
+        highlighter.push(chunk).unwrap().into_iter().for_each(&mut count);
+    }
+    count(highlighter.finish().unwrap());
+    let time = started.elapsed();
+
+    println!("{name}: {time:.0?}, with checkpoints of up to {largest} bytes");
+    assert_eq!(covered, page.len(), "{name}");
+    assert!(largest <= MAX_CHECKPOINT, "{name}");
+    assert!(time < Duration::from_secs(60), "{name}");
+}
+
+#[test]
+fn ordinary_pages() {
+    check("the sample", "", include_bytes!("../sample.wiki"));
+    let sentence = "The [[Frost Blade]] drops from the second boss, and slows what it hits. ";
+    check("prose", "", (sentence.repeat(4) + "\n\n").as_bytes());
+}
+
+#[test]
+fn hostile_pages() {
+    let deep = "{{".repeat(38);
+    check("blank lines", "", b"\n");
+    check("bytes that aren't UTF-8", "<lua>\"", b"\\\x80\xff\0\r");
+    check("endless templates", "", b"{{\n");
+    check("endless nested comments", "```ini\n", b"/*\n");
+    check("tags that never end", "", b"<syntaxhighlight ");
+    check("one long marker", "<lua>[", b"=");
+    check("near closers", &format!("<lua>[{}[", "=".repeat(128)), b"]");
+    check("near closers, deep down", &format!("{deep}<lua>"), b"<");
+    check("brackets, deep down", &deep, b"{{a}}");
+    check("the largest state", &format!("{deep}<lua>[{}[", "=".repeat(128)), b"\n");
+}
