@@ -2,6 +2,9 @@
 
 pub module
 
+// A page is written by a stranger, so each index and sum has to be proved.
+must only panic explicitly
+
 import ./src/checkpoint
 import ./src/description
 import ./src/rules { Rules }
@@ -73,6 +76,12 @@ export fn Highlighter.checkpoint(self) -> Checkpoint { checkpoint.save(@rules, @
 // Takes the next bytes of the page, and returns the lines that they complete. A chunk can end
 // anywhere, even inside a character.
 export fn Highlighter.push(edit self, chunk: [u8]) -> List<Line> {
+  // No byte is lost or counted twice, and each line's spans cover it.
+  claim result.sum(line => line.size) + @unfinished_line.size
+    == old @unfinished_line.size + chunk.size
+  claim every line in result { spans.covers(line.spans, line.size) }
+  claim terminates
+
   var lines = List<Line>(), at = 0
   while chunk[at..].find('\n') is some(offset) {
     end = at + offset + 1
@@ -93,6 +102,9 @@ export fn Highlighter.push(edit self, chunk: [u8]) -> List<Line> {
 
 // Ends the page, and returns its last line, which is empty if the page ends with a line break.
 export fn Highlighter.finish(take self) -> Line {
+  claim result.size == old @unfinished_line.size and spans.covers(result.spans, result.size)
+  claim terminates
+
   color_line(@rules, @unfinished_line, edit @stack)
 }
 

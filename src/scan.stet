@@ -3,7 +3,7 @@
 
 import ./delimiter { Match, continues_char }
 import ./rules { Kind, Rules }
-import ./spans { Label, Painter, Span }
+import ./spans { Label, Painter, Span, covers }
 import ./stack { Ending, Frame, Stack }
 
 // `text` is the line without its line break.
@@ -16,10 +16,15 @@ type Scanner {
 
 // Returns the spans of a line and its line break, and leaves the stack ready for the next line.
 pub fn scan_line(rules: Rules, line: [u8], edit stack: Stack) -> List<Span> {
+  claim covers(result, line.size)
+  claim terminates
+
   var scanner = Scanner { rules, text: without_break(line) }
   scanner.scan(edit stack)
 
   while not stack.is_over_limit and scanner.find_line_ending(stack) is some(ending) {
+    decreases stack.frames.size
+
     stack.close(ending.index)
     scanner.is_break_escaped = false
   }
@@ -46,9 +51,16 @@ table delimiter_label(kind: Kind) -> Label {
 }
 
 fn Scanner.scan(edit self, edit stack: Stack) {
+  require @painter.end == 0
+  claim @text == old @text and @painter.end <= @text.size
+
   var at = 0
   while at < @text.size and not stack.is_over_limit {
-    at = if @read_delimiter(at, edit stack) { @painter.end } else { at + 1 }
+    invariant @text == old @text and @painter.end <= at <= @text.size
+    decreases @text.size - at
+
+    @read_delimiter(at, edit stack)
+    at = max(at + 1, @painter.end)
 
     stops = stack.mode(@rules).stops
     while at < @text.size and not stops.has(@text[at]) { at += 1 }
@@ -59,6 +71,9 @@ fn Scanner.scan(edit self, edit stack: Stack) {
 
 // Paints the text before a delimiter, which has none in it.
 fn Scanner.paint_up_to(edit self, end: Size, stack: Stack) {
+  require @painter.end <= end <= @text.size
+  claim @painter.end == end
+
   language = stack.language()
   if stack.literal(@rules) is some(region) {
     @painter.paint(end, delimiter_label(region.kind), language)
@@ -67,8 +82,12 @@ fn Scanner.paint_up_to(edit self, end: Size, stack: Stack) {
   }
 }
 
-// If a closer, an escape or an opener is at `at`, acts on the first of those and returns true.
-fn Scanner.read_delimiter(edit self, at: Size, edit stack: Stack) -> Bool {
+// If a closer, an escape or an opener is at `at`, acts on the first of those, and paints to its
+// end.
+fn Scanner.read_delimiter(edit self, at: Size, edit stack: Stack) {
+  require @painter.end <= at < @text.size
+  claim @text == old @text and @painter.end <= @text.size
+
   if @find_closer(at, stack, is_escaped: false) is some(ending) {
     @paint_up_to(at, stack)
     @close(ending, edit stack)
@@ -81,14 +100,15 @@ fn Scanner.read_delimiter(edit self, at: Size, edit stack: Stack) -> Bool {
   } else if @find_opener(at, stack) is some((region, found)) {
     @paint_up_to(at, stack)
     @open(region, found, edit stack)
-  } else {
-    return false
   }
-
-  true
 }
 
 fn Scanner.find_closer(self, at: Size, stack: Stack, is_escaped: Bool) -> Ending? {
+  require at < @text.size
+  claim if result is some(ending) {
+    ending.index < stack.frames.size and at < ending.end <= @text.size
+  }
+
   stack.find_ending(@rules, is_escaped, (frame, region) => {
     (try (try region.close).match_at(@text, at, frame.marker)).end
   })
@@ -96,17 +116,23 @@ fn Scanner.find_closer(self, at: Size, stack: Stack, is_escaped: Bool) -> Ending
 
 // For a region that ends with its line, the line break is a closer like any other.
 fn Scanner.find_line_ending(self, stack: Stack) -> Ending? {
+  claim if result is some(ending) { ending.index < stack.frames.size }
+
   stack.find_ending(@rules, @is_break_escaped, (_, region) => {
     if region.ends_with_line { @text.size } else { none }
   })
 }
 
 fn Scanner.find_escape(self, at: Size, stack: Stack) -> Size? {
+  require at < @text.size
+
   escape = try (try stack.literal(@rules)).escape
   (try escape.match_at(@text, at)).end
 }
 
 fn Scanner.find_inner_comment(self, at: Size, stack: Stack) -> Size? {
+  require at < @text.size
+
   frame = try stack.frames.last()
   region = @rules.region(frame.region)
   if not region.nests { return none }
@@ -118,9 +144,13 @@ fn Scanner.find_inner_comment(self, at: Size, stack: Stack) -> Size? {
 // Returns the region whose opener is longest, and its match.
 fn Scanner.find_opener(self, at: Size, stack: Stack) -> (Size, Match)? {
   from self
+  require at < @text.size
+  claim if result is some((_, found)) { at < found.end <= @text.size }
 
   var best: (Size, Match)? = none
   for region in stack.mode(@rules).openers {
+    invariant if best is some((_, longest)) { at < longest.end <= @text.size }
+
     found = @rules.region(region).open.match_at(@text, at) else continue
     if best is some((_, longest)) and longest.end >= found.end { continue }
     best = (region, found)
@@ -131,6 +161,8 @@ fn Scanner.find_opener(self, at: Size, stack: Stack) -> (Size, Match)? {
 
 // An embed's delimiters belong to the language around it.
 fn Scanner.open(edit self, position: Size, found: Match, edit stack: Stack) {
+  require @painter.end <= found.end
+
   region = @rules.region(position)
   outer = stack.language()
   named = if found.language_name.is_empty() {
@@ -151,6 +183,8 @@ fn Scanner.open(edit self, position: Size, found: Match, edit stack: Stack) {
 }
 
 fn Scanner.close(edit self, ending: Ending, edit stack: Stack) {
+  require ending.index < stack.frames.size and @painter.end <= ending.end
+
   kind = @rules.region(stack.frames[ending.index].region).kind
   stack.close_one_level(ending.index)
   @painter.paint(ending.end, delimiter_label(kind), stack.language())
@@ -159,6 +193,9 @@ fn Scanner.close(edit self, ending: Ending, edit stack: Stack) {
 // `after` is where the escape ends. It hides the string's own closer, but not an embed's, since the
 // language around that knows nothing of escapes.
 fn Scanner.escape(edit self, after: Size, edit stack: Stack) {
+  require @painter.end <= after <= @text.size
+  claim after <= @painter.end <= @text.size
+
   @painter.paint(after, :escape, stack.language())
 
   if after == @text.size {

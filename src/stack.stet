@@ -38,8 +38,10 @@ pub fn Stack.fits(self, rules: Rules) -> Bool {
       frame => frame.region < rules.regions.size and frame.language < rules.languages.size
     )
     and @frames.size <= rules.limits.max_depth
-    and @frames.sum(frame => frame.marker.size) <= rules.limits.max_marker_bytes
+    and marker_bytes(@frames) <= rules.limits.max_marker_bytes
 }
+
+fn marker_bytes(frames: [Frame]) -> i128 { frames.sum(frame => i128(frame.marker.size)) }
 
 pub fn Stack.language(self) -> Size {
   if @frames.last() is some(frame) { frame.language } else { @page_language }
@@ -60,8 +62,8 @@ pub fn Stack.mode(self, rules: Rules) -> read Mode {
 }
 
 pub fn Stack.open(edit self, rules: Rules, take frame: Frame) {
-  marker_bytes = @frames.sum(open => open.marker.size) + frame.marker.size
-  if @frames.size >= rules.limits.max_depth or marker_bytes > rules.limits.max_marker_bytes {
+  markers = marker_bytes(@frames) + frame.marker.size
+  if @frames.size >= rules.limits.max_depth or markers > rules.limits.max_marker_bytes {
     @is_over_limit = true
   } else {
     @frames.push(frame)
