@@ -55,6 +55,16 @@ pub type Rules {
 }
 
 pub fn Rules.new(languages: [Language], limits: Limits) -> Rules fails BadDescription {
+  // What `Stack.may_end` reads is what the descriptions say.
+  claim if succeeds {
+    result.languages.size == languages.size and every i in 0..languages.size {
+      result.languages[i].ends_inside_strings == languages[i].ends_inside_strings
+        and result.languages[i].ends_inside_comments == languages[i].ends_inside_comments
+    }
+  }
+
+  claim if succeeds { result.limits == limits }
+
   var rules = Rules { limits, fingerprint: description.fingerprint(languages, limits) }
   for position, language in languages {
     if rules.find_language(language.name) is not none {

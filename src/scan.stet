@@ -23,9 +23,10 @@ pub fn scan_line(rules: Rules, line: [u8], edit stack: Stack) -> List<Span> {
   scanner.scan(edit stack)
 
   while not stack.is_over_limit and scanner.find_line_ending(stack) is some(ending) {
+    invariant identical(scanner.rules, rules)
     decreases stack.frames.size
 
-    stack.close(ending.index)
+    stack.close(rules, ending.index)
     scanner.is_break_escaped = false
   }
 
@@ -53,6 +54,7 @@ table delimiter_label(kind: Kind) -> Label {
 fn Scanner.scan(edit self, edit stack: Stack) {
   require @painter.end == 0
   claim @text == old @text and @painter.end <= @text.size
+  claim identical(@rules, old @rules)
 
   var at = 0
   while at < @text.size and not stack.is_over_limit {
@@ -106,7 +108,7 @@ fn Scanner.read_delimiter(edit self, at: Size, edit stack: Stack) {
 fn Scanner.find_closer(self, at: Size, stack: Stack, is_escaped: Bool) -> Ending? {
   require at < @text.size
   claim if result is some(ending) {
-    ending.index < stack.frames.size and at < ending.end <= @text.size
+    stack.may_end(@rules, ending.index) and at < ending.end <= @text.size
   }
 
   stack.find_ending(@rules, is_escaped, (frame, region) => {
@@ -116,7 +118,7 @@ fn Scanner.find_closer(self, at: Size, stack: Stack, is_escaped: Bool) -> Ending
 
 // For a region that ends with its line, the line break is a closer like any other.
 fn Scanner.find_line_ending(self, stack: Stack) -> Ending? {
-  claim if result is some(ending) { ending.index < stack.frames.size }
+  claim if result is some(ending) { stack.may_end(@rules, ending.index) }
 
   stack.find_ending(@rules, @is_break_escaped, (_, region) => {
     if region.ends_with_line { @text.size } else { none }
@@ -184,9 +186,10 @@ fn Scanner.open(edit self, position: Size, found: Match, edit stack: Stack) {
 
 fn Scanner.close(edit self, ending: Ending, edit stack: Stack) {
   require ending.index < stack.frames.size and @painter.end <= ending.end
+  proved require stack.may_end(@rules, ending.index)
 
   kind = @rules.region(stack.frames[ending.index].region).kind
-  stack.close_one_level(ending.index)
+  stack.close_one_level(@rules, ending.index)
   @painter.paint(ending.end, delimiter_label(kind), stack.language())
 }
 

@@ -1,6 +1,6 @@
 // The languages, strings and comments that are open, which is all that one line passes to the next.
 
-import ./rules { Mode, Region, Rules }
+import ./rules { Kind, Mode, Region, Rules }
 
 // One open region. `nesting` counts the comments that are open inside a comment.
 pub data Frame { region: Size, language: Size, marker: List<u8> = [], nesting: Size = 0 }
@@ -14,6 +14,8 @@ pub type Stack {
   // Once a region has been dropped, its closer would be taken for another's. So this stays set.
   pub readonly is_over_limit: Bool = false,
 }
+  // Only these two remove a frame, and their callers have to prove that it may end.
+  claim every method except [close, close_one_level] { @frames.size >= old @frames.size }
 
 // The frame at `index` ends with the text up to `end`.
 pub data Ending { index: Size, end: Size }
@@ -83,6 +85,27 @@ pub fn Stack.nest(edit self) {
   }
 }
 
+spec fn is_kind(rules: Rules, frame: Frame, kind: Kind) -> Bool {
+  rules.regions.get(frame.region) is some(region) and region.kind == kind
+}
+
+// Whether the language of the frame `outer` lets itself be ended from inside the frame `inner`.
+spec fn allows(rules: Rules, outer: Frame, inner: Frame) -> Bool {
+  syntax = rules.languages.get(outer.language) else return false
+  (syntax.ends_inside_strings or not is_kind(rules, inner, :string))
+    and (syntax.ends_inside_comments or not is_kind(rules, inner, :comment))
+}
+
+// Whether ending the frames from `index` on ends no language inside a string or a comment, unless
+// that language's description says so.
+pub spec fn Stack.may_end(self, rules: Rules, index: Int) -> Bool {
+  0 <= index < @frames.size and every outer in index..@frames.size {
+    every inner in outer + 1..@frames.size {
+      if is_kind(rules, @frames[outer], :embed) { allows(rules, @frames[outer], @frames[inner]) }
+    }
+  }
+}
+
 // Returns the innermost frame that can end here, and for which `end_of` finds an end. After an
 // escape, the string can't end by itself.
 pub fn Stack.find_ending(
@@ -91,10 +114,18 @@ pub fn Stack.find_ending(
   is_escaped: Bool,
   end_of: pure fn(Frame, Region) -> Size?,
 ) -> Ending? {
+  claim if result is some(ending) { @may_end(rules, ending.index) }
+
   // Whether each of these is open inside the frame that's being looked at.
   var has_string = false, has_comment = false, has_embed = false
 
   for index, frame in reverse @frames {
+    invariant index == @frames.size or @may_end(rules, index)
+    invariant every inner in index..@frames.size {
+      (has_string or not is_kind(rules, @frames[inner], :string))
+        and (has_comment or not is_kind(rules, @frames[inner], :comment))
+    }
+
     region = rules.region(frame.region)
     if region.kind == :embed {
       // A language that can't end here keeps all those around it open too.
@@ -121,11 +152,16 @@ pub fn Stack.find_ending(
 }
 
 // Ends the frame at `index`, and all that are inside it.
-pub fn Stack.close(edit self, index: Size) { @frames.truncate(index) }
+pub fn Stack.close(edit self, rules: Rules, index: Size) {
+  proved require @may_end(rules, index)
+
+  @frames.truncate(index)
+}
 
 // Acts on a frame's closer, which ends an inner comment if the frame has one.
-pub fn Stack.close_one_level(edit self, index: Size) {
+pub fn Stack.close_one_level(edit self, rules: Rules, index: Size) {
   require index < @frames.size
+  proved require @may_end(rules, index)
 
-  if @frames[index].nesting > 0 { @frames[index].nesting -= 1 } else { @close(index) }
+  if @frames[index].nesting > 0 { @frames[index].nesting -= 1 } else { @close(rules, index) }
 }
