@@ -44,6 +44,7 @@ UnknownLanguage is Shown {
 // A set of languages that can embed one another. Make it once, and share it among pages and
 // threads.
 pub type Grammar { rules: Frozen<Rules> }
+  claim @rules.is_complete()
 
 export fn Grammar.new(languages: [Language], limits: Limits) -> Grammar fails BadDescription {
   Grammar { rules: Frozen.of(Rules.new(languages, limits)) }
@@ -57,6 +58,7 @@ pub type Highlighter {
   stack: Stack,
   unfinished_line: List<u8> = [],
 }
+  claim @rules.is_complete() and @stack.fits(@rules)
 
 // Starts at the top of a page that's in the named language.
 export fn Highlighter.new(grammar: Grammar, language: Str) -> Highlighter fails UnknownLanguage {
@@ -67,11 +69,21 @@ export fn Highlighter.new(grammar: Grammar, language: Str) -> Highlighter fails 
 // Starts at the line that the checkpoint came with. Push the page from that line's first byte.
 export fn Highlighter.resume(grammar: Grammar, from: Checkpoint) -> Highlighter
     fails BadCheckpoint {
+  claim if checkpoint.load(grammar.rules, from) returns saved {
+    succeeds and result.stack == saved and result.unfinished_line.is_empty()
+  } else {
+    fails
+  }
+
   Highlighter { rules: grammar.rules, stack: checkpoint.load(grammar.rules, from) }
 }
 
 // Returns the checkpoint of the line that hasn't come out yet.
-export fn Highlighter.checkpoint(self) -> Checkpoint { checkpoint.save(@rules, @stack) }
+export fn Highlighter.checkpoint(self) -> Checkpoint {
+  claim checkpoint.load(@rules, result) == @stack
+
+  checkpoint.save(@rules, @stack)
+}
 
 // Takes the next bytes of the page, and returns the lines that they complete. A chunk can end
 // anywhere, even inside a character.
@@ -109,6 +121,20 @@ export fn Highlighter.finish(take self) -> Line {
 }
 
 fn color_line(rules: Rules, line: [u8], edit stack: Stack) -> Line {
+  proved require rules.is_complete() and stack.fits(rules)
+
+  // The line's checkpoint and bytes are enough to get its spans again, and the next line's state.
+  claim recolor(rules, result.checkpoint, line) == (result.spans, stack)
+
   start = checkpoint.save(rules, stack)
   Line { checkpoint: start, size: line.size, spans: scan_line(rules, line, edit stack) }
+}
+
+// What a highlighter that resumes makes of its first line. Only claims call this.
+fn recolor(rules: Rules, from: Checkpoint, line: [u8]) -> (List<Span>, Stack)? {
+  proved require rules.is_complete()
+
+  var stack = checkpoint.load(rules, from) catch _ { return none }
+  labeled = scan_line(rules, line, edit stack)
+  (labeled, stack)
 }

@@ -25,12 +25,16 @@ type SavedStack = (Size, List<SavedFrame>, Bool)
 const checksum_size = 4
 
 pub fn save(rules: Rules, stack: Stack) -> Checkpoint {
+  claim if stack.fits(rules) { load(rules, result) == stack }
+
   frames = stack.frames.map(frame => (frame.region, frame.language, frame.marker, frame.nesting))
   saved: SavedStack = (stack.page_language, frames, stack.is_over_limit)
   seal(rules, bytes.encode(saved))
 }
 
 pub fn load(rules: Rules, checkpoint: Checkpoint) -> Stack fails BadCheckpoint {
+  claim if succeeds { result.fits(rules) }
+
   body = unseal(rules, checkpoint) else fail BadCheckpoint {}
   (page_language, saved, is_over_limit) = bytes.try_decode<SavedStack>(body)
     else fail BadCheckpoint {}
@@ -41,6 +45,8 @@ pub fn load(rules: Rules, checkpoint: Checkpoint) -> Stack fails BadCheckpoint {
 
 // The checksum starts from the fingerprint, so it shows both damage and a change of descriptions.
 fn seal(rules: Rules, take body: List<u8>) -> Checkpoint {
+  claim unseal(rules, result) == old body[..]
+
   body.put_le32(crc.crc32(rules.fingerprint, body))
   Checkpoint { bytes: body }
 }

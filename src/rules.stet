@@ -54,6 +54,15 @@ pub type Rules {
   positions: Map<List<u8>, Size> = Map(),
 }
 
+// Whether the tables name only the first `count` languages.
+spec fn Rules.names_only(self, count: Int) -> Bool {
+  (every _, position in @positions { position < count })
+    and (every region in @regions { region.language < count })
+}
+
+// Whether every language that the tables name has been added.
+pub spec fn Rules.is_complete(self) -> Bool { @names_only(@languages.size) }
+
 pub fn Rules.new(languages: [Language], limits: Limits) -> Rules fails BadDescription {
   // What `Stack.may_end` reads is what the descriptions say.
   claim if succeeds {
@@ -63,7 +72,7 @@ pub fn Rules.new(languages: [Language], limits: Limits) -> Rules fails BadDescri
     }
   }
 
-  claim if succeeds { result.limits == limits }
+  claim if succeeds { result.limits == limits and result.is_complete() }
 
   var rules = Rules { limits, fingerprint: description.fingerprint(languages, limits) }
   for position, language in languages {
@@ -74,7 +83,9 @@ pub fn Rules.new(languages: [Language], limits: Limits) -> Rules fails BadDescri
     rules.positions[language.name.bytes.lower_ascii()] = position
   }
 
-  for language in languages {
+  for position, language in languages {
+    invariant rules.languages.size == position and rules.names_only(languages.size)
+
     rules.add_language(language) catch problem {
       fail BadDescription { language: language.name, problem }
     }
@@ -95,6 +106,10 @@ pub fn Rules.region(self, position: Size) -> read Region {
 }
 
 fn Rules.add_language(edit self, language: Language) fails Problem {
+  claim every count: Int {
+    if (old self).names_only(count) and old @languages.size < count { @names_only(count) }
+  }
+
   var mode = Mode {}
   for rule in language.comments { @add_region(@comment(rule, language), edit mode) }
   for rule in language.strings {
@@ -172,6 +187,8 @@ fn Rules.new_region(self, kind: Kind, open: [Piece], close: [Piece], owner: Lang
 
 // A string or a comment can end at its own closer, and anything can end at an embed's.
 fn Rules.stop_at_closers(edit self) {
+  claim if (old self).is_complete() { @is_complete() }
+
   var embed_closers = ByteSet.new()
   for region in @regions {
     if region.kind == :embed and region.close is some(close) {

@@ -16,7 +16,9 @@ type Scanner {
 
 // Returns the spans of a line and its line break, and leaves the stack ready for the next line.
 pub fn scan_line(rules: Rules, line: [u8], edit stack: Stack) -> List<Span> {
+  proved require rules.is_complete()
   claim covers(result, line.size)
+  claim if (old stack).fits(rules) { stack.fits(rules) }
   claim terminates
 
   var scanner = Scanner { rules, text: without_break(line) }
@@ -24,6 +26,7 @@ pub fn scan_line(rules: Rules, line: [u8], edit stack: Stack) -> List<Span> {
 
   while not stack.is_over_limit and scanner.find_line_ending(stack) is some(ending) {
     invariant identical(scanner.rules, rules)
+    invariant if (old stack).fits(rules) { stack.fits(rules) }
     decreases stack.frames.size
 
     stack.close(rules, ending.index)
@@ -52,13 +55,17 @@ table delimiter_label(kind: Kind) -> Label {
 }
 
 fn Scanner.scan(edit self, edit stack: Stack) {
+  proved require @rules.is_complete()
   require @painter.end == 0
   claim @text == old @text and @painter.end <= @text.size
   claim identical(@rules, old @rules)
+  claim if (old stack).fits(@rules) { stack.fits(@rules) }
 
   var at = 0
   while at < @text.size and not stack.is_over_limit {
     invariant @text == old @text and @painter.end <= at <= @text.size
+    invariant identical(@rules, old @rules)
+    invariant if (old stack).fits(@rules) { stack.fits(@rules) }
     decreases @text.size - at
 
     @read_delimiter(at, edit stack)
@@ -87,7 +94,9 @@ fn Scanner.paint_up_to(edit self, end: Size, stack: Stack) {
 // If a closer, an escape or an opener is at `at`, acts on the first of those, and paints to its
 // end.
 fn Scanner.read_delimiter(edit self, at: Size, edit stack: Stack) {
+  proved require @rules.is_complete()
   require @painter.end <= at < @text.size
+  claim if (old stack).fits(@rules) { stack.fits(@rules) }
   claim @text == old @text and @painter.end <= @text.size
 
   if @find_closer(at, stack, is_escaped: false) is some(ending) {
@@ -163,6 +172,7 @@ fn Scanner.find_opener(self, at: Size, stack: Stack) -> (Size, Match)? {
 
 // An embed's delimiters belong to the language around it.
 fn Scanner.open(edit self, position: Size, found: Match, edit stack: Stack) {
+  proved require @rules.is_complete()
   require @painter.end <= found.end
 
   region = @rules.region(position)

@@ -64,6 +64,9 @@ pub fn Stack.mode(self, rules: Rules) -> read Mode {
 }
 
 pub fn Stack.open(edit self, rules: Rules, take frame: Frame) {
+  proved require frame.region < rules.regions.size and frame.language < rules.languages.size
+  claim if (old self).fits(rules) { @fits(rules) }
+
   markers = marker_bytes(@frames) + frame.marker.size
   if @frames.size >= rules.limits.max_depth or markers > rules.limits.max_marker_bytes {
     @is_over_limit = true
@@ -75,6 +78,9 @@ pub fn Stack.open(edit self, rules: Rules, take frame: Frame) {
 // Counts one more comment inside the innermost frame.
 pub fn Stack.nest(edit self) {
   require @frames.size > 0
+  claim every rules: Rules {
+    if (old self).fits(rules) { @fits(rules) }
+  }
 
   // No page is long enough to fill the count, but a forged checkpoint could.
   edit frame = @frames[@frames.size - 1]
@@ -154,6 +160,7 @@ pub fn Stack.find_ending(
 // Ends the frame at `index`, and all that are inside it.
 pub fn Stack.close(edit self, rules: Rules, index: Size) {
   proved require @may_end(rules, index)
+  claim if (old self).fits(rules) { @fits(rules) }
 
   @frames.truncate(index)
 }
@@ -162,6 +169,7 @@ pub fn Stack.close(edit self, rules: Rules, index: Size) {
 pub fn Stack.close_one_level(edit self, rules: Rules, index: Size) {
   require index < @frames.size
   proved require @may_end(rules, index)
+  claim if (old self).fits(rules) { @fits(rules) }
 
   if @frames[index].nesting > 0 { @frames[index].nesting -= 1 } else { @close(rules, index) }
 }
