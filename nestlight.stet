@@ -94,9 +94,28 @@ export fn Highlighter.push(edit self, chunk: [u8]) -> List<Line> {
   claim every line in result { spans.covers(line.spans, line.size) }
   claim terminates
 
+  // Each line is colored as resuming at it would, however its bytes were cut into chunks.
+  spec text = old @unfinished_line + chunk
+
+  claim @unfinished_line.size <= text.size
+    and @unfinished_line == text[text.size - @unfinished_line.size..]
+  claim replay(@rules, old @stack, result, text[..text.size - @unfinished_line.size]) == @stack
+
   var lines = List<Line>(), at = 0
+  spec var cut = 0
   while chunk[at..].find('\n') is some(offset) {
+    invariant identical(@rules, old @rules)
+    invariant cut == lines.sum(line => line.size)
+    invariant 0 <= cut and cut + @unfinished_line.size == old @unfinished_line.size + at
+    invariant @unfinished_line == text[cut..old @unfinished_line.size + at]
+    invariant replay(@rules, old @stack, lines, text[..cut]) == @stack
+
     end = at + offset + 1
+    spec earlier = lines
+    spec before = @stack
+    spec next = old @unfinished_line.size + end
+
+    prove text[cut..next] == @unfinished_line + chunk[at..end]
     if @unfinished_line.is_empty() {
       lines.push(color_line(@rules, chunk[at..end], edit @stack))
     } else {
@@ -105,7 +124,13 @@ export fn Highlighter.push(edit self, chunk: [u8]) -> List<Line> {
       @unfinished_line.clear()
     }
 
+    prove lines[..lines.size - 1] == earlier and lines[lines.size - 1].size == next - cut
+    prove text[..next][..cut] == text[..cut] and text[..next][cut..] == text[cut..next]
+    prove recolor(@rules, lines[lines.size - 1].checkpoint, text[cut..next])
+      == (before, lines[lines.size - 1].spans, @stack)
+
     at = end
+    spec cut = next
   }
 
   @unfinished_line.extend(chunk[at..])
@@ -115,6 +140,7 @@ export fn Highlighter.push(edit self, chunk: [u8]) -> List<Line> {
 // Ends the page, and returns its last line, which is empty if the page ends with a line break.
 export fn Highlighter.finish(take self) -> Line {
   claim result.size == old @unfinished_line.size and spans.covers(result.spans, result.size)
+  claim replay(old @rules, old @stack, [result], old @unfinished_line) is not none
   claim terminates
 
   color_line(@rules, @unfinished_line, edit @stack)
@@ -124,17 +150,31 @@ fn color_line(rules: Rules, line: [u8], edit stack: Stack) -> Line {
   proved require rules.is_complete() and stack.fits(rules)
 
   // The line's checkpoint and bytes are enough to get its spans again, and the next line's state.
-  claim recolor(rules, result.checkpoint, line) == (result.spans, stack)
+  claim recolor(rules, result.checkpoint, line) == (old stack, result.spans, stack)
 
   start = checkpoint.save(rules, stack)
   Line { checkpoint: start, size: line.size, spans: scan_line(rules, line, edit stack) }
 }
 
-// What a highlighter that resumes makes of its first line. Only claims call this.
-fn recolor(rules: Rules, from: Checkpoint, line: [u8]) -> (List<Span>, Stack)? {
+// Colors a line from its checkpoint alone, and returns the states before and after it too. Only
+// claims call this.
+fn recolor(rules: Rules, from: Checkpoint, line: [u8]) -> (Stack, List<Span>, Stack)? {
   proved require rules.is_complete()
 
-  var stack = checkpoint.load(rules, from) catch _ { return none }
+  before = checkpoint.load(rules, from) catch _ { return none }
+  var stack = copy before
   labeled = scan_line(rules, line, edit stack)
-  (labeled, stack)
+  (before, labeled, stack)
+}
+
+// Returns the state after the lines, if they divide up `text`, and each one's checkpoint holds the
+// state that the one before it left, and gives its spans.
+spec fn replay(rules: Rules, start: Stack, lines: [Line], text: [u8]) -> Stack? {
+  last = lines.last() else return if text.is_empty() { start } else { none }
+  if last.size > min(text.size, Size.max_items()) or not rules.is_complete() { return none }
+
+  cut = text.size - last.size
+  (before, labeled, after) = try recolor(rules, last.checkpoint, text[cut..])
+  follows = replay(rules, start, lines[..lines.size - 1], text[..cut]) == before
+  if follows and labeled == last.spans { after } else { none }
 }
