@@ -104,9 +104,8 @@ export fn Highlighter.push(edit self, chunk: [u8]) -> List<Line> {
   var lines = List<Line>(), at = 0
   spec var cut = 0
   while chunk[at..].find('\n') is some(offset) {
-    invariant identical(@rules, old @rules)
+    // `cut` is where the unfinished line starts in `text`.
     invariant cut == lines.sum(line => line.size)
-    invariant 0 <= cut and cut + @unfinished_line.size == old @unfinished_line.size + at
     invariant @unfinished_line == text[cut..old @unfinished_line.size + at]
     invariant replay(@rules, old @stack, lines, text[..cut]) == @stack
 

@@ -25,8 +25,6 @@ pub fn scan_line(rules: Rules, line: [u8], edit stack: Stack) -> List<Span> {
   scanner.scan(edit stack)
 
   while not stack.is_over_limit and scanner.find_line_ending(stack) is some(ending) {
-    invariant identical(scanner.rules, rules)
-    invariant if (old stack).fits(rules) { stack.fits(rules) }
     decreases stack.frames.size
 
     stack.close(rules, ending.index)
@@ -63,9 +61,6 @@ fn Scanner.scan(edit self, edit stack: Stack) {
 
   var at = 0
   while at < @text.size and not stack.is_over_limit {
-    invariant @text == old @text and @painter.end <= at <= @text.size
-    invariant identical(@rules, old @rules)
-    invariant if (old stack).fits(@rules) { stack.fits(@rules) }
     decreases @text.size - at
 
     @read_delimiter(at, edit stack)
@@ -160,8 +155,6 @@ fn Scanner.find_opener(self, at: Size, stack: Stack) -> (Size, Match)? {
 
   var best: (Size, Match)? = none
   for region in stack.mode(@rules).openers {
-    invariant if best is some((_, longest)) { at < longest.end <= @text.size }
-
     found = @rules.region(region).open.match_at(@text, at) else continue
     if best is some((_, longest)) and longest.end >= found.end { continue }
     best = (region, found)

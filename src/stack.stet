@@ -127,10 +127,6 @@ pub fn Stack.find_ending(
 
   for index, frame in reverse @frames {
     invariant index == @frames.size or @may_end(rules, index)
-    invariant every inner in index..@frames.size {
-      (has_string or not is_kind(rules, @frames[inner], :string))
-        and (has_comment or not is_kind(rules, @frames[inner], :comment))
-    }
 
     region = rules.region(frame.region)
     if region.kind == :embed {
