@@ -12,3 +12,19 @@
 4. The colors don't depend on where I cut the page into chunks.
 5. A comment or a block ends at its own closing marker, and not at an inner comment's or one with another author's marker.
 6. No page, however odd, crashes or hangs my server, or makes the checkpoints large.
+
+## Other rules
+- A line ends with LF or CR LF, and comes out once that arrives, so the highlighter holds one unfinished line. A lone CR is ordinary text.
+- A page doesn't have to be UTF-8. Bytes outside ASCII count as letters.
+- A delimiter is within one line, so a tag whose attributes go on to the next line isn't an opener.
+- The delimiter that starts first wins. At one position, a closer comes before an escape and an escape before an opener. The innermost closer wins, and the longest opener.
+- Delimiters are found even inside a word, unless they have a `word_edge`.
+- A string or a comment starts right after its opener, even a heredoc.
+- An escape hides its string's closer, but not that of a language which ends inside strings.
+- For an embed that ends with its line, the line break is a closing marker, so a string can hold it open.
+- An embed's delimiters are labeled with the language around it.
+- Whatever is still open at the end of the page just runs to the end.
+- Languages' names ignore ASCII case. An author's marker has to be repeated exactly, even in a language that ignores case.
+- A number is a word that begins with a digit, with at most one fraction. A sign isn't part of it, even in an exponent.
+- `nests` has no effect on a comment that has no closer.
+- A checkpoint has a checksum and no signature. One that's forged to fit the grammar is accepted, and can only give wrong colors.
