@@ -59,9 +59,12 @@ pub type Highlighter {
   unfinished_line: List<u8> = [],
 }
   claim @rules.is_complete() and @stack.fits(@rules)
+  claim every method except [finish] { identical(@rules, old @rules) }
 
 // Starts at the top of a page that's in the named language.
 export fn Highlighter.new(grammar: Grammar, language: Str) -> Highlighter fails UnknownLanguage {
+  claim if succeeds { identical(result.rules, grammar.rules) }
+
   position = grammar.rules.find_language(language) else fail UnknownLanguage { name: language }
   Highlighter { rules: grammar.rules, stack: Stack.new(position) }
 }
@@ -69,6 +72,7 @@ export fn Highlighter.new(grammar: Grammar, language: Str) -> Highlighter fails 
 // Starts at the line that the checkpoint came with. Push the page from that line's first byte.
 export fn Highlighter.resume(grammar: Grammar, from: Checkpoint) -> Highlighter
     fails BadCheckpoint {
+  claim if succeeds { identical(result.rules, grammar.rules) }
   claim if checkpoint.load(grammar.rules, from) returns saved {
     succeeds and result.stack == saved and result.unfinished_line.is_empty()
   } else {
