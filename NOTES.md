@@ -15,7 +15,7 @@
 
 ## Other rules
 - A line ends with LF or CR LF, and comes out once that arrives, so the highlighter holds one unfinished line. A lone CR is ordinary text.
-- A page doesn't have to be UTF-8. Bytes outside ASCII count as letters.
+- A page doesn't have to be UTF-8. Bytes outside ASCII count as letters, and one that's part of no character counts as a character by itself.
 - A delimiter is within one line, so a tag whose attributes go on to the next line isn't an opener.
 - The delimiter that starts first wins. At one position, a closer comes before an escape and an escape before an opener. The innermost closer wins, and the longest opener.
 - Delimiters are found even inside a word, unless they have a `word_edge`.

@@ -88,7 +88,7 @@ fn Delimiter.add(edit self, piece: Piece, shape: Piece) fails Problem {
       @needs_text = at_least > 0
     }
     :through(text, _) => {
-      @first_bytes.add_all(ByteSet.of_bytes_where(byte => not continues_char(byte)))
+      @first_bytes.add_all(ByteSet.of_bytes_where(_ => true))
       @needs_text = not text.is_empty()
     }
     :same_marker | :line_start | :line_end | :word_edge => {}
@@ -114,8 +114,17 @@ fn one_line(text: Str) -> List<u8> fails Problem {
   copy text.bytes
 }
 
-// Whether the byte is one of those after the first in a UTF-8 character.
-pub fn continues_char(byte: u8) -> Bool { byte is 0x80..=0xBF }
+// Whether the byte at `at` is one of those after the first in a UTF-8 character.
+fn is_inside_char(line: [u8], at: Size) -> Bool {
+  require at < line.size
+
+  if line[at] is not 0x80..=0xBF { return false }
+  for back in 1..4 {
+    if line.decode_char(at - back) is some((_, size)) and size > back { return true }
+  }
+
+  false
+}
 
 // Adds the bytes at which a match can begin, other than at the start of a line.
 pub fn Delimiter.add_starts_to(self, edit starts: ByteSet) {
@@ -128,7 +137,7 @@ pub fn Delimiter.match_at(self, line: [u8], start: Size, open_marker: [u8] = [])
   require start < line.size
   claim if result is some(found) { start < found.end <= line.size }
 
-  if not @first_bytes.has(line[start]) { return none }
+  if not @first_bytes.has(line[start]) or is_inside_char(line, start) { return none }
 
   var at = start, marker = line[..0], language_name = line[..0]
   for step in @steps {

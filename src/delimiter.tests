@@ -67,3 +67,7 @@ test "a piece is refused where it has no meaning" {
 test "a delimiter never begins inside a character" {
   expect Delimiter.opener([:through("=", "")], false, 1).match_at("é=", 1) is none
 }
+
+test "a delimiter can begin at a byte that's part of no character" {
+  expect Delimiter.opener([:through("=", "")], false, 1).match_at(['a', 0xA9, '='], 1)?.end == 3
+}

@@ -1,7 +1,7 @@
 // Labels one line. It finds the delimiters first, and then the words between them, so no word can
 // hide a delimiter.
 
-import ./delimiter { Match, continues_char }
+import ./delimiter { Match }
 import ./rules { Kind, Rules }
 import ./spans { Label, Painter, Span, covers }
 import ./stack { Ending, Frame, Stack }
@@ -209,8 +209,13 @@ fn Scanner.escape(edit self, after: Size, edit stack: Stack) {
   } else if @find_closer(after, stack, is_escaped: true) is some(ending) {
     @close(ending, edit stack)
   } else {
-    var end = after + 1
-    while end < @text.size and continues_char(@text[end]) { end += 1 }
-    @painter.paint(end, :escape, stack.language())
+    @painter.paint(char_end(@text, after), :escape, stack.language())
   }
+}
+
+// A byte that isn't part of a UTF-8 character counts as a character.
+fn char_end(text: [u8], at: Size) -> Size {
+  require at < text.size
+
+  at + if text.decode_char(at) is some((_, size)) { size } else { 1 }
 }

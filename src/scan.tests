@@ -17,6 +17,13 @@ test "a string hides keywords, comments and its escaped quote" {
     == `lua.keyword(if)lua.string("if--)lua.escape(\"\é)lua.string(")lua.number(1)`
 }
 
+test "an escape protects one character, and not the stray bytes after it" {
+  // In Windows-1252, 0x85 is an ellipsis.
+  var stack = Stack.new(1)
+  spans = scan_line(Rules.new(languages, Limits {}), ['"', '\\', 'n', 0x85, '"'], edit stack)
+  expect spans.map(span => (span.end, span.label)) == [(1, :string), (3, :escape), (5, :string)]
+}
+
 test "a one-line string or comment ends before the line break" {
   br = each("\n", "\r\n")
   expect colored("lua", "\"a{br}if") == "lua.string(\"a)lua.text({br})lua.keyword(if)"

@@ -52,9 +52,9 @@ pub fn colors(languages: [Language], limits: Limits, page: [u8]) -> List<Color> 
 fn Plain.language(self) -> Size { @open.last()?.language else 0 }
 fn Plain.fill(edit self, end: Size, label: Label) { @colors.grow_to(end, (label, @language())) }
 
+// A byte that isn't part of a UTF-8 character counts as a character.
 fn Plain.char_end(self) -> Size {
-  (_, size) = @line.decode_char(@colors.size) else panic("the tests' pages are UTF-8")
-  @colors.size + size
+  @colors.size + if @line.decode_char(@colors.size) is some((_, size)) { size } else { 1 }
 }
 
 fn Plain.background(self) -> Label {

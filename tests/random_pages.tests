@@ -9,10 +9,10 @@ import ./plain { Color }
 
 // Checks that each line is covered, that the colors are the plain version's, and that neither
 // chunks nor resuming change anything.
-fn check(languages: [Language], limits: Limits, page: Str, edit rng: Rng) {
+fn check(languages: [Language], limits: Limits, page: [u8], edit rng: Rng) {
   grammar = Grammar.new(languages, limits)
   lines = in_chunks(Highlighter.new(grammar, languages[0].name), page, edit rng)
-  expect lines.size == page.count("\n") + 1
+  expect lines.size == page.count(byte => byte == '\n') + 1
 
   var colors = List<Color>()
   for number, line in lines {
@@ -22,7 +22,7 @@ fn check(languages: [Language], limits: Limits, page: Str, edit rng: Rng) {
 
     for span in line.spans {
       expect offset + span.start == colors.size and span.start < span.end
-      expect page.bytes[offset + span.start..offset + span.end].utf8() is not none
+      expect not is_inside_char(page, offset + span.end)
       colors.grow_to(offset + span.end, (span.label, span.language))
     }
 
@@ -30,6 +30,12 @@ fn check(languages: [Language], limits: Limits, page: Str, edit rng: Rng) {
   }
 
   expect colors == plain.colors(languages, limits, page)
+}
+
+fn is_inside_char(page: [u8], at: Size) -> Bool {
+  [1, 2, 3].any(
+    back => back <= at and page.decode_char(at - back) is some((_, size)) and size > back
+  )
 }
 
 fn in_chunks(take highlighter: Highlighter, page: [u8], edit rng: Rng) -> List<Line> {
@@ -43,6 +49,31 @@ fn pick(edit rng: Rng, choices: [Str]) -> Text { copy choices[rng.below(choices.
 
 fn random_page(edit rng: Rng, parts: [Str]) -> Text {
   List.filled_by(rng.below(80), _ => pick(edit rng, parts)).join("")
+}
+
+// Stray and cut-off parts of characters, an overlong quote, a surrogate, and bytes that UTF-8 never
+// has.
+const bad_parts: List<List<u8>> = [
+  [0x80],
+  [0xA9],
+  [0xC3],
+  [0xE2, 0x82],
+  [0xF0, 0x9F, 0x98],
+  [0xC0, 0xA2],
+  [0xED, 0xA0, 0x80],
+  [0xFF],
+  [0],
+]
+
+// Puts bad parts anywhere in the page, even inside a delimiter or a character.
+fn damaged(edit rng: Rng, page: [u8]) -> List<u8> {
+  var bytes = List<u8>()
+  for byte in page {
+    bytes.push(byte)
+    if rng.chance(0.1) { bytes.extend(bad_parts[rng.below(bad_parts.size)]) }
+  }
+
+  bytes
 }
 
 const sample_parts = [
@@ -176,5 +207,19 @@ test "random descriptions agree with the plain version" (seed: u64) {
   tight = Limits { max_depth: rng.below(6), max_marker_bytes: rng.below(4), max_run: rng.below(4) }
   for limits in [Limits {}, Limits {}, Limits {}, tight] {
     check(languages, limits, random_page(edit rng, small_parts), edit rng)
+  }
+}
+
+test "pages that aren't UTF-8 agree with the plain version" (seed: u64) {
+  var rng = random.new(seed)
+  languages = names.map(name => random_language(edit rng, name))
+  for _ in 0..4 {
+    check(languages, Limits {}, damaged(edit rng, random_page(edit rng, small_parts)), edit rng)
+    check(
+      samples.languages,
+      Limits {},
+      damaged(edit rng, random_page(edit rng, sample_parts)),
+      edit rng,
+    )
   }
 }
