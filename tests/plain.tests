@@ -196,7 +196,7 @@ fn Plain.find(self, pieces: [Piece], owner: Size, marker: [u8]) -> Found? {
 fn Plain.piece_size(self, piece: Piece, at: Size, ignores_case: Bool, marker: [u8]) -> Size? {
   rest = @line[at..]
   match piece {
-    :text(text) => if fold(rest, ignores_case).starts_with(fold(text, ignores_case)) {
+    :text(text) => if fold(rest.first_items(text.size), ignores_case) == fold(text, ignores_case) {
       return text.size
     }
     :run(chars, least) | :marker(chars, least) | :language_name(chars, least) => {
@@ -205,9 +205,10 @@ fn Plain.piece_size(self, piece: Piece, at: Size, ignores_case: Bool, marker: [u
     }
     :same_marker => if rest.starts_with(marker) { return marker.size }
     :through(text, not_past) => {
-      size = try fold(rest, ignores_case).find_bytes(fold(text, ignores_case))
+      near = rest.first_items(@limits.max_run + text.size)
+      size = try fold(near, ignores_case).find_bytes(fold(text, ignores_case))
       is_blocked = rest[..size].any(byte => not_past.bytes.has(byte))
-      if size <= @limits.max_run and not is_blocked { return size + text.size }
+      if not is_blocked { return size + text.size }
     }
     :line_start => if at == 0 { return 0 }
     :line_end => if rest.is_empty() { return 0 }

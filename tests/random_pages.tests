@@ -8,7 +8,7 @@ import /src/samples
 import ./plain { Color }
 
 // Checks that each line is covered, that the colors are the plain version's, and that neither
-// chunks nor resuming change anything.
+// chunks nor resuming change anything. On a page of over 100 lines, it resumes at about 10 of them.
 fn check(languages: [Language], limits: Limits, page: [u8], edit rng: Rng) {
   grammar = Grammar.new(languages, limits)
   lines = in_chunks(Highlighter.new(grammar, languages[0].name), page, edit rng)
@@ -17,8 +17,10 @@ fn check(languages: [Language], limits: Limits, page: [u8], edit rng: Rng) {
   var colors = List<Color>()
   for number, line in lines {
     offset = colors.size
-    resumed = Highlighter.resume(grammar, line.checkpoint)
-    expect in_chunks(resumed, page[offset..], edit rng) == lines[number..]
+    if lines.size <= 100 or rng.below(lines.size) < 10 {
+      resumed = Highlighter.resume(grammar, line.checkpoint)
+      expect in_chunks(resumed, page[offset..], edit rng) == lines[number..]
+    }
 
     for span in line.spans {
       expect offset + span.start == colors.size and span.start < span.end
@@ -40,7 +42,8 @@ fn is_inside_char(page: [u8], at: Size) -> Bool {
 
 fn in_chunks(take highlighter: Highlighter, page: [u8], edit rng: Rng) -> List<Line> {
   var lines = List<Line>()
-  for chunk in page.chunks(rng.between(1, 40)) { lines.append(highlighter.push(chunk)) }
+  size = rng.between(1, if rng.chance(0.5) { 40 } else { page.size + 1 })
+  for chunk in page.chunks(size) { lines.append(highlighter.push(chunk)) }
   lines.push(highlighter.finish())
   lines
 }
@@ -49,6 +52,18 @@ fn pick(edit rng: Rng, choices: [Str]) -> Text { copy choices[rng.below(choices.
 
 fn random_page(edit rng: Rng, parts: [Str]) -> Text {
   List.filled_by(rng.below(80), _ => pick(edit rng, parts)).join("")
+}
+
+// A random page in which some parts are repeated hundreds of times. That makes long lines, long
+// runs, deep nesting and many lines, in whatever happens to be open.
+fn long_page(edit rng: Rng, parts: [Str]) -> Text {
+  var page = ""
+  for _ in 0..4 {
+    page.add(random_page(edit rng, parts))
+    page.add((pick(edit rng, parts) + pick(edit rng, ["", " "])).repeat(rng.below(1200)))
+  }
+
+  page + random_page(edit rng, parts)
 }
 
 // Stray and cut-off parts of characters, an overlong quote, a surrogate, and bytes that UTF-8 never
@@ -222,4 +237,35 @@ test "pages that aren't UTF-8 agree with the plain version" (seed: u64) {
       edit rng,
     )
   }
+}
+
+test "long pages agree with the plain version" (seed: u64) {
+  set_time_limit(120s)
+  var rng = random.new(seed)
+  languages = names.map(name => random_language(edit rng, name))
+  check(languages, Limits {}, damaged(edit rng, long_page(edit rng, small_parts)), edit rng)
+  check(samples.languages, Limits {}, long_page(edit rng, sample_parts), edit rng)
+}
+
+// Each of these goes past what 16 bits can count.
+test "a long stay in a string, a comment or a block agrees with the plain version" {
+  set_time_limit(120s)
+  (opener, closer) = each(
+    ("<lua>[=[", "]]</lua>\n]=]"),
+    ("<lua>'", "</lua>\n'"),
+    ("<js>/*/*", "*/</js>\n*/"),
+    ("<js>\"", "\\</js>\n"),
+    ("~~~~lua\n", "\n~~~\nif\n~~~~\n"),
+  )
+
+  var rng = random.new(0)
+  stay = each("a", "\n").repeat(70_000)
+  check(samples.languages, Limits {}, "{opener}{stay}{closer}if</lua></js>if", edit rng)
+}
+
+test "a comment that's nested 70,000 deep agrees with the plain version" {
+  set_time_limit(120s)
+  var rng = random.new(0)
+  page = "<js>" + "/* ".repeat(70_000) + "\n" + "*/ ".repeat(69_999) + "let\n*/let"
+  check(samples.languages, Limits {}, page, edit rng)
 }
