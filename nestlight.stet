@@ -64,6 +64,7 @@ pub type Highlighter {
 // Starts at the top of a page that's in the named language.
 export fn Highlighter.new(grammar: Grammar, language: Str) -> Highlighter fails UnknownLanguage {
   claim if succeeds { identical(result.rules, grammar.rules) }
+  claim never panics
 
   position = grammar.rules.find_language(language) else fail UnknownLanguage { name: language }
   Highlighter { rules: grammar.rules, stack: Stack.new(position) }
@@ -79,12 +80,16 @@ export fn Highlighter.resume(grammar: Grammar, from: Checkpoint) -> Highlighter
     fails
   }
 
+  claim never panics
+  claim terminates
+
   Highlighter { rules: grammar.rules, stack: checkpoint.load(grammar.rules, from) }
 }
 
 // Returns the checkpoint of the line that hasn't come out yet.
 export fn Highlighter.checkpoint(self) -> Checkpoint {
   claim checkpoint.load(@rules, result) == @stack
+  claim never panics
 
   checkpoint.save(@rules, @stack)
 }
@@ -96,6 +101,7 @@ export fn Highlighter.push(edit self, chunk: [u8]) -> List<Line> {
   claim result.sum(line => line.size) + @unfinished_line.size
     == old @unfinished_line.size + chunk.size
   claim every line in result { spans.covers(line.spans, line.size) }
+  claim never panics
   claim terminates
 
   // Each line is colored as resuming at it would, however its bytes were cut into chunks.
@@ -144,6 +150,7 @@ export fn Highlighter.push(edit self, chunk: [u8]) -> List<Line> {
 export fn Highlighter.finish(take self) -> Line {
   claim result.size == old @unfinished_line.size and spans.covers(result.spans, result.size)
   claim replay(old @rules, old @stack, [result], old @unfinished_line) is not none
+  claim never panics
   claim terminates
 
   color_line(@rules, @unfinished_line, edit @stack)

@@ -60,8 +60,18 @@ spec fn Rules.names_only(self, count: Int) -> Bool {
     and (every region in @regions { region.language < count })
 }
 
-// Whether every language that the tables name has been added.
-pub spec fn Rules.is_complete(self) -> Bool { @names_only(@languages.size) }
+// Whether each region that can open in the mode has been added.
+pub spec fn Rules.has_openers(self, mode: Mode) -> Bool {
+  every position in mode.openers { position < @regions.size }
+}
+
+spec fn Rules.has_all_openers(self) -> Bool {
+  (every syntax in @languages { @has_openers(syntax.mode) })
+    and (every region in @regions { @has_openers(region.mode) })
+}
+
+// Whether every language and region that the tables name has been added.
+pub spec fn Rules.is_complete(self) -> Bool { @names_only(@languages.size) and @has_all_openers() }
 
 pub fn Rules.new(languages: [Language], limits: Limits) -> Rules fails BadDescription {
   // What `Stack.may_end` reads is what the descriptions say.
@@ -85,6 +95,7 @@ pub fn Rules.new(languages: [Language], limits: Limits) -> Rules fails BadDescri
 
   for position, language in languages {
     invariant rules.languages.size == position and rules.names_only(languages.size)
+    invariant rules.has_all_openers()
 
     rules.add_language(language) catch problem {
       fail BadDescription { language: language.name, problem }
@@ -98,10 +109,14 @@ pub fn Rules.new(languages: [Language], limits: Limits) -> Rules fails BadDescri
 pub fn Rules.find_language(self, name: [u8]) -> Size? { @positions.get(name.lower_ascii()) }
 
 pub fn Rules.language(self, position: Size) -> read Syntax {
+  proved require position < @languages.size
+
   @languages.get(position) else panic("a language's position comes from these rules")
 }
 
 pub fn Rules.region(self, position: Size) -> read Region {
+  proved require position < @regions.size
+
   @regions.get(position) else panic("a region's position comes from these rules")
 }
 
@@ -109,6 +124,8 @@ fn Rules.add_language(edit self, language: Language) fails Problem {
   claim every count: Int {
     if (old self).names_only(count) and old @languages.size < count { @names_only(count) }
   }
+
+  claim if succeeds and (old self).has_all_openers() { @has_all_openers() }
 
   var mode = Mode {}
   for rule in language.comments { @add_region(@comment(rule, language), edit mode) }

@@ -16,9 +16,10 @@ type Scanner {
 
 // Returns the spans of a line and its line break, and leaves the stack ready for the next line.
 pub fn scan_line(rules: Rules, line: [u8], edit stack: Stack) -> List<Span> {
-  proved require rules.is_complete()
+  proved require rules.is_complete() and stack.fits(rules)
   claim covers(result, line.size)
-  claim if (old stack).fits(rules) { stack.fits(rules) }
+  claim stack.fits(rules)
+  claim never panics
   claim terminates
 
   var scanner = Scanner { rules, text: without_break(line) }
@@ -42,6 +43,8 @@ fn without_break(line: [u8]) -> [u8] {
 
 // The label of text that has no meaning of its own.
 fn plain_label(rules: Rules, stack: Stack) -> Label {
+  proved require stack.fits(rules)
+
   if stack.is_over_limit { return :over_limit }
   if stack.literal(rules) is some(region) { delimiter_label(region.kind) } else { :text }
 }
@@ -53,11 +56,11 @@ table delimiter_label(kind: Kind) -> Label {
 }
 
 fn Scanner.scan(edit self, edit stack: Stack) {
-  proved require @rules.is_complete()
+  proved require @rules.is_complete() and stack.fits(@rules)
   require @painter.end == 0
   claim @text == old @text and @painter.end <= @text.size
   claim identical(@rules, old @rules)
-  claim if (old stack).fits(@rules) { stack.fits(@rules) }
+  claim stack.fits(@rules)
 
   var at = 0
   while at < @text.size and not stack.is_over_limit {
@@ -75,6 +78,7 @@ fn Scanner.scan(edit self, edit stack: Stack) {
 
 // Paints the text before a delimiter, which has none in it.
 fn Scanner.paint_up_to(edit self, end: Size, stack: Stack) {
+  proved require stack.fits(@rules)
   require @painter.end <= end <= @text.size
   claim @painter.end == end
 
@@ -89,9 +93,9 @@ fn Scanner.paint_up_to(edit self, end: Size, stack: Stack) {
 // If a closer, an escape or an opener is at `at`, acts on the first of those, and paints to its
 // end.
 fn Scanner.read_delimiter(edit self, at: Size, edit stack: Stack) {
-  proved require @rules.is_complete()
+  proved require @rules.is_complete() and stack.fits(@rules)
   require @painter.end <= at < @text.size
-  claim if (old stack).fits(@rules) { stack.fits(@rules) }
+  claim stack.fits(@rules)
   claim @text == old @text and @painter.end <= @text.size
 
   if @find_closer(at, stack, is_escaped: false) is some(ending) {
@@ -110,6 +114,7 @@ fn Scanner.read_delimiter(edit self, at: Size, edit stack: Stack) {
 }
 
 fn Scanner.find_closer(self, at: Size, stack: Stack, is_escaped: Bool) -> Ending? {
+  proved require stack.fits(@rules)
   require at < @text.size
   claim if result is some(ending) {
     stack.may_end(@rules, ending.index) and at < ending.end <= @text.size
@@ -122,6 +127,7 @@ fn Scanner.find_closer(self, at: Size, stack: Stack, is_escaped: Bool) -> Ending
 
 // For a region that ends with its line, the line break is a closer like any other.
 fn Scanner.find_line_ending(self, stack: Stack) -> Ending? {
+  proved require stack.fits(@rules)
   claim if result is some(ending) { stack.may_end(@rules, ending.index) }
 
   stack.find_ending(@rules, @is_break_escaped, (_, region) => {
@@ -130,6 +136,7 @@ fn Scanner.find_line_ending(self, stack: Stack) -> Ending? {
 }
 
 fn Scanner.find_escape(self, at: Size, stack: Stack) -> Size? {
+  proved require stack.fits(@rules)
   require at < @text.size
 
   escape = try (try stack.literal(@rules)).escape
@@ -137,6 +144,7 @@ fn Scanner.find_escape(self, at: Size, stack: Stack) -> Size? {
 }
 
 fn Scanner.find_inner_comment(self, at: Size, stack: Stack) -> Size? {
+  proved require stack.fits(@rules)
   require at < @text.size
 
   frame = try stack.frames.last()
@@ -150,8 +158,11 @@ fn Scanner.find_inner_comment(self, at: Size, stack: Stack) -> Size? {
 // Returns the region whose opener is longest, and its match.
 fn Scanner.find_opener(self, at: Size, stack: Stack) -> (Size, Match)? {
   from self
+  proved require @rules.is_complete() and stack.fits(@rules)
   require at < @text.size
-  claim if result is some((_, found)) { at < found.end <= @text.size }
+  claim if result is some((position, found)) {
+    position < @rules.regions.size and at < found.end <= @text.size
+  }
 
   var best: (Size, Match)? = none
   for region in stack.mode(@rules).openers {
@@ -165,7 +176,7 @@ fn Scanner.find_opener(self, at: Size, stack: Stack) -> (Size, Match)? {
 
 // An embed's delimiters belong to the language around it.
 fn Scanner.open(edit self, position: Size, found: Match, edit stack: Stack) {
-  proved require @rules.is_complete()
+  proved require @rules.is_complete() and position < @rules.regions.size
   require @painter.end <= found.end
 
   region = @rules.region(position)
@@ -189,7 +200,7 @@ fn Scanner.open(edit self, position: Size, found: Match, edit stack: Stack) {
 
 fn Scanner.close(edit self, ending: Ending, edit stack: Stack) {
   require ending.index < stack.frames.size and @painter.end <= ending.end
-  proved require stack.may_end(@rules, ending.index)
+  proved require stack.fits(@rules) and stack.may_end(@rules, ending.index)
 
   kind = @rules.region(stack.frames[ending.index].region).kind
   stack.close_one_level(@rules, ending.index)
@@ -199,6 +210,7 @@ fn Scanner.close(edit self, ending: Ending, edit stack: Stack) {
 // `after` is where the escape ends. It hides the string's own closer, but not an embed's, since the
 // language around that knows nothing of escapes.
 fn Scanner.escape(edit self, after: Size, edit stack: Stack) {
+  proved require stack.fits(@rules)
   require @painter.end <= after <= @text.size
   claim after <= @painter.end <= @text.size
 

@@ -52,6 +52,7 @@ pub fn Stack.language(self) -> Size {
 // Returns the string or the comment that the text is in, or none if it's code.
 pub fn Stack.literal(self, rules: Rules) -> read Region? {
   from rules
+  proved require @fits(rules)
 
   region = rules.region((try @frames.last()).region)
   if region.kind == :embed { none } else { region }
@@ -59,6 +60,7 @@ pub fn Stack.literal(self, rules: Rules) -> read Region? {
 
 pub fn Stack.mode(self, rules: Rules) -> read Mode {
   from rules
+  proved require @fits(rules)
 
   if @literal(rules) is some(region) { region.mode } else { rules.language(@language()).mode }
 }
@@ -120,6 +122,7 @@ pub fn Stack.find_ending(
   is_escaped: Bool,
   end_of: pure fn(Frame, Region) -> Size?,
 ) -> Ending? {
+  proved require @fits(rules)
   claim if result is some(ending) { @may_end(rules, ending.index) }
 
   // Whether each of these is open inside the frame that's being looked at.
