@@ -59,6 +59,7 @@ pub type Highlighter {
   unfinished_line: List<u8> = [],
 }
   claim @rules.is_complete() and @stack.fits(@rules)
+  claim has_no_break(@unfinished_line)
   claim every method except [finish] { identical(@rules, old @rules) }
 
 // Starts at the top of a page that's in the named language.
@@ -104,7 +105,8 @@ export fn Highlighter.push(edit self, chunk: [u8]) -> List<Line> {
   claim never panics
   claim terminates
 
-  // Each line is colored as resuming at it would, however its bytes were cut into chunks.
+  // The lines end at the line breaks, and each is colored as resuming at it would, however its
+  // bytes were cut into chunks.
   spec text = old @unfinished_line + chunk
 
   claim @unfinished_line.size <= text.size
@@ -117,6 +119,7 @@ export fn Highlighter.push(edit self, chunk: [u8]) -> List<Line> {
     // `cut` is where the unfinished line starts in `text`.
     invariant cut == lines.sum(line => line.size)
     invariant @unfinished_line == text[cut..old @unfinished_line.size + at]
+    invariant has_no_break(@unfinished_line)
     invariant replay(@rules, old @stack, lines, text[..cut]) == @stack
 
     end = at + offset + 1
@@ -135,8 +138,8 @@ export fn Highlighter.push(edit self, chunk: [u8]) -> List<Line> {
 
     prove lines[..lines.size - 1] == earlier and lines[lines.size - 1].size == next - cut
     prove text[..next][..cut] == text[..cut] and text[..next][cut..] == text[cut..next]
-    prove recolor(@rules, lines[lines.size - 1].checkpoint, text[cut..next])
-      == (before, lines[lines.size - 1].spans, @stack)
+    prove is_whole_line(text[cut..next])
+    prove replay_line(@rules, before, lines[lines.size - 1], text[cut..next]) == @stack
 
     at = end
     spec cut = next
@@ -149,7 +152,7 @@ export fn Highlighter.push(edit self, chunk: [u8]) -> List<Line> {
 // Ends the page, and returns its last line, which is empty if the page ends with a line break.
 export fn Highlighter.finish(take self) -> Line {
   claim result.size == old @unfinished_line.size and spans.covers(result.spans, result.size)
-  claim replay(old @rules, old @stack, [result], old @unfinished_line) is not none
+  claim replay_line(old @rules, old @stack, result, old @unfinished_line) is not none
   claim never panics
   claim terminates
 
@@ -160,7 +163,7 @@ fn color_line(rules: Rules, line: [u8], edit stack: Stack) -> Line {
   proved require rules.is_complete() and stack.fits(rules)
 
   // The line's checkpoint and bytes are enough to get its spans again, and the next line's state.
-  claim recolor(rules, result.checkpoint, line) == (old stack, result.spans, stack)
+  claim replay_line(rules, old stack, result, line) == stack
 
   start = checkpoint.save(rules, stack)
   Line { checkpoint: start, size: line.size, spans: scan_line(rules, line, edit stack) }
@@ -177,14 +180,32 @@ fn recolor(rules: Rules, from: Checkpoint, line: [u8]) -> (Stack, List<Span>, St
   (before, labeled, stack)
 }
 
-// Returns the state after the lines, if they divide up `text`, and each one's checkpoint holds the
-// state that the one before it left, and gives its spans.
+// Returns the state after a line, if its checkpoint is the one for `start`, and gives its spans.
+spec fn replay_line(rules: Rules, start: Stack, line: Line, text: [u8]) -> Stack? {
+  if line.size != text.size or text.size > Size.max_items() or not rules.is_complete() {
+    return none
+  }
+
+  (before, labeled, after) = try recolor(rules, line.checkpoint, text)
+  is_saved = before == start and line.checkpoint == checkpoint.save(rules, before)
+  if is_saved and labeled == line.spans { after } else { none }
+}
+
+// Returns the state after the lines, if they divide up `text` at its line breaks, and each one
+// starts in the state that the one before it left.
 spec fn replay(rules: Rules, start: Stack, lines: [Line], text: [u8]) -> Stack? {
   last = lines.last() else return if text.is_empty() { start } else { none }
-  if last.size > min(text.size, Size.max_items()) or not rules.is_complete() { return none }
-
   cut = text.size - last.size
-  (before, labeled, after) = try recolor(rules, last.checkpoint, text[cut..])
-  follows = replay(rules, start, lines[..lines.size - 1], text[..cut]) == before
-  if follows and labeled == last.spans { after } else { none }
+  if cut < 0 or not is_whole_line(text[cut..]) { return none }
+
+  before = try replay(rules, start, lines[..lines.size - 1], text[..cut])
+  replay_line(rules, before, last, text[cut..])
+}
+
+spec fn has_no_break(text: [u8]) -> Bool {
+  every byte in text { byte != '\n' }
+}
+
+spec fn is_whole_line(text: [u8]) -> Bool {
+  text.last() == '\n' and has_no_break(text[..text.size - 1])
 }
