@@ -5,6 +5,8 @@ pub module
 // A page is written by a stranger, so each index and sum has to be proved.
 must only panic explicitly
 
+part src/whole_pages
+
 import ./src/checkpoint
 import ./src/description
 import ./src/rules { Rules }
@@ -65,6 +67,12 @@ pub type Highlighter {
 // Starts at the top of a page that's in the named language.
 export fn Highlighter.new(grammar: Grammar, language: Str) -> Highlighter fails UnknownLanguage {
   claim if succeeds { identical(result.rules, grammar.rules) }
+  claim if grammar.rules.find_language(language) is some(position) {
+    succeeds and result.stack == Stack.new(position) and result.unfinished_line.is_empty()
+  } else {
+    fails
+  }
+
   claim never panics
 
   position = grammar.rules.find_language(language) else fail UnknownLanguage { name: language }

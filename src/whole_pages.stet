@@ -1,0 +1,234 @@
+// Rules 2 and 4 of NOTES.md, proved of whole pages. These functions make the calls that a host
+// would, and only claims use them.
+
+part of nestlight
+
+// The lines of a page are the same wherever it's cut into chunks.
+fn cuts_change_nothing(
+  grammar: Grammar,
+  language: Str,
+  chunks: [List<u8>],
+  recut: [List<u8>],
+) -> Bool {
+  proved require joined(chunks) == joined(recut)
+  claim if succeeds { result }
+
+  top = Highlighter.new(grammar, language)
+  lines = all_lines(top, chunks)
+  again = all_lines(top, recut)
+  proof page_has_one_coloring(grammar.rules, top.stack, lines, again, joined(chunks))
+  lines == again
+}
+
+// Resuming at any line of a page gives the lines that starting from the top does. The text from
+// that line on may have been edited: `rest` is what it is now, and `edited` is the whole new page.
+fn resuming_changes_nothing(
+  grammar: Grammar,
+  language: Str,
+  page: [List<u8>],
+  number: Size,
+  rest: [List<u8>],
+  edited: [List<u8>],
+) -> ProofOnly<Bool> {
+  claim never fails BadCheckpoint
+  claim if succeeds { result }
+
+  top = Highlighter.new(grammar, language)
+  lines = all_lines(top, page)
+  line = lines.get(number) else return proof_only(true)
+  proof page_splits(grammar.rules, top.stack, lines, joined(page), number)
+
+  middle = Highlighter.resume(grammar, line.checkpoint)
+  resumed = all_lines(middle, rest)
+  from_top = all_lines(top, edited)
+
+  spec above = joined(page)[..size_of(lines[..number])]
+  proof page_joins(
+    grammar.rules,
+    top.stack,
+    lines[..number],
+    above,
+    middle.stack,
+    resumed,
+    joined(rest),
+  )
+  proof if joined(edited) == above + joined(rest) {
+    page_has_one_coloring(
+      grammar.rules,
+      top.stack,
+      from_top,
+      lines[..number] + resumed,
+      joined(edited),
+    )
+  }
+
+  proof_only(if joined(edited) == above + joined(rest) { from_top == lines[..number] + resumed })
+}
+
+fn all_lines(start: Highlighter, chunks: [List<u8>]) -> List<Line> {
+  proved require start.unfinished_line.is_empty()
+  claim is_page(start.rules, start.stack, result, joined(chunks))
+
+  var highlighter = copy start, lines = List<Line>()
+  spec var done: [u8] = []
+  for count, chunk in chunks {
+    invariant identical(highlighter.rules, start.rules)
+    invariant joined(chunks[..count]) == done + highlighter.unfinished_line
+    invariant replay(highlighter.rules, start.stack, lines, done) == highlighter.stack
+
+    spec before = highlighter.stack
+    spec text = highlighter.unfinished_line + chunk
+    fresh = highlighter.push(chunk)
+    spec whole = text[..text.size - highlighter.unfinished_line.size]
+    prove text == whole + highlighter.unfinished_line
+    proof replay_joins(highlighter.rules, start.stack, lines, done, before, fresh, whole)
+
+    lines.append(fresh)
+    spec done = done + whole
+  }
+
+  spec before = highlighter.stack
+  spec rest = highlighter.unfinished_line[..]
+  last = highlighter.finish()
+  prove is_page(start.rules, before, [last], rest)
+  proof page_joins(start.rules, start.stack, lines, done, before, [last], rest)
+  lines.push(last)
+  lines
+}
+
+spec fn joined(chunks: [List<u8>]) -> [u8] {
+  last = chunks.last() else return []
+  joined(chunks[..chunks.size - 1]) + last
+}
+
+// Whether these are all the lines of `text`, of which only the last has no line break.
+spec fn is_page(rules: Rules, start: Stack, lines: [Line], text: [u8]) -> Bool {
+  last = lines.last() else return false
+  cut = text.size - last.size
+  cut >= 0
+    and has_no_break(text[cut..])
+    and replay(rules, start, lines[..lines.size - 1], text[..cut]) is some(before)
+    and replay_line(rules, before, last, text[cut..]) is not none
+}
+
+spec fn size_of(lines: [Line]) -> Int { lines.sum(line => line.size) }
+
+proof fn replay_ends_at_break(rules: Rules, start: Stack, lines: [Line], text: [u8]) {
+  require replay(rules, start, lines, text) is not none
+  claim if lines.is_empty() { text.is_empty() } else { text.last() == '\n' }
+  claim size_of(lines) == text.size
+}
+
+proof fn replay_joins(
+  rules: Rules,
+  start: Stack,
+  above: [Line],
+  head: [u8],
+  middle: Stack,
+  below: [Line],
+  tail: [u8],
+) {
+  require replay(rules, start, above, head) == middle
+  require replay(rules, middle, below, tail) is not none
+  decreases below.size
+  claim replay(rules, start, above + below, head + tail) == replay(rules, middle, below, tail)
+
+  if below.last() is some(last) {
+    cut = tail.size - last.size
+    replay_joins(rules, start, above, head, middle, below[..below.size - 1], tail[..cut])
+    prove (above + below)[..above.size + below.size - 1] == above + below[..below.size - 1]
+    prove (head + tail)[..head.size + cut] == head + tail[..cut]
+    prove (head + tail)[head.size + cut..] == tail[cut..]
+  }
+}
+
+proof fn page_joins(
+  rules: Rules,
+  start: Stack,
+  above: [Line],
+  head: [u8],
+  middle: Stack,
+  below: [Line],
+  tail: [u8],
+) {
+  require replay(rules, start, above, head) == middle and is_page(rules, middle, below, tail)
+  claim is_page(rules, start, above + below, head + tail)
+
+  cut = tail.size - below[below.size - 1].size
+  replay_joins(rules, start, above, head, middle, below[..below.size - 1], tail[..cut])
+  prove (above + below)[..above.size + below.size - 1] == above + below[..below.size - 1]
+  prove (head + tail)[..head.size + cut] == head + tail[..cut]
+  prove (head + tail)[head.size + cut..] == tail[cut..]
+}
+
+// Whether the checkpoint of the line at `number` holds the state that the lines above it leave.
+spec fn resumes_at(rules: Rules, start: Stack, lines: [Line], text: [u8], number: Int) -> Bool {
+  0 <= number < lines.size
+    and 0 <= size_of(lines[..number]) <= text.size
+    and checkpoint.load(rules, lines[number].checkpoint) returns saved
+    and replay(rules, start, lines[..number], text[..size_of(lines[..number])]) == saved
+}
+
+proof fn replay_splits(rules: Rules, start: Stack, lines: [Line], text: [u8], number: Int) {
+  require replay(rules, start, lines, text) is not none and 0 <= number < lines.size
+  decreases lines.size
+  claim resumes_at(rules, start, lines, text, number)
+
+  last = lines.size - 1
+  cut = text.size - lines[last].size
+  replay_ends_at_break(rules, start, lines[..last], text[..cut])
+  if number < last {
+    replay_splits(rules, start, lines[..last], text[..cut], number)
+    prove lines[..last][..number] == lines[..number]
+    prove text[..cut][..size_of(lines[..number])] == text[..size_of(lines[..number])]
+  }
+}
+
+proof fn page_splits(rules: Rules, start: Stack, lines: [Line], text: [u8], number: Int) {
+  require is_page(rules, start, lines, text) and 0 <= number < lines.size
+  claim resumes_at(rules, start, lines, text, number)
+
+  last = lines.size - 1
+  cut = text.size - lines[last].size
+  replay_ends_at_break(rules, start, lines[..last], text[..cut])
+  if number < last {
+    replay_splits(rules, start, lines[..last], text[..cut], number)
+    prove lines[..last][..number] == lines[..number]
+    prove text[..cut][..size_of(lines[..number])] == text[..size_of(lines[..number])]
+  }
+}
+
+proof fn replay_has_one_coloring(rules: Rules, start: Stack, a: [Line], b: [Line], text: [u8]) {
+  require replay(rules, start, a, text) is not none and replay(rules, start, b, text) is not none
+  decreases a.size
+  claim a == b
+
+  replay_ends_at_break(rules, start, a, text)
+  replay_ends_at_break(rules, start, b, text)
+  if a.last() is some(x) and b.last() is some(y) {
+    cut = text.size - x.size
+    other = text.size - y.size
+    replay_ends_at_break(rules, start, a[..a.size - 1], text[..cut])
+    replay_ends_at_break(rules, start, b[..b.size - 1], text[..other])
+    prove cut == 0 or text[cut - 1] == '\n'
+    prove other == 0 or text[other - 1] == '\n'
+    prove cut == other
+    replay_has_one_coloring(rules, start, a[..a.size - 1], b[..b.size - 1], text[..cut])
+    prove x == y
+  }
+}
+
+proof fn page_has_one_coloring(rules: Rules, start: Stack, a: [Line], b: [Line], text: [u8]) {
+  require is_page(rules, start, a, text) and is_page(rules, start, b, text)
+  claim a == b
+
+  cut = text.size - a[a.size - 1].size
+  other = text.size - b[b.size - 1].size
+  replay_ends_at_break(rules, start, a[..a.size - 1], text[..cut])
+  replay_ends_at_break(rules, start, b[..b.size - 1], text[..other])
+  prove cut == 0 or text[cut - 1] == '\n'
+  prove other == 0 or text[other - 1] == '\n'
+  prove cut == other
+  replay_has_one_coloring(rules, start, a[..a.size - 1], b[..b.size - 1], text[..cut])
+  prove a[a.size - 1] == b[b.size - 1]
+}
