@@ -25,12 +25,20 @@ pub fn ByteSet.of_ascii(chars: Str) -> ByteSet fails Problem {
 pub fn ByteSet.add(edit self, byte: u8) { @members[byte] = true }
 
 pub fn ByteSet.add_all(edit self, other: ByteSet) {
+  claim every byte: u8 { @has(byte) == ((old self).has(byte) or other.has(byte)) }
+
   for byte in 0..256 {
     if other.members[byte] { @members[byte] = true }
   }
 }
 
 pub fn ByteSet.has(self, byte: u8) -> Bool { @members[byte] }
+
+pub spec fn ByteSet.has_all(self, other: ByteSet) -> Bool {
+  every byte: u8 {
+    if other.has(byte) { @has(byte) }
+  }
+}
 
 // Returns where the run of this set's bytes that begins at `start` ends.
 pub fn ByteSet.run_end(self, text: [u8], start: Size) -> Size {

@@ -126,8 +126,22 @@ fn is_inside_char(line: [u8], at: Size) -> Bool {
   false
 }
 
-// Adds the bytes at which a match can begin, other than at the start of a line.
+// Whether a match can begin at the byte, other than at the start of a line.
+pub spec fn Delimiter.can_start_at(self, byte: u8) -> Bool {
+  @steps.first() is not some(:line_start) and @first_bytes.has(byte)
+}
+
+pub spec fn Delimiter.starts_in(self, starts: ByteSet) -> Bool {
+  every byte: u8 {
+    if @can_start_at(byte) { starts.has(byte) }
+  }
+}
+
 pub fn Delimiter.add_starts_to(self, edit starts: ByteSet) {
+  claim every byte: u8 {
+    starts.has(byte) == ((old starts).has(byte) or @can_start_at(byte))
+  }
+
   if @steps.first() is not some(:line_start) { starts.add_all(@first_bytes) }
 }
 
@@ -136,6 +150,7 @@ pub fn Delimiter.match_at(self, line: [u8], start: Size, open_marker: [u8] = [])
   from line
   require start < line.size
   claim if result is some(found) { start < found.end <= line.size }
+  claim if result is not none and start > 0 { @can_start_at(line[start]) }
 
   if not @first_bytes.has(line[start]) or is_inside_char(line, start) { return none }
 

@@ -60,18 +60,46 @@ spec fn Rules.names_only(self, count: Int) -> Bool {
     and (every region in @regions { region.language < count })
 }
 
-// Whether each region that can open in the mode has been added.
+// Whether each region that can open in the mode has been added, and the mode stops at its opener.
 pub spec fn Rules.has_openers(self, mode: Mode) -> Bool {
-  every position in mode.openers { position < @regions.size }
+  every position in mode.openers {
+    position < @regions.size and @regions[position].open.starts_in(mode.stops)
+  }
+}
+
+// Whether the region stops at its own escape, and at an inner comment. Only a comment has those.
+spec fn Region.stops_inside(self) -> Bool {
+  (if @escape is some(escape) { escape.starts_in(@mode.stops) })
+    and (if @nests { @kind == :comment and @open.starts_in(@mode.stops) })
+}
+
+spec fn Region.closes_in(self, stops: ByteSet) -> Bool {
+  if @close is some(close) { close.starts_in(stops) }
+}
+
+spec fn Rules.embeds_close_in(self, stops: ByteSet) -> Bool {
+  every region in @regions {
+    if region.kind == :embed { region.closes_in(stops) }
+  }
+}
+
+spec fn Rules.has_all_closers(self) -> Bool {
+  (every syntax in @languages { @embeds_close_in(syntax.mode.stops) })
+    and (every region in @regions {
+      @embeds_close_in(region.mode.stops) and region.closes_in(region.mode.stops)
+    })
 }
 
 spec fn Rules.has_all_openers(self) -> Bool {
   (every syntax in @languages { @has_openers(syntax.mode) })
-    and (every region in @regions { @has_openers(region.mode) })
+    and (every region in @regions { @has_openers(region.mode) and region.stops_inside() })
 }
 
-// Whether every language and region that the tables name has been added.
-pub spec fn Rules.is_complete(self) -> Bool { @names_only(@languages.size) and @has_all_openers() }
+// Whether every language and region that the tables name has been added, and each mode stops
+// wherever a delimiter could begin.
+pub spec fn Rules.is_complete(self) -> Bool {
+  @names_only(@languages.size) and @has_all_openers() and @has_all_closers()
+}
 
 pub fn Rules.new(languages: [Language], limits: Limits) -> Rules fails BadDescription {
   // What `Stack.may_end` reads is what the descriptions say.
@@ -204,18 +232,30 @@ fn Rules.new_region(self, kind: Kind, open: [Piece], close: [Piece], owner: Lang
 
 // A string or a comment can end at its own closer, and anything can end at an embed's.
 fn Rules.stop_at_closers(edit self) {
-  claim if (old self).is_complete() { @is_complete() }
+  proved require @names_only(@languages.size) and @has_all_openers()
+  claim @is_complete()
 
-  var embed_closers = ByteSet.new()
-  for region in @regions {
-    if region.kind == :embed and region.close is some(close) {
-      close.add_starts_to(edit embed_closers)
-    }
-  }
-
+  embed_closers = @embed_closers()
   for edit syntax in @languages { syntax.mode.stops.add_all(embed_closers) }
-  for edit region in @regions {
-    region.mode.stops.add_all(embed_closers)
-    if region.close is some(close) { close.add_starts_to(edit region.mode.stops) }
+  for edit region in @regions { region.stop_at_closers(embed_closers) }
+}
+
+fn Rules.embed_closers(self) -> ByteSet {
+  claim @embeds_close_in(result)
+
+  var starts = ByteSet.new()
+  for region in @regions {
+    if region.kind == :embed and region.close is some(close) { close.add_starts_to(edit starts) }
   }
+
+  starts
+}
+
+fn Region.stop_at_closers(edit self, embed_closers: ByteSet) {
+  claim self == Region { ..old self, mode: Mode { ..old @mode, stops: @mode.stops } }
+  claim @mode.stops.has_all(old @mode.stops) and @mode.stops.has_all(embed_closers)
+  claim @closes_in(@mode.stops)
+
+  @mode.stops.add_all(embed_closers)
+  if @close is some(close) { close.add_starts_to(edit @mode.stops) }
 }
