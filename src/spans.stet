@@ -28,9 +28,40 @@ pub spec fn covers(spans: [Span], size: Int) -> Bool {
     and (every i in 1..spans.size { spans[i - 1].end == spans[i].start })
 }
 
+// A byte's label and language, with keywords, numbers and punctuation counted as text.
+pub spec data Color { label: Label, language: Int }
+
+spec fn color_of(label: Label, language: Int) -> Color {
+  Color { label: if label is :keyword | :number | :punctuation { :text } else { label }, language }
+}
+
+// Returns the color of each byte that the spans cover.
+pub spec fn colors_of(spans: [Span]) -> [Color] {
+  last = spans.last() else return []
+  filled(colors_of(spans[..spans.size - 1]), last.end, color_of(last.label, last.language))
+}
+
+// Adds `color` until there are `size` colors.
+pub spec fn filled(colors: [Color], size: Int, color: Color) -> [Color] {
+  decreases size - colors.size
+  claim result.size == max(size, colors.size)
+
+  if size <= colors.size { colors } else { filled(colors, size - 1, color) + [color] }
+}
+
+pub proof fn filling_adds_up(colors: [Color], first: Int, size: Int, color: Color) {
+  about filled(filled(colors, first, color), size, color)
+
+  require first <= size
+
+  claim filled(filled(colors, first, color), size, color) == filled(colors, size, color)
+}
+
 // Labels a line from left to right. `end` is how far it has got.
 pub type Painter { spans: List<Span> = [], pub readonly end: Size = 0 }
-  claim covers(@spans, @end)
+  claim covers(@spans, @end) and colors_of(@spans).size == @end
+
+pub spec fn Painter.colors(self) -> [Color] { colors_of(@spans) }
 
 pub fn Painter.new() -> Painter { Painter {} }
 
@@ -38,6 +69,7 @@ pub fn Painter.new() -> Painter { Painter {} }
 pub fn Painter.paint(edit self, end: Size, label: Label, language: Size) {
   require end >= @end
   claim @end == end
+  claim @colors() == filled((old self).colors(), end, color_of(label, language))
 
   if end == @end { return }
   if @spans.last() is some(last) and last.label == label and last.language == language {
@@ -50,7 +82,7 @@ pub fn Painter.paint(edit self, end: Size, label: Label, language: Size) {
 }
 
 pub fn Painter.finish(take self) -> List<Span> {
-  claim covers(result, old @end)
+  claim covers(result, old @end) and colors_of(result) == (old self).colors()
 
   @spans
 }

@@ -2,7 +2,7 @@
 
 import ./byte_set { ByteSet }
 import ./description { Language, Problem }
-import ./spans { Label, Painter }
+import ./spans { Color, Label, Painter, filled }
 
 // Whether the byte is part of a word in every language. Counting all bytes outside ASCII keeps a
 // span from ending inside a character.
@@ -57,9 +57,14 @@ fn Vocabulary.is_keyword(self, word: [u8]) -> Bool {
 pub fn Vocabulary.paint(self, code: [u8], language: Size, edit painter: Painter) {
   require painter.end <= code.size
   claim painter.end == code.size
+  claim painter.colors()
+    == filled((old painter).colors(), code.size, Color { label: :text, language })
 
   var at = painter.end
   while at < code.size {
+    invariant painter.colors()
+      == filled((old painter).colors(), painter.end, Color { label: :text, language })
+
     (end, label) = @token(code, at)
 
     // Most tokens are plain text, so each run of them is painted at once.
@@ -78,6 +83,7 @@ pub fn Vocabulary.paint(self, code: [u8], language: Size, edit painter: Painter)
 fn Vocabulary.token(self, code: [u8], at: Size) -> (Size, Label) {
   require at < code.size
   claim at < result.0 <= code.size
+  claim result.1 is :text | :keyword | :number | :punctuation
 
   first = code[at]
   if not @word_bytes.has(first) {
