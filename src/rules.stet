@@ -102,7 +102,7 @@ pub spec fn Rules.is_complete(self) -> Bool {
 }
 
 pub fn Rules.new(languages: [Language], limits: Limits) -> Rules fails BadDescription {
-  // What `Stack.may_end` reads is what the descriptions say.
+  // What `stack.may_end` reads is what the descriptions say.
   claim if succeeds {
     result.languages.size == languages.size and every i in 0..languages.size {
       result.languages[i].ends_inside_strings == languages[i].ends_inside_strings

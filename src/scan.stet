@@ -4,7 +4,7 @@
 import ./delimiter { Match }
 import ./rules { Kind, Rules }
 import ./spans { Label, Painter, Span, covers }
-import ./stack { Ending, Frame, Stack }
+import ./stack { Ending, Frame, Stack, may_end }
 
 // `text` is the line without its line break.
 type Scanner {
@@ -117,7 +117,7 @@ fn Scanner.find_closer(self, at: Size, stack: Stack, is_escaped: Bool) -> Ending
   proved require stack.fits(@rules)
   require at < @text.size
   claim if result is some(ending) {
-    stack.may_end(@rules, ending.index) and at < ending.end <= @text.size
+    may_end(@rules, stack.frames, ending.index) and at < ending.end <= @text.size
   }
 
   stack.find_ending(@rules, is_escaped, (frame, region) => {
@@ -128,7 +128,7 @@ fn Scanner.find_closer(self, at: Size, stack: Stack, is_escaped: Bool) -> Ending
 // For a region that ends with its line, the line break is a closer like any other.
 fn Scanner.find_line_ending(self, stack: Stack) -> Ending? {
   proved require stack.fits(@rules)
-  claim if result is some(ending) { stack.may_end(@rules, ending.index) }
+  claim if result is some(ending) { may_end(@rules, stack.frames, ending.index) }
 
   stack.find_ending(@rules, @is_break_escaped, (_, region) => {
     if region.ends_with_line { @text.size } else { none }
@@ -200,7 +200,7 @@ fn Scanner.open(edit self, position: Size, found: Match, edit stack: Stack) {
 
 fn Scanner.close(edit self, ending: Ending, edit stack: Stack) {
   require ending.index < stack.frames.size and @painter.end <= ending.end
-  proved require stack.fits(@rules) and stack.may_end(@rules, ending.index)
+  proved require stack.fits(@rules) and may_end(@rules, stack.frames, ending.index)
 
   kind = @rules.region(stack.frames[ending.index].region).kind
   stack.close_one_level(@rules, ending.index)

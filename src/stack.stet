@@ -93,12 +93,12 @@ pub fn Stack.nest(edit self) {
   }
 }
 
-spec fn is_kind(rules: Rules, frame: Frame, kind: Kind) -> Bool {
+pub spec fn is_kind(rules: Rules, frame: Frame, kind: Kind) -> Bool {
   rules.regions.get(frame.region) is some(region) and region.kind == kind
 }
 
 // Whether the language of the frame `outer` lets itself be ended from inside the frame `inner`.
-spec fn allows(rules: Rules, outer: Frame, inner: Frame) -> Bool {
+pub spec fn allows(rules: Rules, outer: Frame, inner: Frame) -> Bool {
   syntax = rules.languages.get(outer.language) else return false
   (syntax.ends_inside_strings or not is_kind(rules, inner, :string))
     and (syntax.ends_inside_comments or not is_kind(rules, inner, :comment))
@@ -106,12 +106,23 @@ spec fn allows(rules: Rules, outer: Frame, inner: Frame) -> Bool {
 
 // Whether ending the frames from `index` on ends no language inside a string or a comment, unless
 // that language's description says so.
-pub spec fn Stack.may_end(self, rules: Rules, index: Int) -> Bool {
-  0 <= index < @frames.size and every outer in index..@frames.size {
-    every inner in outer + 1..@frames.size {
-      if is_kind(rules, @frames[outer], :embed) { allows(rules, @frames[outer], @frames[inner]) }
+pub spec fn may_end(rules: Rules, frames: [Frame], index: Int) -> Bool {
+  0 <= index < frames.size and every outer in index..frames.size {
+    every inner in outer + 1..frames.size {
+      if is_kind(rules, frames[outer], :embed) { allows(rules, frames[outer], frames[inner]) }
     }
   }
+}
+
+// Whether the frame at `index` would end if its closer came next.
+pub spec fn is_exposed(rules: Rules, frames: [Frame], index: Int, is_escaped: Bool) -> Bool {
+  frame = frames.get(index) else return false
+  region = rules.regions.get(frame.region) else return false
+  if region.kind != :embed { return index == frames.size - 1 and not is_escaped }
+
+  may_end(rules, frames, index)
+    and (region.closes_inner
+      or every inner in index + 1..frames.size { not is_kind(rules, frames[inner], :embed) })
 }
 
 // Returns the innermost frame that can end here, and for which `end_of` finds an end. After an
@@ -123,13 +134,34 @@ pub fn Stack.find_ending(
   end_of: pure fn(Frame, Region) -> Size?,
 ) -> Ending? {
   proved require @fits(rules)
-  claim if result is some(ending) { @may_end(rules, ending.index) }
+  claim if result is some(ending) { may_end(rules, @frames, ending.index) }
+  claim if result is some(Ending { index, end }) {
+    is_exposed(rules, @frames, index, is_escaped)
+      and end_of(@frames[index], rules.regions[@frames[index].region]) == end
+  }
+
+  claim every index, frame in @frames {
+    if index > (result?.index else -1) and is_exposed(rules, @frames, index, is_escaped) {
+      end_of(frame, rules.regions[frame.region]) is none
+    }
+  }
 
   // Whether each of these is open inside the frame that's being looked at.
   var has_string = false, has_comment = false, has_embed = false
 
   for index, frame in reverse @frames {
-    invariant index == @frames.size or @may_end(rules, index)
+    invariant index == @frames.size or may_end(rules, @frames, index)
+    invariant has_string
+      == any inner in index..@frames.size { is_kind(rules, @frames[inner], :string) }
+    invariant has_comment
+      == any inner in index..@frames.size { is_kind(rules, @frames[inner], :comment) }
+    invariant has_embed
+      == any inner in index..@frames.size { is_kind(rules, @frames[inner], :embed) }
+    invariant every inner in index..@frames.size {
+      if is_exposed(rules, @frames, inner, is_escaped) {
+        end_of(@frames[inner], rules.regions[@frames[inner].region]) is none
+      }
+    }
 
     region = rules.region(frame.region)
     if region.kind == :embed {
@@ -158,7 +190,7 @@ pub fn Stack.find_ending(
 
 // Ends the frame at `index`, and all that are inside it.
 pub fn Stack.close(edit self, rules: Rules, index: Size) {
-  proved require @may_end(rules, index)
+  proved require may_end(rules, @frames, index)
   claim if (old self).fits(rules) { @fits(rules) }
 
   @frames.truncate(index)
@@ -167,7 +199,7 @@ pub fn Stack.close(edit self, rules: Rules, index: Size) {
 // Acts on a frame's closer, which ends an inner comment if the frame has one.
 pub fn Stack.close_one_level(edit self, rules: Rules, index: Size) {
   require index < @frames.size
-  proved require @may_end(rules, index)
+  proved require may_end(rules, @frames, index)
   claim if (old self).fits(rules) { @fits(rules) }
 
   if @frames[index].nesting > 0 { @frames[index].nesting -= 1 } else { @close(rules, index) }
