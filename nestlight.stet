@@ -9,6 +9,7 @@ part src/whole_pages
 
 import ./src/checkpoint
 import ./src/description
+import ./src/reading { is_reading }
 import ./src/rules { Rules }
 import ./src/scan { scan_line }
 import ./src/spans
@@ -188,7 +189,8 @@ fn recolor(rules: Rules, from: Checkpoint, line: [u8]) -> (Stack, List<Span>, St
   (before, labeled, stack)
 }
 
-// Returns the state after a line, if its checkpoint is the one for `start`, and gives its spans.
+// Returns the state after a line, if its checkpoint is the one for `start` and gives its spans, and
+// those and that state are what src/reading.stet says.
 spec fn replay_line(rules: Rules, start: Stack, line: Line, text: [u8]) -> Stack? {
   if line.size != text.size or text.size > Size.max_items() or not rules.is_complete() {
     return none
@@ -196,7 +198,8 @@ spec fn replay_line(rules: Rules, start: Stack, line: Line, text: [u8]) -> Stack
 
   (before, labeled, after) = try recolor(rules, line.checkpoint, text)
   is_saved = before == start and line.checkpoint == checkpoint.save(rules, before)
-  if is_saved and labeled == line.spans { after } else { none }
+  is_colored = labeled == line.spans and is_reading(rules, start, text, line.spans, after)
+  if is_saved and is_colored { after } else { none }
 }
 
 // Returns the state after the lines, if they divide up `text` at its line breaks, and each one

@@ -2,6 +2,7 @@
 // hide a delimiter.
 
 import ./delimiter { Match }
+import ./reading { Place, is_reading, start_of, text_of }
 import ./rules { Kind, Rules }
 import ./spans { Label, Painter, Span, covers }
 import ./stack { Ending, Frame, Stack, may_end }
@@ -18,6 +19,7 @@ type Scanner {
 pub fn scan_line(rules: Rules, line: [u8], edit stack: Stack) -> List<Span> {
   proved require rules.is_complete() and stack.fits(rules)
   claim covers(result, line.size)
+  claim is_reading(rules, old stack, line, result, stack)
   claim stack.fits(rules)
   claim never panics
   claim terminates
@@ -25,8 +27,12 @@ pub fn scan_line(rules: Rules, line: [u8], edit stack: Stack) -> List<Span> {
   var scanner = Scanner { rules, text: without_break(line) }
   scanner.scan(edit stack)
 
+  spec scanned = scanner.place(stack, scanner.text.size)
   while not stack.is_over_limit and scanner.find_line_ending(stack) is some(ending) {
     decreases stack.frames.size
+    invariant scanner.place(stack, scanner.text.size).read_break(rules, scanner.text)
+      == scanned.read_break(rules, scanner.text)
+    invariant stack.is_over_limit or scanner.painter.end == scanner.text.size
 
     stack.close(rules, ending.index)
     scanner.is_break_escaped = false
@@ -37,6 +43,8 @@ pub fn scan_line(rules: Rules, line: [u8], edit stack: Stack) -> List<Span> {
 }
 
 fn without_break(line: [u8]) -> [u8] {
+  claim result == text_of(line)
+
   if line.last() != '\n' { return line }
   line[..line.size - if line.size > 1 and line[line.size - 2] == '\r' { 2 } else { 1 }]
 }
@@ -55,9 +63,23 @@ table delimiter_label(kind: Kind) -> Label {
   :embed   => :delimiter
 }
 
+// The reading's place when the scan is at `at`. Plain text is painted later, at the next delimiter.
+spec fn Scanner.place(self, stack: Stack, at: Int) -> Place {
+  Place { ..start_of(stack), is_escaped: @is_break_escaped, colors: @painter.colors() }.plain_up_to(
+    @rules, at,
+  )
+}
+
+spec fn Scanner.read_from(self, stack: Stack, at: Int) -> Place {
+  @place(stack, at).read_text(@rules, @text)
+}
+
 fn Scanner.scan(edit self, edit stack: Stack) {
   proved require @rules.is_complete() and stack.fits(@rules)
+  proved require not @is_break_escaped
   require @painter.end == 0
+  claim @place(stack, @text.size) == start_of(old stack).read_text(@rules, @text)
+  claim stack.is_over_limit or @painter.end == @text.size
   claim @text == old @text and @painter.end <= @text.size
   claim identical(@rules, old @rules)
   claim stack.fits(@rules)
@@ -65,13 +87,23 @@ fn Scanner.scan(edit self, edit stack: Stack) {
   var at = 0
   while at < @text.size and not stack.is_over_limit {
     decreases @text.size - at
+    invariant @painter.end <= at <= @text.size and (at == @text.size or not @is_break_escaped)
+    invariant @read_from(stack, at) == start_of(old stack).read_text(@rules, @text)
 
     @read_delimiter(at, edit stack)
     at = max(at + 1, @painter.end)
 
     stops = stack.mode(@rules).stops
-    while at < @text.size and not stops.has(@text[at]) { at += 1 }
+    while at < @text.size and not stops.has(@text[at]) {
+      invariant at == @text.size or not @is_break_escaped
+      invariant @read_from(stack, at) == start_of(old stack).read_text(@rules, @text)
+
+      proof @place(stack, at).passes_byte(@rules, @text, stops)
+      at += 1
+    }
   }
+
+  proof if stack.is_over_limit { @place(stack, at).passes_rest(@rules, @text) }
 
   if not stack.is_over_limit { @paint_up_to(@text.size, stack) }
 }
@@ -81,6 +113,7 @@ fn Scanner.paint_up_to(edit self, end: Size, stack: Stack) {
   proved require stack.fits(@rules)
   require @painter.end <= end <= @text.size
   claim @painter.end == end
+  claim if not stack.is_over_limit { @painter.colors() == (old self).place(stack, end).colors }
 
   language = stack.language()
   if stack.literal(@rules) is some(region) {
@@ -94,31 +127,56 @@ fn Scanner.paint_up_to(edit self, end: Size, stack: Stack) {
 // end.
 fn Scanner.read_delimiter(edit self, at: Size, edit stack: Stack) {
   proved require @rules.is_complete() and stack.fits(@rules)
+  proved require not stack.is_over_limit and not @is_break_escaped
   require @painter.end <= at < @text.size
+  claim @read_from(stack, max(at + 1, @painter.end)) == (old self).read_from(old stack, at)
+  claim if @is_break_escaped { @painter.end == @text.size }
   claim stack.fits(@rules)
   claim @text == old @text and @painter.end <= @text.size
 
+  spec here = @place(stack, at)
+  spec next = here.next(@rules, @text)
+  prove here.at() == at
+  prove here.read_text(@rules, @text) == next.read_text(@rules, @text)
+
   if @find_closer(at, stack, is_escaped: false) is some(ending) {
     @paint_up_to(at, stack)
+    prove @place(stack, at) == here
     @close(ending, edit stack)
+    prove @place(stack, @painter.end) == next
   } else if @find_escape(at, stack) is some(end) {
     @paint_up_to(at, stack)
+    prove @place(stack, at) == here
+    prove next == Place { ..here.labeled(end, :escape), is_escaped: true }
     @escape(end, edit stack)
+    prove @read_from(stack, @painter.end) == next.read_text(@rules, @text)
   } else if @find_inner_comment(at, stack) is some(end) {
     @painter.paint(end, :comment, stack.language())
+    prove @place(stack, end) == here.labeled(end, :comment)
     stack.nest()
+    prove @place(stack, end) == next
   } else if @find_opener(at, stack) is some((region, found)) {
     @paint_up_to(at, stack)
+    prove @place(stack, at) == here
+    prove next == here.after_opener(@rules, region, found)
     @open(region, found, edit stack)
+  } else {
+    prove @place(stack, at + 1) == next
   }
 }
 
+spec fn as_pair(ending: Ending?) -> (Int, Int)? { ((try ending).index, (try ending).end) }
+
 fn Scanner.find_closer(self, at: Size, stack: Stack, is_escaped: Bool) -> Ending? {
   proved require stack.fits(@rules)
+  proved require @painter.end <= at
   require at < @text.size
   claim if result is some(ending) {
     may_end(@rules, stack.frames, ending.index) and at < ending.end <= @text.size
   }
+
+  claim Place { ..@place(stack, at), is_escaped }.closer(@rules, @text, stack.frames.size)
+    == as_pair(result)
 
   stack.find_ending(@rules, is_escaped, (frame, region) => {
     (try (try region.close).match_at(@text, at, frame.marker)).end
@@ -129,6 +187,7 @@ fn Scanner.find_closer(self, at: Size, stack: Stack, is_escaped: Bool) -> Ending
 fn Scanner.find_line_ending(self, stack: Stack) -> Ending? {
   proved require stack.fits(@rules)
   claim if result is some(ending) { may_end(@rules, stack.frames, ending.index) }
+  claim @place(stack, @text.size).closer(@rules, @text, stack.frames.size) == as_pair(result)
 
   stack.find_ending(@rules, @is_break_escaped, (_, region) => {
     if region.ends_with_line { @text.size } else { none }
@@ -139,6 +198,8 @@ fn Scanner.find_escape(self, at: Size, stack: Stack) -> Size? {
   proved require stack.fits(@rules)
   require at < @text.size
 
+  claim if @painter.end <= at { result == @place(stack, at).escape_end(@rules, @text) }
+
   escape = try (try stack.literal(@rules)).escape
   (try escape.match_at(@text, at)).end
 }
@@ -146,6 +207,8 @@ fn Scanner.find_escape(self, at: Size, stack: Stack) -> Size? {
 fn Scanner.find_inner_comment(self, at: Size, stack: Stack) -> Size? {
   proved require stack.fits(@rules)
   require at < @text.size
+
+  claim if @painter.end <= at { result == @place(stack, at).inner_comment(@rules, @text) }
 
   frame = try stack.frames.last()
   region = @rules.region(frame.region)
@@ -164,8 +227,17 @@ fn Scanner.find_opener(self, at: Size, stack: Stack) -> (Size, Match)? {
     position < @rules.regions.size and at < found.end <= @text.size
   }
 
+  claim if @painter.end <= at {
+    result == @place(stack, at).longest(@rules, @text, @place(stack, at).openers(@rules))
+  }
+
   var best: (Size, Match)? = none
-  for region in stack.mode(@rules).openers {
+  openers = stack.mode(@rules).openers
+  for count, region in openers {
+    invariant if @painter.end <= at {
+      best == @place(stack, at).longest(@rules, @text, openers[..count])
+    }
+
     found = @rules.region(region).open.match_at(@text, at) else continue
     if best is some((_, longest)) and longest.end >= found.end { continue }
     best = (region, found)
@@ -177,7 +249,11 @@ fn Scanner.find_opener(self, at: Size, stack: Stack) -> (Size, Match)? {
 // An embed's delimiters belong to the language around it.
 fn Scanner.open(edit self, position: Size, found: Match, edit stack: Stack) {
   proved require @rules.is_complete() and position < @rules.regions.size
-  require @painter.end <= found.end
+  proved require stack.fits(@rules) and not stack.is_over_limit
+  require @painter.end < found.end
+  claim @painter.end == if stack.is_over_limit { old @painter.end } else { found.end }
+  claim @place(stack, max(old @painter.end + 1, @painter.end))
+    == (old self).place(old stack, old @painter.end).after_opener(@rules, position, found)
 
   region = @rules.region(position)
   outer = stack.language()
@@ -201,6 +277,10 @@ fn Scanner.open(edit self, position: Size, found: Match, edit stack: Stack) {
 fn Scanner.close(edit self, ending: Ending, edit stack: Stack) {
   require ending.index < stack.frames.size and @painter.end <= ending.end
   proved require stack.fits(@rules) and may_end(@rules, stack.frames, ending.index)
+  proved require not @is_break_escaped
+  claim @painter.end == ending.end
+  claim @place(stack, ending.end)
+    == (old self).place(old stack, old @painter.end).after_closer(@rules, ending.index, ending.end)
 
   kind = @rules.region(stack.frames[ending.index].region).kind
   stack.close_one_level(@rules, ending.index)
@@ -212,7 +292,17 @@ fn Scanner.close(edit self, ending: Ending, edit stack: Stack) {
 fn Scanner.escape(edit self, after: Size, edit stack: Stack) {
   proved require stack.fits(@rules)
   require @painter.end <= after <= @text.size
+  proved require not stack.is_over_limit and not @is_break_escaped
   claim after <= @painter.end <= @text.size
+  claim if @is_break_escaped { @painter.end == @text.size }
+
+  spec escaped = Place {
+    ..(old self).place(old stack, old @painter.end).labeled(after, :escape),
+    is_escaped: true,
+  }
+
+  claim @place(stack, @painter.end)
+    == if after == @text.size { escaped } else { escaped.next(@rules, @text) }
 
   @painter.paint(after, :escape, stack.language())
 
