@@ -9,7 +9,7 @@ part src/whole_pages
 
 import ./src/checkpoint
 import ./src/description
-import ./src/reading { is_reading }
+import ./src/reading { is_reading, keeps_safe_frames }
 import ./src/rules { Rules }
 import ./src/scan { scan_line }
 import ./src/spans
@@ -190,7 +190,7 @@ fn recolor(rules: Rules, from: Checkpoint, line: [u8]) -> (Stack, List<Span>, St
 }
 
 // Returns the state after a line, if its checkpoint is the one for `start` and gives its spans, and
-// those and that state are what src/reading.stet says.
+// those and that state are what src/reading.stet and src/endings.stet say.
 spec fn replay_line(rules: Rules, start: Stack, line: Line, text: [u8]) -> Stack? {
   if line.size != text.size or text.size > Size.max_items() or not rules.is_complete() {
     return none
@@ -199,7 +199,11 @@ spec fn replay_line(rules: Rules, start: Stack, line: Line, text: [u8]) -> Stack
   (before, labeled, after) = try recolor(rules, line.checkpoint, text)
   is_saved = before == start and line.checkpoint == checkpoint.save(rules, before)
   is_colored = labeled == line.spans and is_reading(rules, start, text, line.spans, after)
-  if is_saved and is_colored { after } else { none }
+  if is_saved and is_colored and keeps_safe_frames(rules, start, text, after) {
+    after
+  } else {
+    none
+  }
 }
 
 // Returns the state after the lines, if they divide up `text` at its line breaks, and each one

@@ -1,11 +1,13 @@
 // What a line means, said for claims: it's read from left to right, one delimiter or one byte at a
 // time. `scan_line` is proved to agree with this, so it can't open or end anything on its own.
 
+part endings
+
 import ./byte_set { ByteSet }
 import ./delimiter { Delimiter, Match }
 import ./rules { Region, Rules }
 import ./spans { Color, Label, Span, colors_of, filled }
-import ./stack { Frame, Stack, is_exposed }
+import ./stack { Frame, Stack, is_exposed, is_kind }
 
 // How far a line has been read. There's a color for each byte so far.
 pub spec data Place {

@@ -2,7 +2,9 @@
 // hide a delimiter.
 
 import ./delimiter { Match }
-import ./reading { Place, is_reading, start_of, text_of }
+import ./reading {
+  Place, is_reading, keeps_safe_frames, reading_keeps_safe_frames, start_of, text_of,
+}
 import ./rules { Kind, Rules }
 import ./spans { Label, Painter, Span, covers }
 import ./stack { Ending, Frame, Stack, may_end }
@@ -20,6 +22,10 @@ pub fn scan_line(rules: Rules, line: [u8], edit stack: Stack) -> List<Span> {
   proved require rules.is_complete() and stack.fits(rules)
   claim covers(result, line.size)
   claim is_reading(rules, old stack, line, result, stack)
+  claim keeps_safe_frames(rules, old stack, line, stack) by {
+    reading_keeps_safe_frames(rules, old stack, line, result, stack)
+  }
+
   claim stack.fits(rules)
   claim never panics
   claim terminates

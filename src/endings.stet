@@ -1,0 +1,250 @@
+// Rules 3 and 5 of NOTES.md: what can end a language, a string or a comment. They're proved of each
+// step in reading a line, and of the rest of a line from any place in it.
+
+part of reading
+
+// Whether the frame is a language whose description doesn't let it end inside the frame `inner`.
+spec fn is_held_by(rules: Rules, frame: Frame, inner: Frame) -> Bool {
+  syntax = rules.languages.get(frame.language) else return false
+  in_string = is_kind(rules, inner, :string) and not syntax.ends_inside_strings
+  in_comment = is_kind(rules, inner, :comment) and not syntax.ends_inside_comments
+  is_kind(rules, frame, :embed) and (in_string or in_comment)
+}
+
+// Whether the frame's closer, with the marker that its own opener had, is at `at`.
+spec fn has_closer(rules: Rules, frame: Frame, text: [u8], at: Int) -> Bool {
+  close = rules.regions.get(frame.region)?.close else return false
+  0 <= at < text.size <= Size.max_items() and close.match_at(text, at, frame.marker) is not none
+}
+
+// Nothing ends a language from inside a string or a comment, however far inside, unless its
+// description says so.
+pub proof fn held_language_stays(place: Place, rules: Rules, text: [u8], outer: Int, inner: Int) {
+  require place.at() < text.size and 0 <= outer < inner < place.frames.size
+  require is_held_by(rules, place.frames[outer], place.frames[inner])
+  claim place.frames[..=outer].is_prefix_of(place.next(rules, text).frames)
+}
+
+// If its description does say so, its closer ends it there, unless that's the string's closer too.
+pub proof fn closer_ends_language(
+  place: Place,
+  rules: Rules,
+  text: [u8],
+  around: [Frame],
+  language: Frame,
+  string: Frame,
+) {
+  require place.frames == around + [language, string] and not place.is_over_limit
+  require is_kind(rules, language, :embed)
+    and is_kind(rules, string, :string)
+    and language.nesting == 0
+  require rules.languages.get(language.language)?.ends_inside_strings == true
+  require has_closer(rules, language, text, place.at())
+  require place.is_escaped or not has_closer(rules, string, text, place.at())
+  claim place.next(rules, text).frames == around
+}
+
+// A frame, with all that's inside it, only ends at its own closer, once its inner comments have.
+pub proof fn only_own_closer_ends(place: Place, rules: Rules, text: [u8]) {
+  require place.at() < text.size
+  claim if place.frames.get(place.next(rules, text).frames.size) is some(ended) {
+    has_closer(rules, ended, text, place.at()) and ended.nesting == 0
+  }
+}
+
+// The line break only ends a frame that's described as ending with its line.
+pub proof fn only_own_break_ends(place: Place, rules: Rules, text: [u8]) {
+  require place.at() >= text.size
+  decreases place.frames.size
+  claim place.read_break(rules, text).frames.is_prefix_of(place.frames)
+  claim if place.frames.get(place.read_break(rules, text).frames.size) is some(ended) {
+    ends_with_line(rules, ended)
+  }
+
+  if not place.is_over_limit and place.closer(rules, text, place.frames.size) is some((index, _)) {
+    only_own_break_ends(
+      Place { ..place, frames: place.frames[..index], is_escaped: false },
+      rules,
+      text,
+    )
+  }
+}
+
+spec fn ends_with_line(rules: Rules, frame: Frame) -> Bool {
+  rules.regions.get(frame.region)?.ends_with_line == true
+}
+
+// The innermost frame's closer ends one of its inner comments, or if it has none, the frame.
+pub proof fn own_closer_ends(
+  place: Place,
+  rules: Rules,
+  text: [u8],
+  around: [Frame],
+  frame: Frame,
+) {
+  require place.frames == around + [frame] and not place.is_over_limit and not place.is_escaped
+  require has_closer(rules, frame, text, place.at())
+  claim place.next(rules, text).frames
+    == if frame.nesting == 0 {
+      around
+    } else {
+      around + [Frame { ..frame, nesting: frame.nesting - 1 }]
+    }
+}
+
+// In a comment that nests, an opener with the same marker calls for one more closer, unless a
+// closer or an escape is at the same place.
+pub proof fn inner_opener_nests(
+  place: Place,
+  rules: Rules,
+  text: [u8],
+  around: [Frame],
+  frame: Frame,
+) {
+  require place.frames == around + [frame] and not place.is_over_limit and not place.is_escaped
+  require place.at() < text.size <= Size.max_items() and frame.nesting < Size.max_items()
+  require rules.regions.get(frame.region) is some(region)
+    and region.nests
+    and region.open.match_at(text, place.at())?.marker == frame.marker
+  require place.closer(rules, text, place.frames.size) is none
+    and place.escape_end(rules, text) is none
+  claim place.next(rules, text).frames == around + [Frame { ..frame, nesting: frame.nesting + 1 }]
+}
+
+// Counts the places where the frame's closer could be, from `at` to the end of the text.
+spec fn count_closers(rules: Rules, frame: Frame, text: [u8], at: Int) -> Int {
+  decreases text.size - at
+  claim result >= 0
+
+  if at >= text.size { return 0 }
+  count_closers(rules, frame, text, at + 1) + if has_closer(rules, frame, text, at) { 1 } else { 0 }
+}
+
+// Whether the rest of the line has too few of the frame's closers to end it.
+spec fn outlasts(rules: Rules, frame: Frame, text: [u8], at: Int) -> Bool {
+  not ends_with_line(rules, frame) and count_closers(rules, frame, text, at) <= frame.nesting
+}
+
+// Whether the frame at `index` outlasts the line, and so do those around it, unless it holds its
+// language open. Then it doesn't matter which of their closers the line has.
+spec fn Place.is_safe(self, rules: Rules, text: [u8], index: Int) -> Bool {
+  frame = @frames.get(index) else return false
+  if not outlasts(rules, frame, text, @at()) { return false }
+  if index > 0 and is_held_by(rules, @frames[index - 1], frame) { return true }
+  every outer in 0..index {
+    @frames[outer].nesting == 0 and outlasts(rules, @frames[outer], text, @at())
+  }
+}
+
+// Whether the frames up to `index` are still open. Only that one's inner comments may have changed.
+spec fn Place.keeps(self, earlier: Place, index: Int) -> Bool {
+  0 <= index < min(@frames.size, earlier.frames.size)
+    and @frames[..index] == earlier.frames[..index]
+    and Frame { ..@frames[index], nesting: 0 } == Frame { ..earlier.frames[index], nesting: 0 }
+}
+
+// A string, a comment or a block is still open after a line that has too few of its own closers,
+// and so is all that's around it, however long the line is and whatever else it holds.
+pub proof fn safe_frame_stays(place: Place, rules: Rules, line: [u8], index: Int) {
+  require place.is_safe(rules, text_of(line), index)
+  claim place.read_line(rules, line).keeps(place, index)
+
+  text = text_of(line)
+  text_keeps(place, rules, text, index)
+  break_keeps(place.read_text(rules, text), rules, text, index)
+}
+
+// The same of a whole line, between the states `before` and `after`.
+pub spec fn keeps_safe_frames(rules: Rules, before: Stack, line: [u8], after: Stack) -> Bool {
+  every index in 0..before.frames.size {
+    if start_of(before).is_safe(rules, text_of(line), index) {
+      start_of(after).keeps(start_of(before), index)
+    }
+  }
+}
+
+pub proof fn reading_keeps_safe_frames(
+  rules: Rules,
+  before: Stack,
+  line: [u8],
+  spans: [Span],
+  after: Stack,
+) {
+  require is_reading(rules, before, line, spans, after)
+  claim keeps_safe_frames(rules, before, line, after)
+
+  prove every index in 0..before.frames.size {
+    if start_of(before).is_safe(rules, text_of(line), index) {
+      start_of(after).keeps(start_of(before), index)
+    }
+  } by {
+    safe_frame_stays(start_of(before), rules, line, index)
+  }
+}
+
+proof fn closers_run_out(rules: Rules, frame: Frame, text: [u8], at: Int, later: Int) {
+  require at <= later
+  decreases later - at
+  claim count_closers(rules, frame, text, later) <= count_closers(rules, frame, text, at)
+
+  if at < later { closers_run_out(rules, frame, text, at + 1, later) }
+}
+
+proof fn nesting_is_ignored(rules: Rules, a: Frame, b: Frame, text: [u8], at: Int) {
+  require a.region == b.region and a.marker == b.marker
+  decreases text.size - at
+  claim count_closers(rules, a, text, at) == count_closers(rules, b, text, at)
+
+  if at < text.size { nesting_is_ignored(rules, a, b, text, at + 1) }
+}
+
+proof fn step_keeps(place: Place, rules: Rules, text: [u8], index: Int) {
+  require place.at() < text.size and place.is_safe(rules, text, index)
+  claim place.next(rules, text).keeps(place, index)
+  claim place.next(rules, text).is_safe(rules, text, index)
+
+  next = place.next(rules, text)
+  frame = place.frames[index]
+  prove every outer in 0..index { place.closer_end(rules, text, outer) is none }
+  prove next.keeps(place, index)
+  prove next.frames[index].nesting
+    >= frame.nesting - if has_closer(rules, frame, text, place.at()) { 1 } else { 0 }
+  closers_run_out(rules, frame, text, place.at() + 1, next.at())
+  nesting_is_ignored(rules, frame, next.frames[index], text, next.at())
+  prove outlasts(rules, next.frames[index], text, next.at())
+  prove every outer in 0..index {
+    count_closers(rules, place.frames[outer], text, next.at())
+      <= count_closers(rules, place.frames[outer], text, place.at())
+  } by {
+    closers_run_out(rules, place.frames[outer], text, place.at(), next.at())
+  }
+}
+
+proof fn text_keeps(place: Place, rules: Rules, text: [u8], index: Int) {
+  require place.is_safe(rules, text, index)
+  decreases text.size - place.at()
+  claim place.read_text(rules, text).keeps(place, index)
+  claim place.read_text(rules, text).is_safe(rules, text, index)
+  claim place.read_text(rules, text).at() >= text.size
+
+  if place.at() < text.size {
+    step_keeps(place, rules, text, index)
+    text_keeps(place.next(rules, text), rules, text, index)
+  }
+}
+
+proof fn break_keeps(place: Place, rules: Rules, text: [u8], index: Int) {
+  require place.at() >= text.size and place.is_safe(rules, text, index)
+  decreases place.frames.size
+  claim place.read_break(rules, text).keeps(place, index)
+
+  if not place.is_over_limit and place.closer(rules, text, place.frames.size) is some((ended, _)) {
+    prove ended > index
+    break_keeps(
+      Place { ..place, frames: place.frames[..ended], is_escaped: false },
+      rules,
+      text,
+      index,
+    )
+  }
+}
