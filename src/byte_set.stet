@@ -44,6 +44,8 @@ pub spec fn ByteSet.has_all(self, other: ByteSet) -> Bool {
 pub fn ByteSet.run_end(self, text: [u8], start: Size) -> Size {
   require start <= text.size
   claim start <= result <= text.size
+  claim every at in start..result { @has(text[at]) }
+  claim result == text.size or not @has(text[result])
 
   var at = start
   while at < text.size and @has(text[at]) { at += 1 }

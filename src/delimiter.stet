@@ -1,5 +1,7 @@
 // Checks a delimiter's pieces, and matches them against a line.
 
+part markers
+
 import ./byte_set { ByteSet }
 import ./description { Piece, Problem }
 import ./words { is_word_byte }
@@ -152,10 +154,24 @@ pub fn Delimiter.match_at(self, line: [u8], start: Size, open_marker: [u8] = [])
   claim if result is some(found) { start < found.end <= line.size }
   claim if result is not none and start > 0 { @can_start_at(line[start]) }
 
+  // The pieces match one after another, and the marker is what its piece matched.
+  claim if result is some(found) {
+    @reached(@steps.size, line, start, open_marker) == found.end
+      and found.marker == @marker_in(@steps.size, line, start, open_marker)
+  }
+
+  claim if @reached(@steps.size, line, start, open_marker) is some(end) and end > start {
+    result is not none or not @first_bytes.has(line[start]) or is_inside_char(line, start)
+  }
+
   if not @first_bytes.has(line[start]) or is_inside_char(line, start) { return none }
 
   var at = start, marker = line[..0], language_name = line[..0]
-  for step in @steps {
+  for count, step in @steps {
+    invariant @reached(count, line, start, open_marker) == at
+    invariant marker == @marker_in(count, line, start, open_marker)
+
+    proof @stays_unmatched(count + 1, @steps.size, line, start, open_marker)
     end = try @step_end(step, line, at, open_marker)
     if step is :run(_, _, :marker) { marker = line[at..end] }
     if step is :run(_, _, :language_name) { language_name = line[at..end] }
@@ -167,9 +183,51 @@ pub fn Delimiter.match_at(self, line: [u8], start: Size, open_marker: [u8] = [])
   Match { end: at, marker, language_name }
 }
 
+// Returns where the first `count` pieces end, if they match from `start`.
+spec fn Delimiter.reached(self, count: Int, line: [u8], start: Size, marker: [u8]) -> Size? {
+  require count <= @steps.size
+    and start <= line.size <= Size.max_items()
+    and marker.size <= Size.max_items()
+  claim if result is some(end) { start <= end <= line.size }
+
+  if count <= 0 { return start }
+  @step_end(@steps[count - 1], line, try @reached(count - 1, line, start, marker), marker)
+}
+
+// Returns what the marker matched, if that's among the first `count` pieces.
+spec fn Delimiter.marker_in(self, count: Int, line: [u8], start: Size, marker: [u8]) -> [u8] {
+  require count <= @steps.size
+    and start <= line.size <= Size.max_items()
+    and marker.size <= Size.max_items()
+
+  if count <= 0 { return [] }
+  if @steps[count - 1] is :run(_, _, :marker)
+      and @reached(count - 1, line, start, marker) is some(from)
+      and @reached(count, line, start, marker) is some(end) {
+    return line[from..end]
+  }
+
+  @marker_in(count - 1, line, start, marker)
+}
+
 fn Delimiter.step_end(self, step: Step, line: [u8], at: Size, open_marker: [u8]) -> Size? {
   require at <= line.size
   claim if result is some(end) { at <= end <= line.size }
+
+  // An author's marker is the whole of its run, and a closer repeats it byte for byte.
+  claim if step is :run(chars, at_least, _) and result is some(end) {
+    end - at >= at_least
+      and (every byte in line[at..end] { chars.has(byte) })
+      and (end == line.size or not chars.has(line[end]))
+  }
+
+  claim if step is :same_marker {
+    if open_marker.is_prefix_of(line[at..]) {
+      result is some(end) and end == at + open_marker.size
+    } else {
+      result is none
+    }
+  }
 
   // No piece reads far past `max_run`, or a long line of near misses would take quadratic time.
   reach = at + min(@max_run, line.size - at)
@@ -182,10 +240,7 @@ fn Delimiter.step_end(self, step: Step, line: [u8], at: Size, open_marker: [u8])
       if end - at >= at_least and not is_too_long { return end }
     }
     :same_marker => if line[at..].starts_with(open_marker) { return at + open_marker.size }
-    :through(text, not_past) => for from in at..=reach {
-      if @has_text(line, from, text) { return from + text.size }
-      if from < line.size and not_past.has(line[from]) { break }
-    }
+    :through(text, not_past) => return @through_end(line, at, reach, text, not_past)
     :line_start => if at == 0 { return at }
     :line_end => if at == line.size { return at }
     :word_edge => {
@@ -197,8 +252,27 @@ fn Delimiter.step_end(self, step: Step, line: [u8], at: Size, open_marker: [u8])
   none
 }
 
+fn Delimiter.through_end(
+  self,
+  line: [u8],
+  at: Size,
+  reach: Size,
+  text: [u8],
+  not_past: ByteSet,
+) -> Size? {
+  claim if result is some(end) { at <= end <= line.size }
+
+  for from in at..=reach {
+    if @has_text(line, from, text) { return from + text.size }
+    if from < line.size and not_past.has(line[from]) { break }
+  }
+
+  none
+}
+
 fn Delimiter.has_text(self, line: [u8], at: Size, text: [u8]) -> Bool {
-  claim if result { at + text.size <= line.size }
+  claim result
+    == (at + text.size <= line.size and every i, byte in text { @is_same(line[at + i], byte) })
 
   if text.size > line.size - at { return false }
   for i, byte in text {
