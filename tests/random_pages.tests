@@ -7,8 +7,9 @@ import random { Rng }
 import /src/samples
 import ./plain { Color }
 
-// Checks that each line is covered, that the colors are the plain version's, and that neither
-// chunks nor resuming change anything. On a page of over 100 lines, it resumes at about 10 of them.
+// Checks that each line is covered and has a small checkpoint, that the colors are the plain
+// version's, and that neither chunks nor resuming change anything. On a page of over 100 lines, it
+// resumes at about 10 of them.
 fn check(languages: [Language], limits: Limits, page: [u8], edit rng: Rng) {
   grammar = Grammar.new(languages, limits)
   lines = in_chunks(Highlighter.new(grammar, languages[0].name), page, edit rng)
@@ -16,6 +17,8 @@ fn check(languages: [Language], limits: Limits, page: [u8], edit rng: Rng) {
 
   var colors = List<Color>()
   for number, line in lines {
+    expect line.checkpoint.bytes.size <= 12 + 6 * limits.max_depth + limits.max_marker_bytes
+
     offset = colors.size
     if lines.size <= 100 or rng.below(lines.size) < 10 {
       resumed = Highlighter.resume(grammar, line.checkpoint)

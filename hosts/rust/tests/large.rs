@@ -9,7 +9,8 @@ const SIZE: usize = 2 << 20;
 /// What README.md gives as the largest checkpoint for these descriptions and the default limits.
 const MAX_CHECKPOINT: usize = 400;
 
-fn check(name: &str, start: &str, repeated: &[u8]) {
+/// Returns the size of the largest checkpoint.
+fn check(name: &str, start: &str, repeated: &[u8]) -> usize {
     let page = [start.as_bytes(), &repeated.repeat(SIZE / repeated.len())].concat();
     let grammar = Grammar::new(&languages::all(), &Limits::with_defaults()).unwrap();
     let mut highlighter = Highlighter::new(&grammar, "wiki").unwrap();
@@ -35,6 +36,7 @@ fn check(name: &str, start: &str, repeated: &[u8]) {
     assert_eq!(covered, page.len(), "{name}");
     assert!(largest <= MAX_CHECKPOINT, "{name}");
     assert!(time < Duration::from_secs(60), "{name}");
+    largest
 }
 
 #[test]
@@ -46,7 +48,8 @@ fn ordinary_pages() {
 
 #[test]
 fn hostile_pages() {
-    let deep = "{{".repeat(38);
+    // Without the spaces, these would be read as fewer openers of three braces.
+    let deep = "{{ ".repeat(38);
     check("blank lines", "", b"\n");
     check("bytes that aren't UTF-8", "<lua>\"", b"\\\x80\xff\0\r");
     check("endless templates", "", b"{{\n");
@@ -56,5 +59,8 @@ fn hostile_pages() {
     check("near closers", &format!("<lua>[{}[", "=".repeat(128)), b"]");
     check("near closers, deep down", &format!("{deep}<lua>"), b"<");
     check("brackets, deep down", &deep, b"{{a}}");
-    check("the largest state", &format!("{deep}<lua>[{}[", "=".repeat(128)), b"\n");
+
+    // All 40 regions are open, and their count and the marker's size each take a second byte.
+    let largest = check("the largest state", &format!("{deep}<lua>[{}[", "=".repeat(128)), b"\n");
+    assert_eq!(largest, 8 + 40 * 5 + 128 + 2);
 }
