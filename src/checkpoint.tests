@@ -24,7 +24,8 @@ test "nesting a comment hardly adds to a checkpoint" {
 
 test "a checkpoint with a changed or a missing byte is refused" {
   rules = sample_rules()
-  good = checkpoint_after("<lua>[==[\n")
+  largest = `{{`.repeat(38) + "<lua>[" + "=".repeat(128) + "[\n"
+  good = checkpoint_after(each("<lua>[==[\n", largest[..]))
   for at in 0..good.bytes.size {
     var changed = copy good
     changed.bytes[at] ^= 1
@@ -36,7 +37,8 @@ test "a checkpoint with a changed or a missing byte is refused" {
 test "a checkpoint is refused once the descriptions or the limits have changed" {
   saved = checkpoint_after("<lua>\n")
   var changed = copy languages
-  changed[1].ends_inside_strings = true
+  edit language = changed[each(0..languages.size)]
+  language.ends_inside_strings = not language.ends_inside_strings
 
   expect load(sample_rules(), saved) succeeds
   expect load(Rules.new(changed, Limits {}), saved) fails BadCheckpoint {}

@@ -65,7 +65,10 @@ test "a piece is refused where it has no meaning" {
 }
 
 test "a delimiter never begins inside a character" {
-  expect Delimiter.opener([:through("=", "")], false, 1).match_at("é=", 1) is none
+  char = each("é", "€", "😀")
+  for at in 1..char.size {
+    expect Delimiter.opener([:through("=", "")], false, 8).match_at("{char}=", at) is none
+  }
 }
 
 test "a delimiter can begin at a byte that's part of no character" {

@@ -25,7 +25,8 @@ fn check(languages: [Language], limits: Limits, page: [u8], edit rng: Rng) {
       expect in_chunks(resumed, page[offset..], edit rng) == lines[number..]
     }
 
-    for span in line.spans {
+    for i, span in line.spans {
+      expect i == 0 or colors.last() != (span.label, span.language)
       expect offset + span.start == colors.size and span.start < span.end
       expect not is_inside_char(page, offset + span.end)
       colors.grow_to(offset + span.end, (span.label, span.language))
@@ -146,7 +147,10 @@ test "pages in the sample languages agree with the plain version" (seed: u64) {
 const texts = ["<", ">", "<<", "a", "B", "=", "=>", "\\", "é", "1"]
 const sets = ["=", "ab", "<=", "B "]
 const names = ["a", "b", "ab"]
-const small_parts = ["<", ">", "a", "A", "b", "B", "=", "\\", "é", "1", ".", " ", "\n", "\r\n"]
+
+const small_parts = [
+  "<", ">", "a", "A", "b", "B", "=", "\\", "é", "€", "😀", "1", ".", " ", "\n", "\r\n",
+]
 
 fn random_pieces(edit rng: Rng, special: Piece?) -> List<Piece> {
   var pieces: List<Piece> = [:text(pick(edit rng, texts))]
@@ -240,6 +244,38 @@ test "pages that aren't UTF-8 agree with the plain version" (seed: u64) {
       edit rng,
     )
   }
+}
+
+test "every byte agrees with the plain version, in a word, before a delimiter and after an escape" {
+  var rng = random.new(0)
+  for value in 0..256 {
+    byte = [u8(value)]
+    page = concat(["<ini>", byte, "lua:\n<js><lua>if", byte, "if 1", byte, "\"\\", byte, "\"if"])
+    check(samples.languages, Limits {}, page, edit rng)
+  }
+}
+
+// Random delimiters have at most four pieces, or they would seldom match.
+test "delimiters of many pieces agree with the plain version" (seed: u64) {
+  open: List<Piece> = [
+    :text("<<"),
+    :run(" ", 0),
+    :run("'", 0),
+    :marker("ab", 1),
+    :run("'", 0),
+    :word_edge,
+  ]
+  close: List<Piece> = [:line_start, :run(" ", 0), :same_marker, :run(";", 0), :line_end]
+  heredocs = Language {
+    name: "heredocs",
+    comments: [CommentRule { open: open + [:text("#")], close, nests: true }],
+    strings: [StringRule { open, close }],
+    embeds: [EmbedRule { open: open + [:text(";")], close, language: "heredocs" }],
+  }
+
+  var rng = random.new(seed)
+  parts = ["<<a", "<< 'ab'", "#", ";", " ", "b", "\n", "\n", "\na", "\n ab"]
+  check([heredocs], Limits {}, random_page(edit rng, parts), edit rng)
 }
 
 test "long pages agree with the plain version" (seed: u64) {
