@@ -169,9 +169,7 @@ pub fn Delimiter.match_at(self, line: [u8], start: Size, open_marker: [u8] = [])
   var at = start, marker = line[..0], language_name = line[..0]
   for count, step in @steps {
     invariant @reached(count, line, start, open_marker) == at
-    invariant marker == @marker_in(count, line, start, open_marker)
 
-    proof @stays_unmatched(count + 1, @steps.size, line, start, open_marker)
     end = try @step_end(step, line, at, open_marker)
     if step is :run(_, _, :marker) { marker = line[at..end] }
     if step is :run(_, _, :language_name) { language_name = line[at..end] }

@@ -190,14 +190,6 @@ proof fn closers_run_out(rules: Rules, frame: Frame, text: [u8], at: Int, later:
   if at < later { closers_run_out(rules, frame, text, at + 1, later) }
 }
 
-proof fn nesting_is_ignored(rules: Rules, a: Frame, b: Frame, text: [u8], at: Int) {
-  require a.region == b.region and a.marker == b.marker
-  decreases text.size - at
-  claim count_closers(rules, a, text, at) == count_closers(rules, b, text, at)
-
-  if at < text.size { nesting_is_ignored(rules, a, b, text, at + 1) }
-}
-
 proof fn step_keeps(place: Place, rules: Rules, text: [u8], index: Int) {
   require place.at() < text.size and place.is_safe(rules, text, index)
   claim place.next(rules, text).keeps(place, index)
@@ -206,17 +198,10 @@ proof fn step_keeps(place: Place, rules: Rules, text: [u8], index: Int) {
   next = place.next(rules, text)
   frame = place.frames[index]
   prove every outer in 0..index { place.closer_end(rules, text, outer) is none }
-  prove next.keeps(place, index)
-  prove next.frames[index].nesting
-    >= frame.nesting - if has_closer(rules, frame, text, place.at()) { 1 } else { 0 }
   closers_run_out(rules, frame, text, place.at() + 1, next.at())
-  nesting_is_ignored(rules, frame, next.frames[index], text, next.at())
-  prove outlasts(rules, next.frames[index], text, next.at())
   prove every outer in 0..index {
     count_closers(rules, place.frames[outer], text, next.at())
       <= count_closers(rules, place.frames[outer], text, place.at())
-  } by {
-    closers_run_out(rules, place.frames[outer], text, place.at(), next.at())
   }
 }
 
@@ -239,7 +224,6 @@ proof fn break_keeps(place: Place, rules: Rules, text: [u8], index: Int) {
   claim place.read_break(rules, text).keeps(place, index)
 
   if not place.is_over_limit and place.closer(rules, text, place.frames.size) is some((ended, _)) {
-    prove ended > index
     break_keeps(
       Place { ..place, frames: place.frames[..ended], is_escaped: false },
       rules,

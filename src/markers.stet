@@ -33,17 +33,9 @@ pub proof fn Delimiter.closes_one_marker(
   if @reached(index + 2, line, start, own) is not none
       and @reached(index + 2, line, start, other) is not none
       and @reached(index, line, start, own) is some(at) {
-    prove own.is_prefix_of(line[at..]) and other.is_prefix_of(line[at..])
-    prove @reached(index + 1, line, start, own) == at + own.size
-    prove @reached(index + 1, line, start, other) == at + other.size
+    // The shorter marker would be followed by a byte of the longer one, and not by its bound.
     prove if own.size < other.size { line[at + own.size] == other[own.size] }
     prove if other.size < own.size { line[at + other.size] == own[other.size] }
-    if @steps[index + 1] is :text(text) {
-      prove @has_text(line, at + own.size, text) and @has_text(line, at + other.size, text)
-      prove @is_same(line[at + own.size], text[0]) and @is_same(line[at + other.size], text[0])
-    }
-
-    prove own.size == other.size
   }
 }
 

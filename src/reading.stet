@@ -143,7 +143,7 @@ pub spec fn Place.inner_comment(self, rules: Rules, text: [u8]) -> Int? {
   if region.nests and opener.marker == frame.marker { opener.end } else { none }
 }
 
-spec fn Place.nested(self) -> Place {
+pub spec fn Place.nested(self) -> Place {
   frame = @frames.last() else return self
   nesting = Size.of(frame.nesting + 1) else return Place { ..self, is_over_limit: true }
   Place { ..self, frames: @frames.with_item_at(@frames.size - 1, Frame { ..frame, nesting }) }
@@ -230,7 +230,6 @@ pub proof fn Place.passes_byte(self, rules: Rules, text: [u8], stops: ByteSet) {
   claim @next(rules, text) == @plain_up_to(rules, @at() + 1)
 
   prove every index in 0..@frames.size { @closer_end(rules, text, index) is none }
-  prove @inner_comment(rules, text) is none
   prove @longest(rules, text, @openers(rules)) is none
 }
 

@@ -71,9 +71,8 @@ table delimiter_label(kind: Kind) -> Label {
 
 // The reading's place when the scan is at `at`. Plain text is painted later, at the next delimiter.
 spec fn Scanner.place(self, stack: Stack, at: Int) -> Place {
-  Place { ..start_of(stack), is_escaped: @is_break_escaped, colors: @painter.colors() }.plain_up_to(
-    @rules, at,
-  )
+  painted = Place { ..start_of(stack), is_escaped: @is_break_escaped, colors: @painter.colors() }
+  painted.plain_up_to(@rules, at)
 }
 
 spec fn Scanner.read_from(self, stack: Stack, at: Int) -> Place {
@@ -157,10 +156,9 @@ fn Scanner.read_delimiter(edit self, at: Size, edit stack: Stack) {
     @escape(end, edit stack)
     prove @read_from(stack, @painter.end) == next.read_text(@rules, @text)
   } else if @find_inner_comment(at, stack) is some(end) {
-    @painter.paint(end, :comment, stack.language())
-    prove @place(stack, end) == here.labeled(end, :comment)
-    stack.nest()
-    prove @place(stack, end) == next
+    prove next == here.labeled(end, :comment).nested()
+    prove @place(stack, @painter.end).labeled(end, :comment) == here.labeled(end, :comment)
+    @nest(end, edit stack)
   } else if @find_opener(at, stack) is some((region, found)) {
     @paint_up_to(at, stack)
     prove @place(stack, at) == here
@@ -203,7 +201,6 @@ fn Scanner.find_line_ending(self, stack: Stack) -> Ending? {
 fn Scanner.find_escape(self, at: Size, stack: Stack) -> Size? {
   proved require stack.fits(@rules)
   require at < @text.size
-
   claim if @painter.end <= at { result == @place(stack, at).escape_end(@rules, @text) }
 
   escape = try (try stack.literal(@rules)).escape
@@ -213,7 +210,6 @@ fn Scanner.find_escape(self, at: Size, stack: Stack) -> Size? {
 fn Scanner.find_inner_comment(self, at: Size, stack: Stack) -> Size? {
   proved require stack.fits(@rules)
   require at < @text.size
-
   claim if @painter.end <= at { result == @place(stack, at).inner_comment(@rules, @text) }
 
   frame = try stack.frames.last()
@@ -293,12 +289,22 @@ fn Scanner.close(edit self, ending: Ending, edit stack: Stack) {
   @painter.paint(ending.end, delimiter_label(kind), stack.language())
 }
 
+// `end` is where the inner comment's opener ends.
+fn Scanner.nest(edit self, end: Size, edit stack: Stack) {
+  require stack.frames.size > 0 and @painter.end <= end
+  claim @painter.end == end
+  claim @place(stack, end)
+    == (old self).place(old stack, old @painter.end).labeled(end, :comment).nested()
+
+  @painter.paint(end, :comment, stack.language())
+  stack.nest()
+}
+
 // `after` is where the escape ends. It hides the string's own closer, but not an embed's, since the
 // language around that knows nothing of escapes.
 fn Scanner.escape(edit self, after: Size, edit stack: Stack) {
-  proved require stack.fits(@rules)
+  proved require stack.fits(@rules) and not stack.is_over_limit and not @is_break_escaped
   require @painter.end <= after <= @text.size
-  proved require not stack.is_over_limit and not @is_break_escaped
   claim after <= @painter.end <= @text.size
   claim if @is_break_escaped { @painter.end == @text.size }
 

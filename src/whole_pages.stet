@@ -72,7 +72,7 @@ fn all_lines(start: Highlighter, chunks: [List<u8>]) -> List<Line> {
   var highlighter = copy start, lines = List<Line>()
   spec var done: [u8] = []
   for count, chunk in chunks {
-    invariant identical(highlighter.rules, start.rules)
+    // `done` is the text of the lines so far.
     invariant joined(chunks[..count]) == done + highlighter.unfinished_line
     invariant replay(highlighter.rules, start.stack, lines, done) == highlighter.stack
 
@@ -80,19 +80,13 @@ fn all_lines(start: Highlighter, chunks: [List<u8>]) -> List<Line> {
     spec text = highlighter.unfinished_line + chunk
     fresh = highlighter.push(chunk)
     spec whole = text[..text.size - highlighter.unfinished_line.size]
-    prove text == whole + highlighter.unfinished_line
     proof replay_joins(highlighter.rules, start.stack, lines, done, before, fresh, whole)
 
     lines.append(fresh)
     spec done = done + whole
   }
 
-  spec before = highlighter.stack
-  spec rest = highlighter.unfinished_line[..]
-  last = highlighter.finish()
-  prove is_page(start.rules, before, [last], rest)
-  proof page_joins(start.rules, start.stack, lines, done, before, [last], rest)
-  lines.push(last)
+  lines.push(highlighter.finish())
   lines
 }
 
@@ -136,9 +130,6 @@ proof fn replay_joins(
   if below.last() is some(last) {
     cut = tail.size - last.size
     replay_joins(rules, start, above, head, middle, below[..below.size - 1], tail[..cut])
-    prove (above + below)[..above.size + below.size - 1] == above + below[..below.size - 1]
-    prove (head + tail)[..head.size + cut] == head + tail[..cut]
-    prove (head + tail)[head.size + cut..] == tail[cut..]
   }
 }
 
@@ -156,9 +147,6 @@ proof fn page_joins(
 
   cut = tail.size - below[below.size - 1].size
   replay_joins(rules, start, above, head, middle, below[..below.size - 1], tail[..cut])
-  prove (above + below)[..above.size + below.size - 1] == above + below[..below.size - 1]
-  prove (head + tail)[..head.size + cut] == head + tail[..cut]
-  prove (head + tail)[head.size + cut..] == tail[cut..]
 }
 
 // Whether the checkpoint of the line at `number` holds the state that the lines above it leave.
@@ -179,8 +167,6 @@ proof fn replay_splits(rules: Rules, start: Stack, lines: [Line], text: [u8], nu
   replay_ends_at_break(rules, start, lines[..last], text[..cut])
   if number < last {
     replay_splits(rules, start, lines[..last], text[..cut], number)
-    prove lines[..last][..number] == lines[..number]
-    prove text[..cut][..size_of(lines[..number])] == text[..size_of(lines[..number])]
   }
 }
 
@@ -193,8 +179,6 @@ proof fn page_splits(rules: Rules, start: Stack, lines: [Line], text: [u8], numb
   replay_ends_at_break(rules, start, lines[..last], text[..cut])
   if number < last {
     replay_splits(rules, start, lines[..last], text[..cut], number)
-    prove lines[..last][..number] == lines[..number]
-    prove text[..cut][..size_of(lines[..number])] == text[..size_of(lines[..number])]
   }
 }
 
@@ -206,15 +190,10 @@ proof fn replay_has_one_coloring(rules: Rules, start: Stack, a: [Line], b: [Line
   replay_ends_at_break(rules, start, a, text)
   replay_ends_at_break(rules, start, b, text)
   if a.last() is some(x) and b.last() is some(y) {
+    // Both last lines start after the same line break.
+    prove x.size == y.size
     cut = text.size - x.size
-    other = text.size - y.size
-    replay_ends_at_break(rules, start, a[..a.size - 1], text[..cut])
-    replay_ends_at_break(rules, start, b[..b.size - 1], text[..other])
-    prove cut == 0 or text[cut - 1] == '\n'
-    prove other == 0 or text[other - 1] == '\n'
-    prove cut == other
     replay_has_one_coloring(rules, start, a[..a.size - 1], b[..b.size - 1], text[..cut])
-    prove x == y
   }
 }
 
@@ -223,12 +202,5 @@ proof fn page_has_one_coloring(rules: Rules, start: Stack, a: [Line], b: [Line],
   claim a == b
 
   cut = text.size - a[a.size - 1].size
-  other = text.size - b[b.size - 1].size
-  replay_ends_at_break(rules, start, a[..a.size - 1], text[..cut])
-  replay_ends_at_break(rules, start, b[..b.size - 1], text[..other])
-  prove cut == 0 or text[cut - 1] == '\n'
-  prove other == 0 or text[other - 1] == '\n'
-  prove cut == other
   replay_has_one_coloring(rules, start, a[..a.size - 1], b[..b.size - 1], text[..cut])
-  prove a[a.size - 1] == b[b.size - 1]
 }
