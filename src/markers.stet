@@ -35,7 +35,6 @@ pub proof fn Delimiter.closes_one_marker(
       and @reached(index, line, start, own) is some(at) {
     // The shorter marker would be followed by a byte of the longer one, and not by its bound.
     prove if own.size < other.size { line[at + own.size] == other[own.size] }
-    prove if other.size < own.size { line[at + other.size] == own[other.size] }
   }
 }
 

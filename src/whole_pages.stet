@@ -74,6 +74,8 @@ fn all_lines(start: Highlighter, chunks: [List<u8>]) -> List<Line> {
   for count, chunk in chunks {
     // `done` is the text of the lines so far.
     invariant joined(chunks[..count]) == done + highlighter.unfinished_line
+
+    // Those lines leave the highlighter's state.
     invariant replay(highlighter.rules, start.stack, lines, done) == highlighter.stack
 
     spec before = highlighter.stack
@@ -187,8 +189,6 @@ proof fn replay_has_one_coloring(rules: Rules, start: Stack, a: [Line], b: [Line
   decreases a.size
   claim a == b
 
-  replay_ends_at_break(rules, start, a, text)
-  replay_ends_at_break(rules, start, b, text)
   if a.last() is some(x) and b.last() is some(y) {
     // Both last lines start after the same line break.
     prove x.size == y.size
