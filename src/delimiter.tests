@@ -23,6 +23,11 @@ test "an opener keeps the author's marker, and its closer has to repeat it" {
   expect closer.match_at(each("]]", "]=]", "]===]", "]=="), 0, found.marker) is none
 }
 
+test "a closer that ends with its marker matches the start of a longer one" {
+  closer = Delimiter.closer([:text("]"), :same_marker], long_bracket, false, 8)
+  expect closer.match_at("]==", 0, "=")?.end == 2 and closer.match_at("]=", 0, "==") is none
+}
+
 test "a tag names its language among other attributes" {
   found = try Delimiter.opener(tag, false, 8).match_at("<code a lang=lua b>x", 0)
   expect found.end == 19 and found.language_name == "lua".bytes

@@ -17,12 +17,15 @@ spec fn has_closer(rules: Rules, frame: Frame, text: [u8], at: Int) -> Bool {
   0 <= at < text.size <= Size.max_items() and close.match_at(text, at, frame.marker) is not none
 }
 
-// Nothing ends a language from inside a string or a comment, however far inside, unless its
-// description says so.
+// No closer or line break ends a language from inside a string or a comment, however far inside,
+// unless its description says so.
 pub proof fn held_language_stays(place: Place, rules: Rules, text: [u8], outer: Int, inner: Int) {
-  require place.at() < text.size and 0 <= outer < inner < place.frames.size
+  require 0 <= outer < inner < place.frames.size
   require is_held_by(rules, place.frames[outer], place.frames[inner])
-  claim place.frames[..=outer].is_prefix_of(place.next(rules, text).frames)
+  claim if place.closer(rules, text, place.frames.size) is some((ended, _)) { ended > outer }
+  claim if place.at() < text.size {
+    place.frames[..=outer].is_prefix_of(place.next(rules, text).frames)
+  }
 }
 
 // If its description does say so, its closer ends it there, unless that's the string's closer too.
