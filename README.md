@@ -71,12 +71,36 @@ Called from Rust on one core, 2 MiB of prose took 12 ms, and 2 MiB of dense code
 
 ## What's proved
 
-- Each line's spans cover its bytes exactly once, in order, and the lines' sizes add up to what was pushed.
-- Each line's checkpoint is accepted by the same grammar, and holds exactly the state that the line before it left. Coloring the line's bytes from that checkpoint alone gives the same spans and the same next state, however the bytes were cut into chunks. That lines are cut at their line breaks is only tested.
-- A language is never ended from inside a string or a comment unless its description says so. Finding the strings and comments, and that a closer does end the language when it may, are only tested.
-- The state never goes over `max_depth` or `max_marker_bytes`, even after resuming from a forged checkpoint.
-- Coloring always comes to an end, and no index is out of range. Two lookups in the grammar's own tables, and the sum of the markers' sizes, are checked at run time.
+These hold for every grammar and every page, of any size, whether or not it's UTF-8.
+
+**Coverage.** Lines end at the line breaks and nowhere else, no byte is lost, and each line's spans cover its bytes exactly once, in order.
+
+**Chunks and resuming** (src/whole_pages.stet). A whole page gives the same lines, spans and checkpoints wherever it's cut into chunks. The same grammar accepts each line's checkpoint, and resuming from it gives the lines that starting from the top does, even if the text from that line on has been edited.
+
+**Colors.** src/reading.stet says how a line is read, one delimiter or byte at a time. Each line from `push` and `finish` agrees with that on what's open afterward, on each byte's language, and on whether the byte is code, a string, an escape, a comment, a delimiter or over the limit.
+
+**What ends a language, a string or a comment** (src/endings.stet).
+- A language is never ended while a string or a comment is open inside it, unless its description says so. If it does say so for strings, its closer ends it from a string that's directly inside it, unless the string's own closer is at the same place.
+- Anything that's open ends only at its own closer, at its line's end if it's that kind, or along with something around it.
+- In a comment that nests, an opener with the same marker calls for one more closer. The comment's closer ends its inner comments first, one each time.
+- So a string that holds its language open, and doesn't end with its line, is still open after any line that lacks its closer, and so is all that's around it.
+
+**Authors' markers** (src/markers.stet). An opener's marker runs to the last of its characters, and `same_marker` matches just those bytes. If that's followed by `line_end`, or by text that begins with a byte that's in neither of two markers, the closer can't match at one place for both. Other closers may accept a longer marker, as NOTES.md says.
+
+**Hostile pages.** No call of a `Highlighter` panics, unless memory runs out, and coloring and resuming always come to an end. The state never goes over `max_depth` or `max_marker_bytes`. All of that holds after resuming from a forged checkpoint too.
+
+### Where the proofs stop
+
+They start from the tables that `Grammar.new` builds. It's proved that those keep the limits, and what each description says about ending inside strings and comments. That they have the rest of the descriptions right, such as each rule's kind, its pieces and the bytes that those can begin with, is only tested. So is what each piece matches, apart from what's said of markers above, and finding a language by its name.
 
 ## What's only tested
 
-Which label each byte gets, including nested comments and authors' markers, is compared with a slow, plain highlighter on random pages and random descriptions. Also tested: spans don't split a character, bad descriptions and damaged or outdated checkpoints are refused, the sizes of checkpoints, hostile pages of 2 MiB, and the Rust caller.
+The colors are compared with those of a slow, plain highlighter that works straight from the descriptions. That's the check on the tables, the pieces, and which code is a keyword, a number or punctuation. It runs on random descriptions and pages, including long ones and ones that aren't UTF-8.
+
+Also tested:
+- Spans don't split a character, and neighbors with the same label and language are joined.
+- Bad descriptions, and damaged or outdated checkpoints, are refused. A checkpoint works with a grammar that's made again from the same descriptions.
+- How many bytes a checkpoint takes, and how long hostile pages of 2 MiB take.
+- The Rust caller, and threads that share a grammar.
+
+Nothing limits a line's length, so the caller's limit on a page is what bounds the memory.
