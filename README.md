@@ -67,7 +67,7 @@ A `Language` has keywords, punctuation, comments, strings and embeds. src/descri
 
 A checkpoint takes 8 bytes, and about 5 more and the author's marker for each language, string or comment that's open. With the default `Limits` and descriptions like the caller's, it stays under 400. A page that goes over the limits on depth or markers is labeled `OverLimit` from there on.
 
-Called from Rust on one core, 2 MiB of prose took 12 ms, and 2 MiB of dense code took 64 ms. The slowest hostile page that we found, two million blank lines inside the largest state, took 4 s.
+Called from Rust on one core, 2 MiB of prose took 7 ms, and 2 MiB of dense code took 37 ms. The slowest hostile page that we found, two million blank lines inside the largest state, took 3 s.
 
 ## What's proved
 
@@ -79,10 +79,10 @@ These hold for every grammar and every page, of any size, whether or not it's UT
 
 **Colors.** src/reading.stet says how a line is read, one delimiter or byte at a time. Each line from `push` and `finish` agrees with that on what's open afterward, on each byte's language, and on whether the byte is code, a string, an escape, a comment, a delimiter or over the limit.
 
-**What ends a language, a string or a comment** (src/endings.stet).
+**What ends a language, a string or a comment** (src/endings.stet). Once a page is over the limits, nothing more opens or ends. Until then:
 - A language is never ended while a string or a comment is open inside it, unless its description says so. If it does say so for strings, its closer ends it from a string that's directly inside it, unless the string's own closer is at the same place.
 - Anything that's open ends only at its own closer, at its line's end if it's that kind, or along with something around it.
-- In a comment that nests, an opener with the same marker calls for one more closer. The comment's closer ends its inner comments first, one each time.
+- In a comment that nests, an opener with the same marker calls for one more closer, unless a closer is at the same place. The comment's closer ends its inner comments first, one each time.
 - So a string that holds its language open, and doesn't end with its line, is still open after any line that lacks its closer, and so is all that's around it.
 
 **Authors' markers** (src/markers.stet). An opener's marker runs to the last of its characters, and `same_marker` matches just those bytes. If that's followed by `line_end`, or by text that begins with a byte that's in neither of two markers, the closer can't match at one place for both. Other closers may accept a longer marker, as NOTES.md says.
