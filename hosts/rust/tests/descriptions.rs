@@ -26,3 +26,35 @@ fn a_template_can_be_commented_out_inside_another() {
     assert_eq!(color_of(page, "3"), "template Number");
     assert_eq!(color_of(page, "prose"), "wiki Text");
 }
+
+/// Unlike a tag or a fence, a bracket is ordinary text in a comment, a string or another language.
+#[test]
+fn brackets_that_are_hidden_change_no_colors() {
+    let brackets = [("{{a|", "}}"), ("{{{a|", "}}}"), ("\n```ini\na = \"{{a|", "}}\"\n```\n")];
+    let hiders = [
+        ("<!--", "-->"),
+        ("<!--\n", "\n-->"),
+        ("<nowiki>", "</nowiki>"),
+        ("<lua>--[[", "]]</lua>"),
+        ("<lua>'", "'</lua>"),
+        ("<script>/*", "*/</script>"),
+        ("\n```ini\n;", "\n```\n"),
+    ];
+
+    let grammar = grammar();
+    for outer in [("", "")].iter().chain(&brackets) {
+        for inner in &brackets {
+            for hider in &hiders {
+                let page = |hidden| {
+                    [outer.0, inner.0, hider.0, hidden, hider.1, "|1", inner.1, "|2", outer.1, "3"]
+                        .concat()
+                };
+                for hidden in ["{{", "}}", "{{{", "}}}", "{{b}}", "{{{b}}}", "}}}}}}"] {
+                    let same = page(&"xxxxxxx"[..hidden.len()]);
+                    let page = page(hidden);
+                    assert!(colors(&grammar, &page) == colors(&grammar, &same), "{page:?}");
+                }
+            }
+        }
+    }
+}
