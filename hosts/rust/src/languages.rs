@@ -49,6 +49,7 @@ fn wiki() -> Language {
     }
 }
 
+/// A comment in a template can hold `}}`, as it does when another template is commented out.
 fn template() -> Language {
     Language {
         name: "template".into(),
@@ -56,6 +57,7 @@ fn template() -> Language {
         word_chars: "#".into(),
         punctuation: "|=:".into(),
         has_numbers: true,
+        ends_inside_comments: false,
         ..wiki()
     }
 }
