@@ -58,3 +58,8 @@ fn brackets_that_are_hidden_change_no_colors() {
         }
     }
 }
+
+#[test]
+fn a_tab_can_follow_a_closing_fence() {
+    assert_eq!(color_of("```lua\nreturn\n```\t\nprose", "prose"), "wiki Text");
+}
