@@ -63,3 +63,16 @@ fn brackets_that_are_hidden_change_no_colors() {
 fn a_tab_can_follow_a_closing_fence() {
     assert_eq!(color_of("```lua\nreturn\n```\t\nprose", "prose"), "wiki Text");
 }
+
+#[test]
+fn tabs_are_colored_as_spaces_would_be() {
+    let grammar = grammar();
+    let sample = include_str!("../sample.wiki");
+    for at in (0..=sample.len()).filter(|&at| sample.is_char_boundary(at)) {
+        let page = |blanks| [&sample[..at], blanks, &sample[at..]].concat();
+        for (tabs, spaces) in [("\t", " "), (" \t ", "   ")] {
+            let is_same = colors(&grammar, &page(tabs)) == colors(&grammar, &page(spaces));
+            assert!(is_same, "{tabs:?} after {:?}", sample[..at].lines().last());
+        }
+    }
+}
