@@ -3,6 +3,7 @@ use stet_nestlight::Piece::{LineEnd, LineStart, SameMarker, WordEdge};
 use stet_nestlight::{CommentRule, EmbedRule, Language, Piece, StringRule};
 
 const LETTERS: &str = "abcdefghijklmnopqrstuvwxyzABCDEFGHIJKLMNOPQRSTUVWXYZ";
+const BLANKS: &str = " \t";
 
 /// A span's `language` is a position in this list.
 pub fn all() -> Vec<Language> {
@@ -14,7 +15,7 @@ fn wiki() -> Language {
         closes_inner: true,
         ..embed(
             vec![LineStart, marker("`", 3), language_name(0)],
-            vec![LineStart, SameMarker, run("`"), run(" "), LineEnd],
+            vec![LineStart, SameMarker, run("`"), run(BLANKS), LineEnd],
             "plain",
         )
     };
@@ -134,7 +135,7 @@ fn templates() -> EmbedRule {
 
 fn tag(name: &str, language: &str) -> EmbedRule {
     let open = vec![text(&format!("<{name}")), WordEdge, through(">", "<")];
-    let close = vec![text(&format!("</{name}")), run(" "), text(">")];
+    let close = vec![text(&format!("</{name}")), run(BLANKS), text(">")];
     EmbedRule { closes_inner: true, ..embed(open, close, language) }
 }
 
