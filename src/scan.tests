@@ -64,6 +64,10 @@ test "the author names a fence's language, and an unknown one gets the default" 
   expect colored("wiki", "~~~cobol\nif") == "wiki.delimiter(~~~cobol)plain.text(\n)plain.text(if)"
 }
 
+test "a language that ignores case reads an embedded language's name in capitals" {
+  expect colored("wiki", "~~~LUA\nif") == "wiki.delimiter(~~~LUA)lua.text(\n)lua.keyword(if)"
+}
+
 test "a closer inside a string ends the language only if its description says so" {
   expect colored("wiki", `<lua>"</lua>"if`)
     == `wiki.delimiter(<lua>)lua.string("</lua>")lua.keyword(if)`
