@@ -232,6 +232,23 @@ test "random descriptions agree with the plain version" (seed: u64) {
   }
 }
 
+fn swap_case(page: [u8]) -> List<u8> {
+  page.map(byte => if byte.is_letter() { byte ^ 0x20 } else { byte })
+}
+
+// This doesn't use the plain version. Markers that were the same still are, and no others.
+test "if every language ignores case, swapping a page's case changes no span" (seed: u64) {
+  var rng = random.new(seed)
+  languages = names.map(name => Language { ..random_language(edit rng, name), ignores_case: true })
+  highlighter = Highlighter.new(Grammar.new(languages, Limits {}), names[0])
+  for _ in 0..4 {
+    page = random_page(edit rng, small_parts)
+    lines = in_chunks(highlighter, page, edit rng)
+    swapped = in_chunks(highlighter, swap_case(page), edit rng)
+    expect lines.map(line => line.spans) == swapped.map(line => line.spans)
+  }
+}
+
 test "pages that aren't UTF-8 agree with the plain version" (seed: u64) {
   var rng = random.new(seed)
   languages = names.map(name => random_language(edit rng, name))
