@@ -77,10 +77,10 @@ pub fn Delimiter.closer(
 
 // `shape` says what text the piece can match. For `same_marker`, it's the opener's marker.
 fn Delimiter.add(edit self, piece: Piece, shape: Piece) fails Problem {
-  @steps.push(step_for(piece))
+  @steps.push(@step_for(piece))
   if @needs_text { return }
 
-  match step_for(shape) {
+  match @step_for(shape) {
     :text(text) => if text.first() is some(first) {
       @first_bytes.add_all(ByteSet.of_bytes_where(byte => @is_same(byte, first)))
       @needs_text = true
@@ -97,18 +97,27 @@ fn Delimiter.add(edit self, piece: Piece, shape: Piece) fails Problem {
   }
 }
 
-fn step_for(piece: Piece) -> Step fails Problem {
+fn Delimiter.step_for(self, piece: Piece) -> Step fails Problem {
   match piece {
     :text(text) => :text(one_line(text))
-    :run(chars, at_least) => :run(ByteSet.of_ascii(chars), at_least, :nothing)
-    :marker(chars, at_least) => :run(ByteSet.of_ascii(chars), at_least, :marker)
-    :language_name(chars, at_least) => :run(ByteSet.of_ascii(chars), at_least, :language_name)
+    :run(chars, at_least) => :run(@set_of(chars), at_least, :nothing)
+    :marker(chars, at_least) => :run(@set_of(chars), at_least, :marker)
+    :language_name(chars, at_least) => :run(@set_of(chars), at_least, :language_name)
     :same_marker => :same_marker
-    :through(text, not_past) => :through(one_line(text), ByteSet.of_ascii(not_past))
+    :through(text, not_past) => :through(one_line(text), @set_of(not_past))
     :line_start => :line_start
     :line_end => :line_end
     :word_edge => :word_edge
   }
+}
+
+fn Delimiter.set_of(self, chars: Str) -> ByteSet fails Problem {
+  var set = ByteSet.of_ascii(chars)
+  if @ignores_case {
+    set.add_all(ByteSet.of_ascii(chars.lower_ascii() + chars.upper_ascii()))
+  }
+
+  set
 }
 
 fn one_line(text: Str) -> List<u8> fails Problem {

@@ -40,6 +40,14 @@ test "case matters unless the language ignores it" {
   expect opened([:text("rem")], "REM", ignores_case: true) == "REM"
 }
 
+test "a set has both cases of its letters, if the language ignores case" {
+  expect opened(tag, "<code lang=LUA>") is none
+  expect opened(tag, "<code lang=LUA>", ignores_case: true) == "<code lang=LUA>"
+  expect opened([:run("X", 1), :marker("y", 1)], "xXyY", ignores_case: true) == "xXyY"
+  expect opened([:text("<"), :through(">", "x")], "<X>") == "<X>"
+  expect opened([:text("<"), :through(">", "x")], "<X>", ignores_case: true) is none
+}
+
 test "a delimiter can be tied to the start and the end of its line" {
   alone: List<Piece> = [:line_start, :run(" ", 0), :text("END"), :line_end]
   expect opened(alone, "END") == "END" and opened(alone, "  END") == "  END"

@@ -19,7 +19,8 @@ pub data Language {
   // Whether a word that begins with a digit is labeled as a number.
   has_numbers: Bool = false,
 
-  // Whether the case of ASCII letters is ignored in keywords and delimiters.
+  // Whether the case of ASCII letters is ignored in keywords, escapes and every piece of a
+  // delimiter but `same_marker`.
   ignores_case: Bool = false,
 
   // Where several of these could open, the longest opener wins. A tie goes to the first comment,

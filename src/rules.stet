@@ -194,7 +194,7 @@ fn Rules.string(self, rule: StringRule, owner: Language) -> Region fails Problem
   if rule.ends_with_line { region.ends_with_line = true }
 
   if rule.escape is some(char) {
-    escape = Delimiter.opener([:text("{char}")], false, @limits.max_run)
+    escape = Delimiter.opener([:text("{char}")], owner.ignores_case, @limits.max_run)
     escape.add_starts_to(edit region.mode.stops)
     region.escape = escape
   }

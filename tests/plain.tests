@@ -71,8 +71,8 @@ fn Plain.read_line(edit self) {
       @fill(@char_end(), :escape)
       is_escaped = false
     } else if @open.last()?.rule.escape is some(char)
-        and @line[@colors.size..].starts_with("{char}") {
-      @fill(@colors.size + char.utf8_size(), :escape)
+        and @find([:text("{char}")], @language(), []) is some(escape) {
+      @fill(escape.end, :escape)
       is_escaped = true
     } else if not @try_nest() and not @try_open() {
       @fill(@char_end(), @background())
@@ -200,14 +200,14 @@ fn Plain.piece_size(self, piece: Piece, at: Size, ignores_case: Bool, marker: [u
       return text.size
     }
     :run(chars, least) | :marker(chars, least) | :language_name(chars, least) => {
-      size = rest.find_where(byte => not chars.bytes.has(byte)) else rest.size
+      size = rest.find_where(byte => not is_among(byte, chars, ignores_case)) else rest.size
       if least <= size <= @limits.max_run { return size }
     }
     :same_marker => if rest.starts_with(marker) { return marker.size }
     :through(text, not_past) => {
       near = rest.first_items(@limits.max_run + text.size)
       size = try fold(near, ignores_case).find_bytes(fold(text, ignores_case))
-      is_blocked = rest[..size].any(byte => not_past.bytes.has(byte))
+      is_blocked = rest[..size].any(byte => is_among(byte, not_past, ignores_case))
       if not is_blocked { return size + text.size }
     }
     :line_start => if at == 0 { return 0 }
@@ -222,6 +222,14 @@ fn Plain.piece_size(self, piece: Piece, at: Size, ignores_case: Bool, marker: [u
 
 fn fold(text: [u8], ignores_case: Bool) -> List<u8> {
   if ignores_case { text.lower_ascii() } else { copy text }
+}
+
+fn is_among(byte: u8, chars: Str, ignores_case: Bool) -> Bool {
+  chars.bytes.any(char => if ignores_case {
+    char.lower_ascii() == byte.lower_ascii()
+  } else {
+    char == byte
+  })
 }
 
 fn is_wordy(byte: u8) -> Bool {
