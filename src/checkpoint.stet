@@ -7,14 +7,15 @@ import ./stack { Frame, Stack }
 
 // The state at the start of a line. It holds no position, so if a line's checkpoint is the same
 // after an edit above it, so are the colors from there on. The bytes can be stored, and work with
-// any Grammar that's made from the same descriptions and limits.
+// any Grammar that's made from the same descriptions and limits, until a version of this library
+// reads those differently.
 pub data Checkpoint { bytes: List<u8> }
 
 pub data BadCheckpoint {}
 
 BadCheckpoint is Shown {
   fn text(self) -> Text {
-    "the checkpoint is damaged, or was made with other descriptions or limits"
+    "the checkpoint is damaged, or was made by another version or with other descriptions or limits"
   }
 }
 

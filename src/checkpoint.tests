@@ -1,4 +1,4 @@
-import ./description { Limits }
+import ./description { Language, Limits }
 import ./samples { languages }
 import ./scan { scan_line }
 
@@ -43,6 +43,12 @@ test "a checkpoint is refused once the descriptions or the limits have changed" 
   expect load(sample_rules(), saved) succeeds
   expect load(Rules.new(changed, Limits {}), saved) fails BadCheckpoint {}
   expect load(Rules.new(languages, Limits { max_run: 9 }), saved) fails BadCheckpoint {}
+}
+
+test "a checkpoint that an earlier revision stored is refused" {
+  rules = Rules.new([Language { name: "wiki" }], Limits {})
+  stored = Checkpoint { bytes: [99, 0, 96, 0, 207, 150, 194, 201] }
+  expect load(rules, stored) fails BadCheckpoint {}
 }
 
 test "a forged checkpoint can't name what isn't there, or go over the limits" {

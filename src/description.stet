@@ -113,9 +113,14 @@ pub type Piece =
 Language is Json
 Limits is Json
 
-// A number that changes with the descriptions, their order or the limits.
+// Add one whenever the same descriptions would leave something else open after a line. Otherwise a
+// checkpoint that was stored before would resume with colors that starting from the top doesn't
+// give.
+const revision = 1
+
+// A number that changes with the descriptions, their order, the limits or the revision.
 pub fn fingerprint(languages: [Language], limits: Limits) -> u32 {
-  crc.crc32(0, json.encode(languages) + json.encode(limits))
+  crc.crc32(revision, json.encode(languages) + json.encode(limits))
 }
 
 // `language` is the name in the description that's wrong.
