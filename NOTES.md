@@ -4,7 +4,7 @@
 - **How small is a "small" saved state?** SPEC.md gives no size, and a page's author decides how deep a page nests and how long its markers are. So the caller sets `Limits`, which have defaults and can be raised to any size.
 - **Whose description counts when a closing marker would end several languages at once,** as a fence does around HTML with an unclosed script? Inside a string, every language around that string which would end has to allow it.
 - **What about a closing marker inside a comment?** SPEC.md only speaks of strings. A description says that too, and the default is that the language ends.
-- **Is a longer marker that begins with mine another author's, for rule 5?** The description decides. If `line_end` or some other text follows a closer's `same_marker`, only the exact marker closes. If not, a longer one can too, as a longer fence does in Markdown and in the Rust caller.
+- **Is a longer marker that contains mine another author's, for rule 5?** The description decides. Only the exact marker closes if `same_marker` has, on both sides, the line's edge or text that can't be part of a marker. If not, a longer one can too, and no piece can say "and no more backticks here", as inline code would need. The Rust caller's fence accepts a longer one, as Markdown's does. So an unclosed fence of three inside one of four takes the outer one's closer, and leaves it open.
 
 ## Rules that must always hold
 1. Every byte of my page is in exactly one span.

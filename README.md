@@ -85,7 +85,7 @@ These hold for every grammar and every page, of any size, whether or not it's UT
 - In a comment that nests, an opener with the same marker calls for one more closer, unless a closer is at the same place. The comment's closer ends its inner comments first, one each time.
 - So a string that holds its language open, and doesn't end with its line, is still open after any line that lacks its closer, and so is all that's around it.
 
-**Authors' markers** (src/markers.stet). An opener's marker runs to the last of its characters, and `same_marker` matches just those bytes. If that's followed by `line_end`, or by text that begins with a byte that's in neither of two markers, the closer can't match at one place for both. Other closers may accept a longer marker, as NOTES.md says.
+**Authors' markers** (src/markers.stet). An opener's marker runs to the last of its characters, and `same_marker` matches just those bytes. If that's followed by `line_end`, or by text that begins with a byte that's in neither of two markers, the closer can't match at one place for both. That leaves out what comes before the marker, so a closer can still take the end of a longer one, as `END` in `BACKEND`. NOTES.md says how to describe one that doesn't.
 
 **Hostile pages.** No call of a `Highlighter` panics, unless memory runs out, and coloring and resuming always come to an end. The state never goes over `max_depth` or `max_marker_bytes`. All of that holds after resuming from a forged checkpoint too.
 

@@ -28,6 +28,14 @@ test "a closer that ends with its marker matches the start of a longer one" {
   expect closer.match_at("]==", 0, "=")?.end == 2 and closer.match_at("]=", 0, "==") is none
 }
 
+test "a closer that begins with its marker matches the end of a longer one" {
+  heredoc: List<Piece> = [:text("<<"), :marker("ABCDEKN", 1)]
+  loose = Delimiter.closer([:same_marker, :line_end], heredoc, false, 8)
+  exact = Delimiter.closer([:line_start, :same_marker, :line_end], heredoc, false, 8)
+  expect loose.match_at("BACKEND", 4, "END")?.end == 7
+  expect exact.match_at("BACKEND", each(0..7), "END") is none
+}
+
 test "a tag names its language among other attributes" {
   found = try Delimiter.opener(tag, false, 8).match_at("<code a lang=lua b>x", 0)
   expect found.end == 19 and found.language_name == "lua".bytes

@@ -99,7 +99,8 @@ pub type Piece =
   | run(chars: Text, at_least: Size)
   // In an opener, a run that the author chooses and the closer has to repeat, as a heredoc's name.
   | marker(chars: Text, at_least: Size)
-  // In a closer, exactly what the opener's `marker` matched.
+  // In a closer, exactly what the opener's `marker` matched. That can be part of a longer marker,
+  // unless the pieces on both sides rule it out, as `line_start` and `line_end` do.
   | same_marker
   // In an embed's opener, a run that names the embedded language.
   | language_name(chars: Text, at_least: Size)

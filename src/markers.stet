@@ -13,8 +13,8 @@ spec fn Delimiter.bounds(self, index: Int, marker: [u8]) -> Bool {
   }
 }
 
-// A closer such as `]==]` or a heredoc's name matches for one marker only, even if another marker
-// begins with it, or it begins with another.
+// At any one place, a closer such as `]==]` or a heredoc's name matches for one marker only, even
+// if another marker begins with it, or it begins with another.
 pub proof fn Delimiter.closes_one_marker(
   self,
   line: [u8],
