@@ -5,6 +5,12 @@
 - **Whose description counts when a closing marker would end several languages at once,** as a fence does around HTML with an unclosed script? Inside a string, every language around that string which would end has to allow it.
 - **What about a closing marker inside a comment?** SPEC.md only speaks of strings. A description says that too, and the default is that the language ends.
 - **Is a longer marker that contains mine another author's, for rule 5?** The description decides. Only the exact marker closes if `same_marker` has, on both sides, the line's edge or text that can't be part of a marker. If not, a longer one can too, and no piece can say "and no more backticks here", as inline code would need. The Rust caller's fence accepts a longer one, as Markdown's does. So an unclosed fence of three inside one of four takes the outer one's closer, and leaves it open.
+- **Should a delimiter that's longer than `max_run` put the page over the limit?** Today it's silently ordinary text. So a Lua string with 129 `=` is labeled as over the limit, but one with 257 isn't a string, and a `</lua>` in it ends Lua. Labeling it would also cost the rest of a page that merely has a long row of a marker's characters.
+- **How many lines can a page have, for rule 6?** Nothing limits them, and the Rust caller's `Page` keeps a checkpoint for each, so a hostile page of 2 MiB can take 2.5 GB. A server has to limit the lines, or keep fewer checkpoints.
+- **How closely should the Rust caller follow MediaWiki and Markdown?** Its descriptions are simple, and each of these leaves the rest of a page in the wrong language. They'd need a piece that looks ahead, or delimiters that span lines.
+  - `{{{{{1}}}|a}}` and `{{{!}}`, where the first three braces are read as one opener.
+  - A tag that closes itself, such as `<lua/>`, and a line that begins with inline code in three backticks.
+  - An unmatched `{{` in a sample whose tag goes on to the next line.
 
 ## Rules that must always hold
 1. Every byte of my page is in exactly one span.
@@ -27,5 +33,6 @@
 - Whatever is still open at the end of the page just runs to the end.
 - Languages' names ignore ASCII case. An author's marker has to be repeated exactly, even in a language that ignores case.
 - A number is a word that begins with a digit, with at most one fraction. A sign isn't part of it, even in an exponent.
-- `nests` has no effect on a comment that has no closer.
+- `nests` has no effect on a comment that has no closer. It counts only that rule's own opener, so a `/*` doesn't nest in a `/**` that's described separately.
+- In the Rust caller, a comment in a template hides every closer, even that of a tag or a fence around the template.
 - A checkpoint has a checksum and no signature. One that's forged to fit the grammar is accepted, and can only give wrong colors.

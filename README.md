@@ -65,9 +65,11 @@ A `Language` has keywords, punctuation, comments, strings and embeds. src/descri
 
 ## Size and speed
 
-A checkpoint takes 8 bytes, and about 5 more and the author's marker for each language, string or comment that's open. With the default `Limits` and descriptions like the caller's, it stays under 400. A page that goes over the limits on depth or markers is labeled `OverLimit` from there on.
+A checkpoint takes 8 bytes, and about 5 more and the author's marker for each language, string or comment that's open. With the default `Limits` and descriptions like the caller's, it stays under 400. A page that goes over the limits on depth or markers is labeled `OverLimit` from there on. But a marker or a tag's attributes of more than `max_run`, which is 256 bytes, aren't taken for a delimiter at all, and get no such label.
 
-Called from Rust on one core, 2 MiB of prose took 7 ms, and 2 MiB of dense code took 37 ms. The slowest hostile page that we found, two million blank lines inside the largest state, took 3 s.
+Called from Rust on one core, 2 MiB of prose took 7 ms, and 2 MiB of dense code took 37 ms. With the caller's descriptions, the slowest hostile page that we found, two million blank lines inside the largest state, took 3 s. Closers that begin with `Run` or `Through` can be about five times slower. If you raise `max_depth` or `max_run`, a hostile page's time grows in step with them.
+
+Push a stranger's page in chunks, and drop the lines that you don't need. That hostile page took 25 MB in chunks of 16 KiB, but 2.5 GB when it was pushed at once and kept, as the caller's src/page.rs does.
 
 ## What's proved
 
@@ -99,8 +101,9 @@ The colors are compared with those of a slow, plain highlighter that works strai
 
 Also tested:
 - Spans don't split a character, and neighbors with the same label and language are joined.
+- A language that ignores case is colored the same in either case.
 - Bad descriptions, and damaged or outdated checkpoints, are refused. A checkpoint works with a grammar that's made again from the same descriptions.
 - How many bytes a checkpoint takes, and how long hostile pages of 2 MiB take.
-- The Rust caller, and threads that share a grammar.
+- The Rust caller and its descriptions, and threads that share a grammar.
 
 Nothing limits a line's length, so the caller's limit on a page is what bounds the memory.
