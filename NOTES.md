@@ -34,5 +34,5 @@
 - Languages' names ignore ASCII case. An author's marker has to be repeated exactly, even in a language that ignores case.
 - A number is a word that begins with a digit, with at most one fraction. A sign isn't part of it, even in an exponent.
 - `nests` has no effect on a comment that has no closer. It counts only that rule's own opener, so a `/*` doesn't nest in a `/**` that's described separately.
-- In the Rust caller, a comment in a template hides every closer, even that of a tag or a fence around the template.
+- In the Rust caller, a comment in a template hides every closer but its own, even that of a tag or a fence around the template.
 - A checkpoint has a checksum and no signature. One that's forged to fit the grammar is accepted, and can only give wrong colors.
