@@ -1,11 +1,7 @@
 # Notes
 
 ## Open questions
-- **How small is a "small" saved state?** SPEC.md gives no size, and a page's author decides how deep a page nests and how long its markers are. So the caller sets `Limits`, which have defaults and can be raised to any size.
-- **Whose description counts when a closing marker would end several languages at once,** as a fence does around HTML with an unclosed script? Inside a string, every language around that string which would end has to allow it.
-- **What about a closing marker inside a comment?** SPEC.md only speaks of strings. A description says that too, and the default is that the language ends.
-- **Is a longer marker that contains mine another author's, for rule 5?** The description decides. Only the exact marker closes if `same_marker` has, on both sides, the line's edge or text that can't be part of a marker. If not, a longer one can too, and no piece can say "and no more backticks here", as inline code would need. The Rust caller's fence accepts a longer one, as Markdown's does. So an unclosed fence of three inside one of four takes the outer one's closer, and leaves it open.
-- **Should a delimiter that's longer than `max_run` put the page over the limit?** Today it's silently ordinary text. So a Lua string with 129 `=` is labeled as over the limit, but one with 257 isn't a string, and a `</lua>` in it ends Lua. Labeling it would also cost the rest of a page that merely has a long row of a marker's characters.
+- **Should a fence close at a longer one?** The Rust caller's fence accepts a longer one, as Markdown's does. So an unclosed fence of three inside one of four takes the outer one's closer, and leaves it open.
 - **How many lines can a page have, for rule 6?** Nothing limits them, and the Rust caller's `Page` keeps a checkpoint for each, so a hostile page of 2 MiB can take 2.5 GB. A server has to limit the lines, or keep fewer checkpoints.
 - **How closely should the Rust caller follow MediaWiki and Markdown?** Its descriptions are simple, and each of these leaves the rest of a page in the wrong language. They'd need a piece that looks ahead, or delimiters that span lines.
   - `{{{{{1}}}|a}}` and `{{{!}}`, where the first three braces are read as one opener.
@@ -21,6 +17,11 @@
 6. No page, however odd, crashes or hangs my server, or makes the checkpoints large.
 
 ## Other rules
+- The caller decides how small a checkpoint is, by `Limits`. They have defaults, and can be raised to any size.
+- A closing marker can end several languages at once, as a fence does around HTML with an unclosed script. Inside a string, every language around that string which would end has to allow it.
+- A description also says whether a closing marker inside a comment ends the language. By default it does.
+- The description decides whether a longer marker that contains mine closes. Only the exact marker does if `same_marker` has, on both sides, the line's edge or text that can't be part of a marker.
+- A delimiter that needs more than `max_run` is ordinary text. So a Lua string with 129 `=` is labeled as over the limit, but one with 257 isn't a string, and a `</lua>` in it ends Lua.
 - A line ends with LF or CR LF, and comes out once that arrives, so the highlighter holds one unfinished line. A lone CR is ordinary text.
 - A page doesn't have to be UTF-8. Bytes outside ASCII count as letters, and one that's part of no character counts as a character by itself.
 - A delimiter is within one line, so a tag whose attributes go on to the next line isn't an opener.
