@@ -19,6 +19,22 @@ fn color_of(text: &str, word: &str) -> String {
     format!("{} {label:?}", languages::all()[language].name)
 }
 
+/// Shows each run of one color as language.Label(bytes), apart from the wiki's plain text.
+fn shown(text: &str) -> String {
+    let languages = languages::all();
+    let mut rest = text;
+    let mut shown = String::new();
+    for run in colors(&grammar(), text).chunk_by(|a, b| a == b) {
+        let part;
+        (part, rest) = rest.split_at(run.len());
+        match (languages[run[0].1].name.as_str(), run[0].0) {
+            ("wiki", Label::Text) => shown += part,
+            (name, label) => shown += &format!("{name}.{label:?}({part})"),
+        }
+    }
+    shown
+}
+
 #[test]
 fn a_template_can_be_commented_out_inside_another() {
     let page = "{{Infobox\n<!-- | icon = {{icon|ice}} -->\n| damage = 3\n}}\nprose";
@@ -75,4 +91,18 @@ fn tabs_are_colored_as_spaces_would_be() {
             assert!(is_same, "{tabs:?} after {:?}", sample[..at].lines().last());
         }
     }
+}
+
+#[test]
+fn an_unclosed_fence_leaves_a_longer_closer_to_the_fence_around_it() {
+    assert_eq!(
+        shown("````wiki\n```lua\nend\n````\nafter\n```\nx\n````\nx"),
+        "wiki.Delimiter(````wiki)\nwiki.Delimiter(```lua)lua.Text(\n)lua.Keyword(end)lua.Text(\n)\
+         wiki.Delimiter(````)\nafter\nwiki.Delimiter(```)plain.Text(\nx\n````\nx)"
+    );
+    assert_eq!(
+        shown("```lua\nend\n````\nend\n```\nend"),
+        "wiki.Delimiter(```lua)lua.Text(\n)lua.Keyword(end)lua.Text(\n````\n)lua.Keyword(end)\
+         lua.Text(\n)wiki.Delimiter(```)\nend"
+    );
 }
