@@ -106,3 +106,24 @@ fn an_unclosed_fence_leaves_a_longer_closer_to_the_fence_around_it() {
          lua.Text(\n)wiki.Delimiter(```)\nend"
     );
 }
+
+/// Rule 5 of NOTES.md, for every block whose marker the author chooses.
+#[test]
+fn a_block_ends_at_its_own_marker_and_no_other() {
+    // Each has a `#` where the marker goes, and then what the marker is made of.
+    let blocks = [
+        ("#lua\n", "#", "`"),
+        ("#\n", "# \t", "`"),
+        ("{{a|\n#wiki\n```````````js\n", "#\n}}", "`"),
+        ("<lua>[#[", "]#]</lua>", "="),
+        ("```ini\n<<#\n", "#\n```", "A"),
+    ];
+
+    for (open, close, char) in blocks {
+        for (opened, closed) in (3..8).flat_map(|opened| (1..10).map(move |it| (opened, it))) {
+            let open = open.replace('#', &char.repeat(opened));
+            let page = format!("{open}\n{}\nafter", close.replace('#', &char.repeat(closed)));
+            assert_eq!(color_of(&page, "after") == "wiki Text", opened == closed, "{page:?}");
+        }
+    }
+}
