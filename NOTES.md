@@ -1,7 +1,6 @@
 # Notes
 
 ## Open questions
-- **Should a fence close at a longer one?** The Rust caller's fence accepts a longer one, as Markdown's does. So an unclosed fence of three inside one of four takes the outer one's closer, and leaves it open.
 - **How many lines can a page have, for rule 6?** Nothing limits them, and the Rust caller's `Page` keeps a checkpoint for each, so a hostile page of 2 MiB can take 2.5 GB. A server has to limit the lines, or keep fewer checkpoints.
 - **How closely should the Rust caller follow MediaWiki and Markdown?** Its descriptions are simple, and each of these leaves the rest of a page in the wrong language. They'd need a piece that looks ahead, or delimiters that span lines.
   - `{{{{{1}}}|a}}` and `{{{!}}`, where the first three braces are read as one opener.
@@ -35,5 +34,6 @@
 - Languages' names ignore ASCII case. An author's marker has to be repeated exactly, even in a language that ignores case.
 - A number is a word that begins with a digit, with at most one fraction. A sign isn't part of it, even in an exponent.
 - `nests` has no effect on a comment that has no closer. It counts only that rule's own opener, so a `/*` doesn't nest in a `/**` that's described separately.
+- In the Rust caller, a fence closes only at exactly as many backticks as opened it, unlike Markdown's. Blanks may follow them.
 - In the Rust caller, a comment in a template hides every closer but its own, even that of a tag or a fence around the template.
 - A checkpoint has a checksum and no signature. One that's forged to fit the grammar is accepted, and can only give wrong colors.

@@ -15,7 +15,7 @@ fn wiki() -> Language {
         closes_inner: true,
         ..embed(
             vec![LineStart, marker("`", 3), language_name(0)],
-            vec![LineStart, SameMarker, run("`"), run(BLANKS), LineEnd],
+            vec![LineStart, SameMarker, run(BLANKS), LineEnd],
             "plain",
         )
     };
