@@ -62,6 +62,7 @@ A `Language` has keywords, punctuation, comments, strings and embeds. src/descri
 | A heredoc | Text `<<`, Marker of letters | LineStart, SameMarker, LineEnd |
 | A fence, as in `~~~~lua` | LineStart, Marker of 3 or more `~`, LanguageName of letters | LineStart, SameMarker, LineEnd |
 | A tag with attributes | Text `<script`, WordEdge, Through `>` | Text `</script>` |
+| A tag that doesn't close itself | Text `<b`, WordEdge, NotThrough `/>` short of `>`, Through `>` | Text `</b>` |
 
 ## Size and speed
 

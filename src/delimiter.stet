@@ -18,6 +18,8 @@ type Step =
   | line_start
   | line_end
   | word_edge
+  | not_before(List<u8>)
+  | not_through(text: List<u8>, not_past: ByteSet)
 
 pub type Delimiter {
   steps: List<Step> = [],
@@ -93,7 +95,7 @@ fn Delimiter.add(edit self, piece: Piece, shape: Piece) fails Problem {
       @first_bytes.add_all(ByteSet.of_bytes_where(_ => true))
       @needs_text = not text.is_empty()
     }
-    :same_marker | :line_start | :line_end | :word_edge => {}
+    :same_marker | :line_start | :line_end | :word_edge | :not_before(_) | :not_through(_, _) => {}
   }
 }
 
@@ -108,6 +110,8 @@ fn Delimiter.step_for(self, piece: Piece) -> Step fails Problem {
     :line_start => :line_start
     :line_end => :line_end
     :word_edge => :word_edge
+    :not_before(text) => :not_before(one_line(text))
+    :not_through(text, not_past) => :not_through(one_line(text), @set_of(not_past))
   }
 }
 
@@ -236,6 +240,9 @@ fn Delimiter.step_end(self, step: Step, line: [u8], at: Size, open_marker: [u8])
     }
   }
 
+  // What these look at is left for the next piece, or for the rest of the line.
+  claim if step is :not_before(_) | :not_through(_, _) and result is some(end) { end == at }
+
   // No piece reads far past `max_run`, or a long line of near misses would take quadratic time.
   reach = at + min(@max_run, line.size - at)
 
@@ -253,6 +260,10 @@ fn Delimiter.step_end(self, step: Step, line: [u8], at: Size, open_marker: [u8])
     :word_edge => {
       is_in_word = 0 < at < line.size and is_word_byte(line[at - 1]) and is_word_byte(line[at])
       if not is_in_word { return at }
+    }
+    :not_before(text) => if not @has_text(line, at, text) { return at }
+    :not_through(text, not_past) => if @through_end(line, at, reach, text, not_past) is none {
+      return at
     }
   }
 

@@ -69,10 +69,25 @@ test "a piece takes up to max_run bytes, and never just part of a longer run" {
   expect opened([:text("<"), :through(">", "")], "<123456789>") is none
 }
 
+test "a piece can rule out the text that comes next" {
+  single: List<Piece> = [:text("<"), :not_before("<a")]
+  expect opened(single, each("<", "<<", "<<A", "< <a")) == "<"
+  expect opened(single, "<<a") is none and opened(single, "<<A", ignores_case: true) is none
+}
+
+test "a piece can rule out text that's up to max_run bytes ahead" {
+  unclosed: List<Piece> = [:text("<"), :not_through("/>", ">")]
+  expect opened(unclosed, each("</>", "<a/b/>", "<12345678/>")) is none
+  expect opened(unclosed, each("<", "<a/b>", "<a>/>", "<123456789/>")) == "<"
+  expect opened(unclosed + [:through(">", "")], "<a/b>c") == "<a/b>"
+}
+
 test "a delimiter that could match nothing, or never match, is refused" {
   expect opened([], "x") fails :empty_delimiter
   expect opened([:line_start, :text(""), :run("a", 0)], "x") fails :empty_delimiter
   expect Delimiter.closer([:same_marker], long_bracket, false, 8) fails :empty_delimiter
+  expect opened([:not_before("a"), :not_through("a", "")], "x") fails :empty_delimiter
+  expect opened([:text("a"), :not_before("\n")], "x") fails :line_break_in_delimiter
   expect opened([:text("a\nb")], "x") fails :line_break_in_delimiter
   expect opened([:run("é", 1)], "x") fails :not_ascii("é")
 }

@@ -87,7 +87,7 @@ pub data Limits {
   max_marker_bytes: Size = 128,
 
   // The most bytes in one run of a delimiter, or that `through` passes over. Text that needs more
-  // isn't a delimiter.
+  // isn't a delimiter. `not_through` looks just as far.
   max_run: Size = 256,
 }
 
@@ -110,6 +110,10 @@ pub type Piece =
   | line_end
   // Anywhere but between two letters, digits, underscores or characters outside ASCII.
   | word_edge
+  // Anywhere that `text` wouldn't match. It takes no text.
+  | not_before(Text)
+  // Anywhere that `through` wouldn't match. It takes no text.
+  | not_through(text: Text, not_past: Text)
 
 Language is Json
 Limits is Json

@@ -215,6 +215,10 @@ fn Plain.piece_size(self, piece: Piece, at: Size, ignores_case: Bool, marker: [u
     :word_edge => if at == 0 or rest.is_empty() or not @line[at - 1..at + 1].all(is_wordy) {
       return 0
     }
+    :not_before(text) => if @piece_size(:text(text), at, ignores_case, marker) is none { return 0 }
+    :not_through(text, not_past) => {
+      if @piece_size(:through(text, not_past), at, ignores_case, marker) is none { return 0 }
+    }
   }
 
   none

@@ -155,12 +155,14 @@ const small_parts = [
 fn random_pieces(edit rng: Rng, special: Piece?) -> List<Piece> {
   var pieces: List<Piece> = [:text(pick(edit rng, texts))]
   for _ in 0..rng.below(2) {
-    piece: Piece = match rng.below(6) {
+    piece: Piece = match rng.below(8) {
       0 => :run(pick(edit rng, sets), rng.below(2))
       1 => :through(pick(edit rng, texts), pick(edit rng, sets))
       2 => :line_start
       3 => :line_end
       4 => :word_edge
+      5 => :not_before(pick(edit rng, texts))
+      6 => :not_through(pick(edit rng, texts), pick(edit rng, sets))
       else => :text(pick(edit rng, texts))
     }
 
