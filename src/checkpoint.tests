@@ -1,4 +1,4 @@
-import ./description { Language, Limits }
+import ./description { EmbedRule, Language, Limits, Piece }
 import ./samples { languages }
 import ./scan { scan_line }
 
@@ -49,6 +49,15 @@ test "a checkpoint that an earlier revision stored is refused" {
   rules = Rules.new([Language { name: "wiki" }], Limits {})
   stored = Checkpoint { bytes: [99, 0, 96, 0, 207, 150, 194, 201] }
   expect load(rules, stored) fails BadCheckpoint {}
+}
+
+test "a checkpoint that an earlier build of this revision stored still opens" {
+  open: List<Piece> = [:line_start, :marker("~", 3), :language_name("a", 0), :through(">", "<")]
+  close: List<Piece> = [:word_edge, :same_marker, :text("!"), :run(" ", 0), :line_end]
+  wiki = Language { name: "wiki", embeds: [EmbedRule { open, close, language: "wiki" }] }
+  stored = Checkpoint { bytes: [99, 0, 97, 100, 0, 0, 67, 126, 126, 126, 0, 0, 212, 86, 113, 121] }
+  expect load(Rules.new([wiki], Limits {}), stored).frames
+    == [Frame { region: 0, language: 0, marker: "~~~".bytes }]
 }
 
 test "a forged checkpoint can't name what isn't there, or go over the limits" {
