@@ -127,3 +127,11 @@ fn a_block_ends_at_its_own_marker_and_no_other() {
         }
     }
 }
+
+#[test]
+fn inline_code_at_the_start_of_a_line_is_no_fence() {
+    assert_eq!(
+        shown("```x``` is code\n{{a}}"),
+        "```x``` is code\nwiki.Delimiter({{)template.Text(a)wiki.Delimiter(}})"
+    );
+}
