@@ -35,6 +35,17 @@ fn shown(text: &str) -> String {
     shown
 }
 
+/// Returns every way to join up to `most` of the parts.
+fn joinings(parts: &[&str], most: usize) -> Vec<String> {
+    let mut all = vec![String::new()];
+    if most > 0 {
+        for rest in joinings(parts, most - 1) {
+            all.extend(parts.iter().map(|part| format!("{part}{rest}")));
+        }
+    }
+    all
+}
+
 #[test]
 fn a_template_can_be_commented_out_inside_another() {
     let page = "{{Infobox\n<!-- | icon = {{icon|ice}} -->\n| damage = 3\n}}\nprose";
@@ -134,4 +145,18 @@ fn inline_code_at_the_start_of_a_line_is_no_fence() {
         shown("```x``` is code\n{{a}}"),
         "```x``` is code\nwiki.Delimiter({{)template.Text(a)wiki.Delimiter(}})"
     );
+}
+
+#[test]
+fn a_line_is_a_fence_if_its_only_backticks_are_three_or_more_at_its_start() {
+    let grammar = grammar();
+    for line in joinings(&["`", "```", "lua", " ", "é"], 5) {
+        let is_fence = line.starts_with("```") && !line.trim_start_matches('`').contains('`');
+        for before in ["", "{{a|\n"] {
+            let page = format!("{before}{line}\n`");
+            let colors = colors(&grammar, &page);
+            assert_eq!(colors[before.len()].0 == Label::Delimiter, is_fence, "{page:?}");
+            assert_eq!(colors[before.len()].1 != colors[page.len() - 1].1, is_fence, "{page:?}");
+        }
+    }
 }
