@@ -14,7 +14,7 @@ fn wiki() -> Language {
     let fence = EmbedRule {
         closes_inner: true,
         ..embed(
-            vec![LineStart, marker("`", 3), language_name(0)],
+            vec![LineStart, marker("`", 3), language_name(0), not_through("`", "")],
             vec![LineStart, SameMarker, run(BLANKS), LineEnd],
             "plain",
         )
@@ -174,6 +174,10 @@ fn language_name(at_least: usize) -> Piece {
 
 fn through(text: &str, not_past: &str) -> Piece {
     Piece::Through { text: text.into(), not_past: not_past.into() }
+}
+
+fn not_through(text: &str, not_past: &str) -> Piece {
+    Piece::NotThrough { text: text.into(), not_past: not_past.into() }
 }
 
 fn words(list: &str) -> Vec<String> {

@@ -160,3 +160,10 @@ fn a_line_is_a_fence_if_its_only_backticks_are_three_or_more_at_its_start() {
         }
     }
 }
+
+#[test]
+fn a_fence_looks_for_another_backtick_as_far_as_max_run() {
+    let page = |gap| format!("```lua{}`\nend", " ".repeat(gap));
+    assert_eq!(color_of(&page(256), "end"), "wiki Text");
+    assert_eq!(color_of(&page(257), "end"), "lua Keyword");
+}
