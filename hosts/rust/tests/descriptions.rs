@@ -167,3 +167,14 @@ fn a_fence_looks_for_another_backtick_as_far_as_max_run() {
     assert_eq!(color_of(&page(256), "end"), "wiki Text");
     assert_eq!(color_of(&page(257), "end"), "lua Keyword");
 }
+
+#[test]
+fn a_tag_that_closes_itself_opens_nothing() {
+    let after = " end wiki.Delimiter({{)template.Text(a)wiki.Delimiter(}})";
+    assert_eq!(shown("<lua/> end {{a}}"), format!("<lua/>{after}"));
+    assert_eq!(
+        shown("<syntaxhighlight lang=\"lua\" /> end {{a}}"),
+        format!("<syntaxhighlight langwiki.Punctuation(=)\"lua\" />{after}")
+    );
+    assert_eq!(color_of("<script src=\"a/b.js\">if</script>", "if"), "js Keyword");
+}
