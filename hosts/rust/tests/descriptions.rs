@@ -178,3 +178,33 @@ fn a_tag_that_closes_itself_opens_nothing() {
     );
     assert_eq!(color_of("<script src=\"a/b.js\">if</script>", "if"), "js Keyword");
 }
+
+/// The tags that can have attributes.
+const TAGS: [&str; 4] = ["lua", "script", "syntaxhighlight", "SyntaxHighlight"];
+
+/// Whether the page is colored as it would be if its first `<` were a mere `(`.
+fn is_ordinary_text(grammar: &Grammar, page: &str) -> bool {
+    colors(grammar, page) == colors(grammar, &page.replacen('<', "(", 1))
+}
+
+#[test]
+fn a_tag_is_ordinary_text_just_if_it_ends_in_a_slash() {
+    let grammar = grammar();
+    for attributes in joinings(&["/", " ", " lang=lua", " lang='js'", " src=\"a/é\""], 3) {
+        for (before, name) in ["", "{{a|"].iter().flat_map(|it| TAGS.map(|name| (it, name))) {
+            let page = format!("{before}<{name}{attributes}>if/>\n{{{{a}}}}");
+            assert_eq!(is_ordinary_text(&grammar, &page), attributes.ends_with('/'), "{page:?}");
+        }
+    }
+}
+
+/// The `lang=` and the `>` can each be `max_run` bytes further on.
+#[test]
+fn the_longest_tags_can_close_themselves() {
+    let grammar = grammar();
+    for tag in [format!("<lua{:255}", ""), format!("<syntaxhighlight{:256}lang=lua{:255}", "", "")]
+    {
+        assert_eq!(color_of(&format!("{tag} >end"), "end"), "lua Keyword");
+        assert!(is_ordinary_text(&grammar, &format!("{tag}/>end")), "{tag:?}");
+    }
+}
