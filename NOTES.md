@@ -4,7 +4,6 @@
 - **How many lines can a page have, for rule 6?** Nothing limits them, and the Rust caller's `Page` keeps a checkpoint for each, so a hostile page of 2 MiB can take 2.5 GB. A server has to limit the lines, or keep fewer checkpoints.
 - **How closely should the Rust caller follow MediaWiki and Markdown?** Its descriptions are simple, and each of these leaves the rest of a page in the wrong language. They'd need a piece that looks ahead, or delimiters that span lines.
   - `{{{{{1}}}|a}}` and `{{{!}}`, where the first three braces are read as one opener.
-  - A tag that closes itself, such as `<lua/>`.
   - An unmatched `{{` in a sample whose tag goes on to the next line.
 
 ## Rules that must always hold
@@ -36,5 +35,6 @@
 - `nests` has no effect on a comment that has no closer. It counts only that rule's own opener, so a `/*` doesn't nest in a `/**` that's described separately.
 - In the Rust caller, a fence closes only at exactly as many backticks as opened it, unlike Markdown's. Blanks may follow them.
 - In the Rust caller, a line with another backtick after its opening run isn't a fence, unless that's over `max_run` bytes past the run and the language's name.
+- In the Rust caller, a tag ends at its first `>`, even in quotes. One that ends in `/>` is ordinary text.
 - In the Rust caller, a comment in a template hides every closer but its own, even that of a tag or a fence around the template.
 - A checkpoint has a checksum and no signature. One that's forged to fit the grammar is accepted, and can only give wrong colors.

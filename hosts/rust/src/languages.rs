@@ -26,6 +26,7 @@ fn wiki() -> Language {
             through("lang=", ">"),
             run("\"'"),
             language_name(1),
+            not_self_closing(),
             through(">", "<"),
         ],
         ..tag("syntaxhighlight", "plain")
@@ -134,9 +135,13 @@ fn templates() -> EmbedRule {
 }
 
 fn tag(name: &str, language: &str) -> EmbedRule {
-    let open = vec![text(&format!("<{name}")), WordEdge, through(">", "<")];
+    let open = vec![text(&format!("<{name}")), WordEdge, not_self_closing(), through(">", "<")];
     let close = vec![text(&format!("</{name}")), run(BLANKS), text(">")];
     EmbedRule { closes_inner: true, ..embed(open, close, language) }
+}
+
+fn not_self_closing() -> Piece {
+    not_through("/>", "<>")
 }
 
 fn embed(open: Vec<Piece>, close: Vec<Piece>, language: &str) -> EmbedRule {
