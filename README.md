@@ -63,6 +63,9 @@ A `Language` has keywords, punctuation, comments, strings and embeds. src/descri
 | A fence, as in `~~~~lua` | LineStart, Marker of 3 or more `~`, LanguageName of letters | LineStart, SameMarker, LineEnd |
 | A tag with attributes | Text `<script`, WordEdge, Through `>` | Text `</script>` |
 | A tag that doesn't close itself | Text `<b`, WordEdge, NotThrough `/>` short of `>`, Through `>` | Text `</b>` |
+| Math, if it ends on its line | Text `$`, LookAhead, Through `$` | Text `$` |
+
+NotBefore, NotThrough and the pieces after a LookAhead only look at text. That keeps its own colors, and doesn't make an opener longer than another. They stay on the line, and each stops at `max_run`.
 
 ## Size and speed
 

@@ -23,6 +23,10 @@ type Step =
 
 pub type Delimiter {
   steps: List<Step> = [],
+
+  // The steps after a `look_ahead`, if there is one.
+  ahead: List<Step>? = none,
+
   ignores_case: Bool,
   max_run: Size,
 
@@ -79,7 +83,19 @@ pub fn Delimiter.closer(
 
 // `shape` says what text the piece can match. For `same_marker`, it's the opener's marker.
 fn Delimiter.add(edit self, piece: Piece, shape: Piece) fails Problem {
-  @steps.push(@step_for(piece))
+  if piece is :look_ahead and @ahead is none {
+    @ahead = []
+    return
+  }
+
+  step = @step_for(piece)
+  if edit @ahead is some(ahead) {
+    if piece is :marker(_, _) | :language_name(_, _) { fail :misplaced_piece(piece) }
+    ahead.push(step)
+    return
+  }
+
+  @steps.push(step)
   if @needs_text { return }
 
   match @step_for(shape) {
@@ -112,6 +128,8 @@ fn Delimiter.step_for(self, piece: Piece) -> Step fails Problem {
     :word_edge => :word_edge
     :not_before(text) => :not_before(one_line(text))
     :not_through(text, not_past) => :not_through(one_line(text), @set_of(not_past))
+    // `add` takes a delimiter's first one.
+    :look_ahead => fail :misplaced_piece(piece)
   }
 }
 
@@ -167,14 +185,19 @@ pub fn Delimiter.match_at(self, line: [u8], start: Size, open_marker: [u8] = [])
   claim if result is some(found) { start < found.end <= line.size }
   claim if result is not none and start > 0 { @can_start_at(line[start]) }
 
-  // The pieces match one after another, and the marker is what its piece matched.
+  // The pieces match one after another, and the marker is what its piece matched. The match ends
+  // where those before a `look_ahead` do.
   claim if result is some(found) {
     @reached(@steps.size, line, start, open_marker) == found.end
       and found.marker == @marker_in(@steps.size, line, start, open_marker)
+      and @matches_ahead(line, found.end, open_marker)
   }
 
   claim if @reached(@steps.size, line, start, open_marker) is some(end) and end > start {
-    result is not none or not @first_bytes.has(line[start]) or is_inside_char(line, start)
+    result is not none
+      or not @first_bytes.has(line[start])
+      or is_inside_char(line, start)
+      or not @matches_ahead(line, end, open_marker)
   }
 
   if not @first_bytes.has(line[start]) or is_inside_char(line, start) { return none }
@@ -191,7 +214,21 @@ pub fn Delimiter.match_at(self, line: [u8], start: Size, open_marker: [u8] = [])
 
   // Only a damaged checkpoint can do this, by giving a marker that's too short.
   if at == start { return none }
+  if not @matches_ahead(line, at, open_marker) { return none }
   Match { end: at, marker, language_name }
+}
+
+// Whether the pieces after a `look_ahead` match from `start`. It's true if there are none.
+fn Delimiter.matches_ahead(self, line: [u8], start: Size, open_marker: [u8]) -> Bool {
+  require start <= line.size
+
+  ahead = @ahead else return true
+  var at = start
+  for step in ahead {
+    at = @step_end(step, line, at, open_marker) else return false
+  }
+
+  true
 }
 
 // Returns where the first `count` pieces end, if they match from `start`.

@@ -82,11 +82,28 @@ test "a piece can rule out text that's up to max_run bytes ahead" {
   expect opened(unclosed + [:through(">", "")], "<a/b>c") == "<a/b>"
 }
 
+test "the pieces after a look_ahead have to match, but aren't part of the delimiter" {
+  call: List<Piece> = [:text("$"), :look_ahead, :through("(", " "), :not_before(")")]
+  expect opened(call, each("$(", "$f(x)", "$12345678(")) == "$"
+  expect opened(call, each("$", "$f (x)", "$f()", "$123456789(")) is none
+}
+
+test "a closer can look ahead for its marker" {
+  closer = Delimiter.closer([:text("]"), :look_ahead, :same_marker], long_bracket, false, 8)
+  expect closer.match_at("]==", 0, "==")?.end == 1 and closer.match_at("]=", 0, "==") is none
+}
+
+test "a delimiter looks ahead once, and keeps nothing that it sees" {
+  piece = each(Piece.look_ahead, :marker("a", 1), :language_name("a", 1), :same_marker)
+  expect opened([:text("a"), :look_ahead, piece], "x") fails Problem.misplaced_piece(piece)
+}
+
 test "a delimiter that could match nothing, or never match, is refused" {
   expect opened([], "x") fails :empty_delimiter
   expect opened([:line_start, :text(""), :run("a", 0)], "x") fails :empty_delimiter
   expect Delimiter.closer([:same_marker], long_bracket, false, 8) fails :empty_delimiter
   expect opened([:not_before("a"), :not_through("a", "")], "x") fails :empty_delimiter
+  expect opened([:look_ahead, :text("a")], "x") fails :empty_delimiter
   expect opened([:text("a"), :not_before("\n")], "x") fails :line_break_in_delimiter
   expect opened([:text("a\nb")], "x") fails :line_break_in_delimiter
   expect opened([:run("é", 1)], "x") fails :not_ascii("é")

@@ -114,6 +114,9 @@ pub type Piece =
   | not_before(Text)
   // Anywhere that `through` wouldn't match. It takes no text.
   | not_through(text: Text, not_past: Text)
+  // The delimiter ends here. The pieces after this have to match too, but what they match keeps
+  // its own colors, and can begin another delimiter. They can't be a `marker` or a `language_name`.
+  | look_ahead
 
 Language is Json
 Limits is Json

@@ -182,15 +182,16 @@ fn of_embed(rule: EmbedRule) -> Rule {
 
 // Matches the pieces at the first byte that has no color yet.
 fn Plain.find(self, pieces: [Piece], owner: Size, marker: [u8]) -> Found? {
-  var found = Found { end: @colors.size }
+  var found = Found { end: @colors.size }, end: Size? = none
   for piece in pieces {
+    if piece is :look_ahead { end = found.end }
     size = try @piece_size(piece, found.end, @languages[owner].ignores_case, marker)
     if piece is :marker(_, _) { found.marker = @line[found.end..found.end + size] }
     if piece is :language_name(_, _) { found.name = @line[found.end..found.end + size] }
     found.end += size
   }
 
-  found
+  Found { ..found, end: end else found.end }
 }
 
 fn Plain.piece_size(self, piece: Piece, at: Size, ignores_case: Bool, marker: [u8]) -> Size? {
@@ -219,6 +220,7 @@ fn Plain.piece_size(self, piece: Piece, at: Size, ignores_case: Bool, marker: [u
     :not_through(text, not_past) => {
       if @piece_size(:through(text, not_past), at, ignores_case, marker) is none { return 0 }
     }
+    :look_ahead => return 0
   }
 
   none

@@ -152,40 +152,52 @@ const small_parts = [
   "<", ">", "a", "A", "b", "B", "=", "\\", "é", "€", "😀", "1", ".", " ", "\n", "\r\n",
 ]
 
+fn random_piece(edit rng: Rng) -> Piece {
+  match rng.below(8) {
+    0 => :run(pick(edit rng, sets), rng.below(2))
+    1 => :through(pick(edit rng, texts), pick(edit rng, sets))
+    2 => :line_start
+    3 => :line_end
+    4 => :word_edge
+    5 => :not_before(pick(edit rng, texts))
+    6 => :not_through(pick(edit rng, texts), pick(edit rng, sets))
+    else => :text(pick(edit rng, texts))
+  }
+}
+
 fn random_pieces(edit rng: Rng, special: Piece?) -> List<Piece> {
   var pieces: List<Piece> = [:text(pick(edit rng, texts))]
   for _ in 0..rng.below(2) {
-    piece: Piece = match rng.below(8) {
-      0 => :run(pick(edit rng, sets), rng.below(2))
-      1 => :through(pick(edit rng, texts), pick(edit rng, sets))
-      2 => :line_start
-      3 => :line_end
-      4 => :word_edge
-      5 => :not_before(pick(edit rng, texts))
-      6 => :not_through(pick(edit rng, texts), pick(edit rng, sets))
-      else => :text(pick(edit rng, texts))
-    }
-
-    pieces.insert(rng.below(pieces.size + 1), piece)
+    pieces.insert(rng.below(pieces.size + 1), random_piece(edit rng))
   }
 
   if special is some(piece) { pieces.insert(rng.below(pieces.size + 1), piece) }
   pieces
 }
 
-// Returns an opener and its closer.
-fn random_pair(edit rng: Rng) -> (List<Piece>, List<Piece>) {
+// Returns pieces to put at the end of a delimiter, which are usually none.
+fn random_look(edit rng: Rng) -> List<Piece> {
+  if rng.chance(0.8) { return [] }
+  [Piece.look_ahead] + List.filled_by(rng.below(3), _ => random_piece(edit rng))
+}
+
+// Returns an opener, which ends with `last` unless it looks ahead, and its closer.
+fn random_pair(edit rng: Rng, last: [Piece] = []) -> (List<Piece>, List<Piece>) {
   has_marker = rng.chance(0.3)
   marker: Piece = :marker(pick(edit rng, sets), rng.below(2))
   open = random_pieces(edit rng, if has_marker { marker } else { none })
   close = random_pieces(edit rng, if has_marker { :same_marker } else { none })
-  (open, if rng.chance(0.15) { [] } else { close })
+  (
+    open + last + random_look(edit rng),
+    if rng.chance(0.15) { [] } else { close + random_look(edit rng) },
+  )
 }
 
 fn random_embed(edit rng: Rng) -> EmbedRule {
-  (open, close) = random_pair(edit rng)
+  name: List<Piece> = if rng.chance(0.3) { [:language_name("abB", 0)] } else { [] }
+  (open, close) = random_pair(edit rng, name)
   EmbedRule {
-    open: if rng.chance(0.3) { open + [:language_name("abB", 0)] } else { open },
+    open,
     close,
     language: pick(edit rng, names),
     ends_with_line: rng.chance(0.2),
@@ -234,6 +246,43 @@ test "random descriptions agree with the plain version" (seed: u64) {
   }
 }
 
+// Makes each of the delimiter's matches look at the letters and signs that follow it.
+fn with_idle_look(pieces: [Piece]) -> List<Piece> {
+  if pieces.is_empty() or pieces.has(:look_ahead) { return copy pieces }
+  pieces + [Piece.look_ahead, :run("<>aAbB=\\1. ", 0)]
+}
+
+// This doesn't use the plain version. The pages are too short for `max_run` to stop the look.
+test "text that a delimiter only looks at keeps its own colors" (seed: u64) {
+  var rng = random.new(seed)
+  languages = names.map(name => random_language(edit rng, name))
+  var looking = copy languages
+  for edit language in looking {
+    for edit rule in language.comments {
+      rule.open = with_idle_look(rule.open)
+      rule.close = with_idle_look(rule.close)
+    }
+
+    for edit rule in language.strings {
+      rule.open = with_idle_look(rule.open)
+      rule.close = with_idle_look(rule.close)
+    }
+
+    for edit rule in language.embeds {
+      rule.open = with_idle_look(rule.open)
+      rule.close = with_idle_look(rule.close)
+    }
+  }
+
+  before = Highlighter.new(Grammar.new(languages, Limits {}), names[0])
+  after = Highlighter.new(Grammar.new(looking, Limits {}), names[0])
+  for _ in 0..4 {
+    page = random_page(edit rng, small_parts)
+    expect in_chunks(after, page, edit rng).map(line => line.spans)
+      == in_chunks(before, page, edit rng).map(line => line.spans)
+  }
+}
+
 fn swap_case(page: [u8]) -> List<u8> {
   page.map(byte => if byte.is_letter() { byte ^ 0x20 } else { byte })
 }
@@ -274,7 +323,7 @@ test "every byte agrees with the plain version, in a word, before a delimiter an
   }
 }
 
-// Random delimiters have at most four pieces, or they would seldom match.
+// Random delimiters take at most four pieces, or they would seldom match.
 test "delimiters of many pieces agree with the plain version" (seed: u64) {
   open: List<Piece> = [
     :text("<<"),
