@@ -208,3 +208,48 @@ fn the_longest_tags_can_close_themselves() {
         assert!(is_ordinary_text(&grammar, &format!("{tag}/>end")), "{tag:?}");
     }
 }
+
+#[test]
+fn wiki_text_goes_on_after_a_run_of_braces() {
+    assert_eq!(
+        shown("{{#if:x|{{{!}} class=a}} after"),
+        "wiki.Delimiter({{)template.Keyword(#if)template.Punctuation(:)template.Text(x)\
+         template.Punctuation(|)template.Text({)template.Delimiter({{)template.Text(!)\
+         template.Delimiter(}})template.Text( class)template.Punctuation(=)template.Text(a)\
+         wiki.Delimiter(}}) after"
+    );
+    assert_eq!(
+        shown("{{{{{1}}}|a}} after"),
+        "wiki.Delimiter({{)template.Delimiter({{{)template.Number(1)template.Delimiter(}}})\
+         template.Punctuation(|)template.Text(a)wiki.Delimiter(}}) after"
+    );
+    assert_eq!(
+        shown("{{{{1}}}: 2}"),
+        "{wiki.Delimiter({{{)template.Number(1)wiki.Delimiter(}}}): 2}"
+    );
+
+    let substituted = "{{{{{|safesubst:}}}#if:x|y}} after";
+    assert_eq!(color_of(substituted, "#if"), "template Keyword");
+    assert_eq!(color_of(substituted, " after"), "wiki Text");
+    assert_eq!(color_of("{{{{a}}|b}} after", " after"), "wiki Text");
+    assert_eq!(color_of("{{{!}} after", " after"), "wiki Text");
+}
+
+#[test]
+fn a_run_of_braces_can_begin_with_a_parameter() {
+    assert_eq!(
+        shown("{{{{{a}}|b}}} after"),
+        "wiki.Delimiter({{{)template.Delimiter({{)template.Text(a)template.Delimiter(}})\
+         template.Punctuation(|)template.Text(b)wiki.Delimiter(}}}) after"
+    );
+    assert_eq!(
+        shown("{{{1|<!--}}-->}}} after"),
+        "wiki.Delimiter({{{)template.Number(1)template.Punctuation(|)template.Comment(<!--}}-->)\
+         wiki.Delimiter(}}}) after"
+    );
+    assert_eq!(
+        shown("{{{{{{1}}}}}} after"),
+        "wiki.Delimiter({{{)template.Delimiter({{{)template.Number(1)template.Delimiter(}}})\
+         wiki.Delimiter(}}}) after"
+    );
+}
