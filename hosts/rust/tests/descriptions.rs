@@ -253,3 +253,66 @@ fn a_run_of_braces_can_begin_with_a_parameter() {
          wiki.Delimiter(}}}) after"
     );
 }
+
+/// Splits a run of opening braces as README.md says: 1 is text, 2 a template and 3 a parameter.
+fn split_run(size: usize, rest_of_line: &str) -> Vec<usize> {
+    if size > 5 {
+        return [vec![3], split_run(size - 3, rest_of_line)].concat();
+    }
+    if size < 3 {
+        return vec![size];
+    }
+
+    let next = rest_of_line.trim_start_matches(|char| !"{}<".contains(char));
+    let last = if next.starts_with("}}") && !next.starts_with("}}}") { 2 } else { 3 };
+    [size - last, last].into_iter().filter(|&size| size > 0).collect()
+}
+
+/// Colors a page whose only markup is braces, a whole run at a time.
+fn colors_of_braces(mut page: &str) -> Vec<(Label, usize)> {
+    let mut colors = Vec::new();
+    let mut open: Vec<usize> = Vec::new();
+    let language = |open: &[usize]| if open.is_empty() { 0 } else { 1 };
+    while !page.is_empty() {
+        let before = colors.len();
+        let rest = page.trim_start_matches('{');
+        if page.starts_with("{{") {
+            for size in split_run(page.len() - rest.len(), rest.lines().next().unwrap_or("")) {
+                let label = if size == 1 { Label::Text } else { Label::Delimiter };
+                colors.extend(vec![(label, language(&open)); size]);
+                open.extend(Some(size).filter(|&size| size > 1));
+            }
+        } else if let Some(size) = open.pop_if(|size| page.starts_with(&"}".repeat(*size))) {
+            colors.extend(vec![(Label::Delimiter, language(&open)); size]);
+        } else {
+            colors.push((Label::Text, language(&open)));
+        }
+        page = &page[colors.len() - before..];
+    }
+    colors
+}
+
+#[test]
+fn every_run_of_braces_is_split_by_the_one_rule() {
+    let grammar = grammar();
+    for rest in joinings(&["{", "}", "}}", "<", "a", "\n"], 5) {
+        for (before, size) in ["", "{{a "].iter().flat_map(|it| (1..12).map(move |n| (it, n))) {
+            let page = format!("{before}{}{rest} }}}}a}}}}}}a}}}}a", "{".repeat(size));
+            assert!(colors(&grammar, &page) == colors_of_braces(&page), "{page:?}");
+        }
+    }
+}
+
+/// This doesn't use the rule. Each page is what an author would mean by its braces.
+#[test]
+fn a_template_or_a_parameter_can_be_named_by_another() {
+    let brackets = [("{{", "}}"), ("{{{", "}}}")];
+    for (outer, inner) in brackets.iter().flat_map(|outer| brackets.map(|inner| (outer, inner))) {
+        for (before, after) in [("", ""), ("{{c|", "|d}}"), ("{ ", " }")] {
+            let page =
+                [before, outer.0, inner.0, "a|é", inner.1, "|b", outer.1, after, "z"].concat();
+            assert_eq!(color_of(&page, "b"), "template Text", "{page:?}");
+            assert_eq!(color_of(&page, "z"), "wiki Text", "{page:?}");
+        }
+    }
+}
