@@ -3,7 +3,6 @@
 ## Open questions
 - **How many lines can a page have, for rule 6?** Nothing limits them, and the Rust caller's `Page` keeps a checkpoint for each, so a hostile page of 2 MiB can take 2.5 GB. A server has to limit the lines, or keep fewer checkpoints.
 - **How closely should the Rust caller follow MediaWiki and Markdown?** Its descriptions are simple, and each of these leaves the rest of a page in the wrong language. They'd need a piece that looks ahead, or delimiters that span lines.
-  - `{{{{{1}}}|a}}` and `{{{!}}`, where the first three braces are read as one opener.
   - An unmatched `{{` in a sample whose tag goes on to the next line.
 
 ## Rules that must always hold

@@ -51,6 +51,14 @@ hosts/rust is a small caller. It has descriptions of a wiki, Lua, JavaScript and
 
 test/hosts.sh builds the crate and runs the caller's tests.
 
+### What the caller guesses
+
+A guess only looks at the rest of its line, for up to `max_run` bytes. A wrong one can put the rest of the page in the wrong language.
+
+**A run of three to five opening braces,** in wiki text or a template, is split by the next brace or `<` on its line. If that begins exactly two closing braces, the run's last two open a template. Otherwise its last three open a parameter. Of the braces before those, two open a template, three open a parameter, and one is text. In a longer run the first three open a parameter, and the rest are a run of their own.
+
+That takes the innermost template for a parameter if its `}}` is on a later line, is over `max_run` bytes away, comes after another brace or a `<`, or has another `}` right after it. So it misses `{{{{a|{{b}}}}|c}}` and `{{a|{{{!}}}}`. It also misses three templates that open at once, as in `{{{{{{a}}|b}}|c}}`.
+
 ## Describing a language
 
 A `Language` has keywords, punctuation, comments, strings and embeds. src/description.stet explains each field, and so does `cargo doc`. An opener or a closer is a list of pieces:

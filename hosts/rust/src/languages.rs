@@ -1,5 +1,5 @@
 //! The wiki's descriptions of its languages.
-use stet_nestlight::Piece::{LineEnd, LineStart, SameMarker, WordEdge};
+use stet_nestlight::Piece::{LineEnd, LineStart, LookAhead, SameMarker, WordEdge};
 use stet_nestlight::{CommentRule, EmbedRule, Language, Piece, StringRule};
 
 const LETTERS: &str = "abcdefghijklmnopqrstuvwxyzABCDEFGHIJKLMNOPQRSTUVWXYZ";
@@ -31,22 +31,21 @@ fn wiki() -> Language {
         ],
         ..tag("syntaxhighlight", "plain")
     };
+    let blocks = vec![
+        fence,
+        sample,
+        tag("syntaxhighlight", "plain"),
+        tag("lua", "lua"),
+        tag("script", "js"),
+        EmbedRule { open: vec![text("<nowiki>")], ..tag("nowiki", "plain") },
+    ];
 
     Language {
         ignores_case: true,
         keywords: words("__TOC__ __NOTOC__"),
         punctuation: "=*#[]|".into(),
         comments: vec![comment(vec![text("<!--")], vec![text("-->")])],
-        embeds: vec![
-            templates(),
-            embed(vec![text("{{{")], vec![text("}}}")], "template"),
-            fence,
-            sample,
-            tag("syntaxhighlight", "plain"),
-            tag("lua", "lua"),
-            tag("script", "js"),
-            EmbedRule { open: vec![text("<nowiki>")], ..tag("nowiki", "plain") },
-        ],
+        embeds: [braces(), blocks].concat(),
         ..Language::with_defaults("wiki".into())
     }
 }
@@ -134,6 +133,33 @@ fn templates() -> EmbedRule {
     embed(vec![text("{{")], vec![text("}}")], "template")
 }
 
+/// Splits a run of opening braces as README.md says. Each rule takes the first of the braces that
+/// are left, and the longest opener wins. A brace that no rule takes is text.
+fn braces() -> Vec<EmbedRule> {
+    let rule = |open, ahead: &[Piece], close| {
+        embed([&[text(open), LookAhead], ahead].concat(), vec![text(close)], "template")
+    };
+    let template = |ahead: &[Piece]| rule("{{", ahead, "}}");
+    let parameter = |ahead: &[Piece]| rule("{{{", ahead, "}}}");
+
+    // Two more braces, after which the next brace or `<` begins exactly two closing ones.
+    let inner_template = [text("{{"), through("}}", "{}<"), not_before("}")];
+
+    vec![
+        // Two braces are left.
+        template(&[not_before("{")]),
+        // Three are, and fewer or more than two closing ones come next.
+        parameter(&[not_before("{"), not_through("}}", "{}<")]),
+        parameter(&[through("}}}", "{}<")]),
+        // Four or five are, and the last two open a template.
+        template(&inner_template),
+        parameter(&inner_template),
+        // Five or more are, and the next three open a parameter.
+        template(&[text("{{{")]),
+        parameter(&[text("{{{")]),
+    ]
+}
+
 fn tag(name: &str, language: &str) -> EmbedRule {
     let open = vec![text(&format!("<{name}")), WordEdge, not_self_closing(), through(">", "<")];
     let close = vec![text(&format!("</{name}")), run(BLANKS), text(">")];
@@ -179,6 +205,10 @@ fn language_name(at_least: usize) -> Piece {
 
 fn through(text: &str, not_past: &str) -> Piece {
     Piece::Through { text: text.into(), not_past: not_past.into() }
+}
+
+fn not_before(text: &str) -> Piece {
+    Piece::NotBefore(text.into())
 }
 
 fn not_through(text: &str, not_past: &str) -> Piece {

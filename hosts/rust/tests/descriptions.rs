@@ -316,3 +316,14 @@ fn a_template_or_a_parameter_can_be_named_by_another() {
         }
     }
 }
+
+#[test]
+fn a_run_of_braces_looks_for_its_closer_as_far_as_max_run() {
+    let grammar = grammar();
+    for (size, closer) in (3..9).flat_map(|size| [(size, "}}"), (size, "}}}")]) {
+        let page = |gap: &str| format!("{}{gap}{closer}a}}}}}}a", "{".repeat(size));
+        let (near, far) = (page(&"a".repeat(256)), page(&"a".repeat(257)));
+        assert!(colors(&grammar, &near) == colors_of_braces(&near), "{near:?}");
+        assert!(colors(&grammar, &far) == colors_of_braces(&far.replacen('a', "<", 1)), "{far:?}");
+    }
+}

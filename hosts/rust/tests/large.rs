@@ -59,8 +59,11 @@ fn hostile_pages() {
     check("near closers", &format!("<lua>[{}[", "=".repeat(128)), b"]");
     check("near closers, deep down", &format!("{deep}<lua>"), b"<");
     check("brackets, deep down", &deep, b"{{a}}");
+    check("runs of braces, deep down", &deep, b"{{{{{a}}}}}");
+    check("braces that look far ahead", "", &[b"{{{{{", &[b' '; 300][..], b"}}}}}"].concat());
 
-    // All 40 regions are open, and their count and the marker's size each take a second byte.
+    // All 40 regions are open, and their count and the marker's size each take a second byte. So
+    // does the number of each rule after the first 24, as those for `<lua>` and the string are.
     let largest = check("the largest state", &format!("{deep}<lua>[{}[", "=".repeat(128)), b"\n");
-    assert_eq!(largest, 8 + 40 * 5 + 128 + 2);
+    assert_eq!(largest, 8 + 40 * 5 + 128 + 2 + 2);
 }
