@@ -121,6 +121,10 @@ fn Delimiter.step_for(self, piece: Piece) -> Step fails Problem {
     :run(chars, at_least) => :run(@set_of(chars), at_least, :nothing)
     :marker(chars, at_least) => :run(@set_of(chars), at_least, :marker)
     :language_name(chars, at_least) => :run(@set_of(chars), at_least, :language_name)
+    :up_to(chars) => {
+      ends = @set_of(chars)
+      :run(ByteSet.of_bytes_where(byte => not ends.has(byte)), 0, :nothing)
+    }
     :same_marker => :same_marker
     :through(text, not_past) => :through(one_line(text), @set_of(not_past))
     :line_start => :line_start

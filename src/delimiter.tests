@@ -69,6 +69,13 @@ test "a piece takes up to max_run bytes, and never just part of a longer run" {
   expect opened([:text("<"), :through(">", "")], "<123456789>") is none
 }
 
+test "a run can take anything up to some characters, or to the end of the line" {
+  word: List<Piece> = [:text("#"), :up_to(" x")]
+  expect opened(word, "#é1 a") == "#é1" and opened(word, "# ") == "#"
+  expect opened(word, "#aX") == "#aX" and opened(word, "#aX", ignores_case: true) == "#a"
+  expect opened(word, "#12345678") == "#12345678" and opened(word, "#123456789") is none
+}
+
 test "a piece can rule out the text that comes next" {
   single: List<Piece> = [:text("<"), :not_before("<a")]
   expect opened(single, each("<", "<<", "<<A", "< <a")) == "<"

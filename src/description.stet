@@ -117,6 +117,8 @@ pub type Piece =
   // The delimiter ends here. The pieces after this have to match too, but what they match keeps
   // its own colors, and can begin another delimiter. They can't be a `marker` or a `language_name`.
   | look_ahead
+  // A run of anything but these characters, which may be empty. It stops at the end of the line.
+  | up_to(Text)
 
 Language is Json
 Limits is Json

@@ -204,6 +204,10 @@ fn Plain.piece_size(self, piece: Piece, at: Size, ignores_case: Bool, marker: [u
       size = rest.find_where(byte => not is_among(byte, chars, ignores_case)) else rest.size
       if least <= size <= @limits.max_run { return size }
     }
+    :up_to(chars) => {
+      size = rest.find_where(byte => is_among(byte, chars, ignores_case)) else rest.size
+      if size <= @limits.max_run { return size }
+    }
     :same_marker => if rest.starts_with(marker) { return marker.size }
     :through(text, not_past) => {
       near = rest.first_items(@limits.max_run + text.size)

@@ -153,7 +153,7 @@ const small_parts = [
 ]
 
 fn random_piece(edit rng: Rng) -> Piece {
-  match rng.below(8) {
+  match rng.below(9) {
     0 => :run(pick(edit rng, sets), rng.below(2))
     1 => :through(pick(edit rng, texts), pick(edit rng, sets))
     2 => :line_start
@@ -161,6 +161,7 @@ fn random_piece(edit rng: Rng) -> Piece {
     4 => :word_edge
     5 => :not_before(pick(edit rng, texts))
     6 => :not_through(pick(edit rng, texts), pick(edit rng, sets))
+    7 => :up_to(pick(edit rng, sets))
     else => :text(pick(edit rng, texts))
   }
 }
