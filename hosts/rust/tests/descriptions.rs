@@ -327,3 +327,12 @@ fn a_run_of_braces_looks_for_its_closer_as_far_as_max_run() {
         assert!(colors(&grammar, &far) == colors_of_braces(&far.replacen('a', "<", 1)), "{far:?}");
     }
 }
+
+#[test]
+fn a_tag_that_goes_on_to_the_next_line_opens_a_plain_block() {
+    assert_eq!(
+        shown("<syntaxhighlight\n  lang=\"lua\">\ns = \"{{\"\n</syntaxhighlight>\nafter"),
+        "wiki.Delimiter(<syntaxhighlight)plain.Text(\n  lang=\"lua\">\ns = \"{{\"\n)\
+         wiki.Delimiter(</syntaxhighlight>)\nafter"
+    );
+}
