@@ -336,3 +336,41 @@ fn a_tag_that_goes_on_to_the_next_line_opens_a_plain_block() {
          wiki.Delimiter(</syntaxhighlight>)\nafter"
     );
 }
+
+#[test]
+fn a_tag_can_be_broken_anywhere_after_its_name() {
+    let grammar = grammar();
+    let plain = languages::all().iter().position(|language| language.name == "plain").unwrap();
+    let attributes = " lang=\"lua\" src='a/é' {{b}} ";
+    for (at, _) in attributes.char_indices() {
+        for (name, line_break) in TAGS.iter().flat_map(|name| [(name, "\n"), (name, "\r\n")]) {
+            for (before, around) in [("", 0), ("{{a ", 1)] {
+                let (open, close) = (format!("<{name}"), format!("</{name}>"));
+                let (head, tail) = attributes.split_at(at);
+                let inside = [head, line_break, tail, ">if '{{ <!-- }}\n```\n"].concat();
+                let page = [before, &open, &inside, &close, "z"].concat();
+
+                let expected = [
+                    vec![(Label::Delimiter, around); open.len()],
+                    vec![(Label::Text, plain); inside.len()],
+                    vec![(Label::Delimiter, around); close.len()],
+                    vec![(Label::Text, around)],
+                ];
+                assert!(colors(&grammar, &page)[before.len()..] == expected.concat(), "{page:?}");
+            }
+        }
+    }
+}
+
+#[test]
+fn only_a_tag_that_is_seen_to_reach_the_end_of_its_line_goes_on() {
+    let grammar = grammar();
+    let blanks = |size| " ".repeat(size);
+    for name in TAGS {
+        assert_eq!(color_of(&format!("<{name}{}\nz", blanks(256)), "z"), "plain Text");
+        for rest in ["s", "é", " a <b", &blanks(257), &(blanks(257) + ">"), &(blanks(257) + "/>")]
+        {
+            assert!(is_ordinary_text(&grammar, &format!("<{name}{rest}\nz")), "{name}{rest}");
+        }
+    }
+}
