@@ -2,8 +2,6 @@
 
 ## Open questions
 - **How many lines can a page have, for rule 6?** Nothing limits them, and the Rust caller's `Page` keeps a checkpoint for each, so a hostile page of 2 MiB can take 2.5 GB. A server has to limit the lines, or keep fewer checkpoints.
-- **How closely should the Rust caller follow MediaWiki and Markdown?** Its descriptions are simple, and each of these leaves the rest of a page in the wrong language. They'd need a piece that looks ahead, or delimiters that span lines.
-  - An unmatched `{{` in a sample whose tag goes on to the next line.
 
 ## Rules that must always hold
 1. Every byte of my page is in exactly one span.
@@ -21,7 +19,7 @@
 - A delimiter that needs more than `max_run` is ordinary text. So a Lua string with 129 `=` is labeled as over the limit, but one with 257 isn't a string, and a `</lua>` in it ends Lua.
 - A line ends with LF or CR LF, and comes out once that arrives, so the highlighter holds one unfinished line. A lone CR is ordinary text.
 - A page doesn't have to be UTF-8. Bytes outside ASCII count as letters, and one that's part of no character counts as a character by itself.
-- A delimiter is within one line, so a tag whose attributes go on to the next line isn't an opener.
+- A delimiter is within one line, and so is all that it looks at. So a closing tag can't be broken across lines.
 - The delimiter that starts first wins. At one position, a closer comes before an escape and an escape before an opener. The innermost closer wins, and the longest opener.
 - Delimiters are found even inside a word, unless they have a `word_edge`.
 - A string or a comment starts right after its opener, even a heredoc.

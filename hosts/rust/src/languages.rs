@@ -1,5 +1,5 @@
 //! The wiki's descriptions of its languages.
-use stet_nestlight::Piece::{LineEnd, LineStart, LookAhead, SameMarker, WordEdge};
+use stet_nestlight::Piece::{LineEnd, LineStart, LookAhead, SameMarker, UpTo, WordEdge};
 use stet_nestlight::{CommentRule, EmbedRule, Language, Piece, StringRule};
 
 const LETTERS: &str = "abcdefghijklmnopqrstuvwxyzABCDEFGHIJKLMNOPQRSTUVWXYZ";
@@ -37,6 +37,9 @@ fn wiki() -> Language {
         tag("syntaxhighlight", "plain"),
         tag("lua", "lua"),
         tag("script", "js"),
+        broken_tag("syntaxhighlight"),
+        broken_tag("lua"),
+        broken_tag("script"),
         EmbedRule { open: vec![text("<nowiki>")], ..tag("nowiki", "plain") },
     ];
 
@@ -164,6 +167,12 @@ fn tag(name: &str, language: &str) -> EmbedRule {
     let open = vec![text(&format!("<{name}")), WordEdge, not_self_closing(), through(">", "<")];
     let close = vec![text(&format!("</{name}")), run(BLANKS), text(">")];
     EmbedRule { closes_inner: true, ..embed(open, close, language) }
+}
+
+/// A tag that goes on to the next line. It's plain, since the rest of the tag would be read as code.
+fn broken_tag(name: &str) -> EmbedRule {
+    let open = vec![text(&format!("<{name}")), WordEdge, LookAhead, UpTo("<>".into()), LineEnd];
+    EmbedRule { open, ..tag(name, "plain") }
 }
 
 fn not_self_closing() -> Piece {

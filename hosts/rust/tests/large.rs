@@ -55,6 +55,9 @@ fn hostile_pages() {
     check("endless templates", "", b"{{\n");
     check("endless nested comments", "```ini\n", b"/*\n");
     check("tags that never end", "", b"<syntaxhighlight ");
+    check("tags that look far ahead", "", &[b"<syntaxhighlight", &[b' '; 300][..]].concat());
+    check("tags that go on", "", b"<lua\n</lua>");
+    check("fences that look far ahead", "", &[b"\n```", &[b' '; 256][..], b"`"].concat());
     check("one long marker", "<lua>[", b"=");
     check("near closers", &format!("<lua>[{}[", "=".repeat(128)), b"]");
     check("near closers, deep down", &format!("{deep}<lua>"), b"<");
@@ -64,6 +67,12 @@ fn hostile_pages() {
 
     // All 40 regions are open, and their count and the marker's size each take a second byte. So
     // does the number of each rule after the first 24, as those for `<lua>` and the string are.
-    let largest = check("the largest state", &format!("{deep}<lua>[{}[", "=".repeat(128)), b"\n");
+    let string = format!("<lua>[{}[", "=".repeat(128));
+    let largest = check("the deepest templates", &format!("{deep}{string}"), b"\n");
     assert_eq!(largest, 8 + 40 * 5 + 128 + 2 + 2);
+
+    // Here that's so of every rule but the first.
+    let tags = "<syntaxhighlight lang=template>".repeat(38);
+    let largest = check("the largest state", &format!("{tags}{string}"), b"\n");
+    assert_eq!(largest, 8 + 40 * 5 + 128 + 2 + 39);
 }
