@@ -1,7 +1,7 @@
 # Notes
 
 ## Open questions
-- **How many lines can a page have, for rule 6?** Nothing limits them, and the Rust caller's `Page` keeps a checkpoint for each, so a hostile page of 2 MiB can take 2.5 GB. A server has to limit the lines, or keep fewer checkpoints.
+None.
 
 ## Rules that must always hold
 1. Every byte of my page is in exactly one span.

@@ -85,7 +85,9 @@ A checkpoint takes 8 bytes, and about 5 more and the author's marker for each la
 
 Called from Rust on one core, 2 MiB of prose took 7 ms, and 2 MiB of dense code took 37 ms. With the caller's descriptions, the slowest hostile page that we found, two million blank lines inside the largest state, took 3 s. Closers that begin with `Run` or `Through` can be about five times slower. If you raise `max_depth` or `max_run`, a hostile page's time grows in step with them.
 
-Push a stranger's page in chunks, and drop the lines that you don't need. That hostile page took 25 MB in chunks of 16 KiB, but 2.5 GB when it was pushed at once and kept, as the caller's src/page.rs does.
+Push a stranger's page in chunks, and drop the lines that you don't need. That hostile page took 25 MB in chunks of 16 KiB, but 2.5 GB when it was pushed at once and kept.
+
+The caller's `Page` keeps every line, so it refuses a page or an edit that would make more than 200,000 lines, with the error `TooManyLines`. A page has one more line than it has line breaks. It counts before it colors anything, and a refused edit leaves the page as it was. With that many lines inside the largest state, it took 260 MB and 0.3 s. The library and the streaming preview have no limit on lines.
 
 ## What's proved
 

@@ -1,6 +1,20 @@
 //! Keeps a page's colors up to date as it's edited, by resuming from a checkpoint.
-use std::{error::Error, ops::Range};
+use std::{error::Error, fmt, ops::Range};
 use stet_nestlight::{Grammar, Highlighter, Line};
+
+/// A page keeps a checkpoint for each line, so without a limit blank lines could fill the memory.
+pub const MAX_LINES: usize = 200_000;
+
+#[derive(Debug)]
+pub struct TooManyLines;
+
+impl fmt::Display for TooManyLines {
+    fn fmt(&self, f: &mut fmt::Formatter) -> fmt::Result {
+        write!(f, "a page can have at most {MAX_LINES} lines")
+    }
+}
+
+impl Error for TooManyLines {}
 
 pub struct Page {
     text: String,
@@ -9,6 +23,10 @@ pub struct Page {
 
 impl Page {
     pub fn new(grammar: &Grammar, text: &str) -> Result<Page, Box<dyn Error>> {
+        if count_lines(text) > MAX_LINES {
+            return Err(TooManyLines.into());
+        }
+
         let mut highlighter = Highlighter::new(grammar, "wiki")?;
         let mut lines = highlighter.push(text.as_bytes())?;
         lines.push(highlighter.finish()?);
@@ -24,6 +42,7 @@ impl Page {
     }
 
     /// Replaces a range of bytes, and returns the numbers of the lines that were colored again.
+    /// An edit that would make too many lines changes nothing.
     pub fn edit(
         &mut self,
         grammar: &Grammar,
@@ -32,11 +51,16 @@ impl Page {
     ) -> Result<Range<usize>, Box<dyn Error>> {
         let (first, start) = self.line_at(range.start);
         let (last, _) = self.line_at(range.end);
+
+        // The lines from `first` to `last` become this many, and those after them are the same.
+        let edited = count_lines(new);
+        if first + edited + self.lines[last + 1..].len() > MAX_LINES {
+            return Err(TooManyLines.into());
+        }
+
         let mut highlighter = Highlighter::resume(grammar, &self.lines[first].checkpoint)?;
         self.text.replace_range(range, new);
 
-        // The lines from `first` to `last` are now this many, and those after them are the same.
-        let edited = new.matches('\n').count() + 1;
         let mut fresh = Vec::new();
         let mut kept = None;
         for text in self.text[start..].split_inclusive('\n') {
@@ -63,4 +87,8 @@ impl Page {
         let before = &self.text[..offset];
         (before.matches('\n').count(), before.rfind('\n').map_or(0, |at| at + 1))
     }
+}
+
+fn count_lines(text: &str) -> usize {
+    text.matches('\n').count() + 1
 }
