@@ -10,6 +10,8 @@ None.
 4. The colors don't depend on where I cut the page into chunks.
 5. A comment or a block ends at its own closing marker, and not at an inner comment's or one with another author's marker.
 6. No page, however odd, crashes or hangs my server, or makes the checkpoints large.
+7. Text that a delimiter only looks at keeps its own colors.
+8. A description that I wrote before gives the same colors, as fast.
 
 ## Other rules
 - The caller decides how small a checkpoint is, by `Limits`. They have defaults, and can be raised to any size.

@@ -77,7 +77,7 @@ A `Language` has keywords, punctuation, comments, strings and embeds. src/descri
 | A tag that doesn't close itself | Text `<b`, WordEdge, NotThrough `/>` short of `>`, Through `>` | Text `</b>` |
 | Math, if it ends on its line | Text `$`, LookAhead, Through `$` | Text `$` |
 
-NotBefore, NotThrough and the pieces after a LookAhead only look at text. That keeps its own colors, and doesn't make an opener longer than another. They stay on the line, and each stops at `max_run`.
+NotBefore, NotThrough and the pieces after a LookAhead only look at text. That text keeps its own colors, and doesn't count toward the longest opener. They stay on the line, and each stops at `max_run`. UpTo is a run of anything but its characters, so LookAhead, UpTo `>`, LineEnd says that the rest of the line has no `>`.
 
 ## Size and speed
 
@@ -105,7 +105,7 @@ These hold for every grammar and every page, of any size, whether or not it's UT
 - In a comment that nests, an opener with the same marker calls for one more closer, unless a closer is at the same place. The comment's closer ends its inner comments first, one each time.
 - So a string that holds its language open, and doesn't end with its line, is still open after any line that lacks its closer, and so is all that's around it.
 
-**Authors' markers** (src/markers.stet). An opener's marker runs to the last of its characters, and `same_marker` matches just those bytes. If that's followed by `line_end`, or by text that begins with a byte that's in neither of two markers, the closer can't match at one place for both. That leaves out what comes before the marker, so a closer can still take the end of a longer one, as `END` in `BACKEND`. NOTES.md says how to describe one that doesn't.
+**Authors' markers** (src/markers.stet). An opener's marker runs to the last of its characters, and `same_marker` matches just those bytes. If that's followed by `line_end`, or by text that begins with a byte that's in neither of two markers, the closer can't match at one place for both. That leaves out what comes before the marker, so a closer can still take the end of a longer one, as `END` in `BACKEND`. NOTES.md says how to describe one that doesn't. It also leaves out a `same_marker` or a bound that comes after a `look_ahead`.
 
 **Hostile pages.** No call of a `Highlighter` panics, unless memory runs out, and coloring and resuming always come to an end. The state never goes over `max_depth` or `max_marker_bytes`. All of that holds after resuming from a forged checkpoint too.
 
@@ -119,9 +119,10 @@ The colors are compared with those of a slow, plain highlighter that works strai
 
 Also tested:
 - Spans don't split a character, and neighbors with the same label and language are joined.
+- Text that a delimiter only looks at keeps its own colors.
 - A language that ignores case is colored the same in either case.
 - Bad descriptions, and damaged or outdated checkpoints, are refused. A checkpoint works with a grammar that's made again from the same descriptions.
 - How many bytes a checkpoint takes, and how long hostile pages of 2 MiB take.
-- The Rust caller and its descriptions, and threads that share a grammar.
+- The Rust caller, with its descriptions, its guesses and its limit on lines, and threads that share a grammar.
 
 Nothing limits a line's length, so the caller's limit on a page is what bounds the memory.
