@@ -5,13 +5,15 @@ None.
 
 ## Rules that must always hold
 1. Every byte of my page is in exactly one span.
-2. Resuming from a checkpoint gives me the same spans as starting from the top.
+2. Resuming from a checkpoint gives me the same spans, with the same styles, as starting from the top.
 3. A closing marker inside a string ends the embedded language only when that language's description says it does.
-4. The colors don't depend on where I cut the page into chunks.
+4. The colors and the styles don't depend on where I cut the page into chunks.
 5. A comment or a block ends at its own closing marker, and not at an inner comment's or one with another author's marker.
 6. No page, however odd, crashes or hangs my server, or makes the checkpoints large.
 7. Text that a delimiter only looks at keeps its own colors.
 8. A description that I wrote before gives the same colors, as fast.
+9. Styles never change any byte's label or language, whatever an author leaves unclosed.
+10. A description without styles gives the same spans and checkpoints as before there were styles, as fast.
 
 ## Other rules
 - The caller decides how small a checkpoint is, by `Limits`. They have defaults, and can be raised to any size.
@@ -32,6 +34,11 @@ None.
 - Languages' names ignore ASCII case. An author's marker has to be repeated exactly, even in a language that ignores case.
 - A number is a word that begins with a digit, with at most one fraction. A sign isn't part of it, even in an exponent.
 - `nests` has no effect on a comment that has no closer. It counts only that rule's own opener, so a `/*` doesn't nest in a `/**` that's described separately.
+- A style's delimiter is matched against the whole line, and then counts only if all that it takes is code. So a run that goes on into a comment isn't cut short, and a shorter delimiter can win in its place.
+- The break that ends a one-line comment, string or embed is code of the language around that. So it ends that language's styles that reach to the line's end.
+- `max_styles` counts each opening, in all the embeds together, even of a style that's already on.
+- An opener beyond `max_styles` still wins over a shorter delimiter, or one that's listed later. It gets no style of its own, and the closer that was meant for it ends an earlier opening of its rule.
+- `max_styles` makes no difference to the checkpoints of a grammar that has no styles.
 - In the Rust caller, a fence closes only at exactly as many backticks as opened it, unlike Markdown's. Blanks may follow them.
 - In the Rust caller, a line with another backtick after its opening run isn't a fence, unless that's over `max_run` bytes past the run and the language's name.
 - In the Rust caller, a tag ends at its first `>`, even in quotes. One that ends in `/>` is ordinary text.
