@@ -60,6 +60,22 @@ test "a checkpoint that an earlier build of this revision stored still opens" {
     == [Frame { region: 0, language: 0, marker: "~~~".bytes }]
 }
 
+// These bytes came from the last build that had no styles.
+test "descriptions without styles give the checkpoints that they always did" {
+  body: List<u8> = [99, 0, 99, 100, 1, 0, 64, 0, 100, 2, 1, 64, 0, 100, 7, 1, 65, 61, 1, 0]
+  (limits, checksum) = each(
+    (Limits {}, [u8(34), 245, 56, 72]),
+    (Limits { max_depth: 5, max_marker_bytes: 6, max_run: 7 }, [u8(212), 142, 81, 253]),
+  )
+
+  rules = Rules.new(languages, limits)
+  var stack = Stack.new(0)
+  _ = scan_line(rules, `{{<lua>--[=[--[=[` + "\n", edit stack)
+
+  stored = Checkpoint { bytes: concat([body, checksum]) }
+  expect save(rules, stack) == stored and load(rules, stored) == stack
+}
+
 test "a forged checkpoint can't name what isn't there, or go over the limits" {
   rules = sample_rules()
   frame: SavedFrame = (0, 0, [], 0)
