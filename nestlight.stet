@@ -19,6 +19,8 @@ pub type Language = description.Language
 pub type CommentRule = description.CommentRule
 pub type StringRule = description.StringRule
 pub type EmbedRule = description.EmbedRule
+pub type StyleRule = description.StyleRule
+pub type Reach = description.Reach
 pub type Piece = description.Piece
 pub type Limits = description.Limits
 pub type BadDescription = description.BadDescription
@@ -52,6 +54,10 @@ pub type Grammar { rules: Frozen<Rules> }
 export fn Grammar.new(languages: [Language], limits: Limits) -> Grammar fails BadDescription {
   Grammar { rules: Frozen.of(Rules.new(languages, limits)) }
 }
+
+// Returns each style's name once, in the order that the descriptions first use them. The name at
+// position `i` stands for bit `i` of a span's `styles`.
+export fn Grammar.style_names(self) -> List<Text> { copy @rules.styles.names }
 
 // Colors one page, as its text arrives.
 pub type Highlighter {

@@ -1,4 +1,4 @@
-import ./description { EmbedRule, Language, Limits, Piece }
+import ./description { EmbedRule, Language, Limits, Piece, StyleRule }
 import ./samples { languages }
 import ./scan { scan_line }
 
@@ -45,6 +45,25 @@ test "a checkpoint is refused once the descriptions or the limits have changed" 
   expect load(Rules.new(languages, Limits { max_run: 9 }), saved) fails BadCheckpoint {}
 }
 
+test "a checkpoint is refused once the styles or their limit have changed" {
+  bold = StyleRule { name: "bold", open: [:text("*")], close: [:text("*")], reach: :line }
+  var before = copy languages
+  before[0].styles = [bold]
+  saved = save(Rules.new(before, Limits {}), Stack.new(0))
+  expect load(Rules.new(before, Limits {}), saved) succeeds
+  expect load(Rules.new(before, Limits { max_styles: 9 }), saved) fails BadCheckpoint {}
+
+  var after = copy before
+  match each(0..4) {
+    0 => after[0].styles.clear()
+    1 => after[0].styles[0].reach = :any_line
+    2 => after[0].styles[0].close.clear()
+    else => after[1].styles = replace(edit after[0].styles, [])
+  }
+
+  expect load(Rules.new(after, Limits {}), saved) fails BadCheckpoint {}
+}
+
 test "a checkpoint that an earlier revision stored is refused" {
   rules = Rules.new([Language { name: "wiki" }], Limits {})
   stored = Checkpoint { bytes: [99, 0, 96, 0, 207, 150, 194, 201] }
@@ -65,6 +84,7 @@ test "descriptions without styles give the checkpoints that they always did" {
   body: List<u8> = [99, 0, 99, 100, 1, 0, 64, 0, 100, 2, 1, 64, 0, 100, 7, 1, 65, 61, 1, 0]
   (limits, checksum) = each(
     (Limits {}, [u8(34), 245, 56, 72]),
+    (Limits { max_styles: 1 }, [u8(34), 245, 56, 72]),
     (Limits { max_depth: 5, max_marker_bytes: 6, max_run: 7 }, [u8(212), 142, 81, 253]),
   )
 

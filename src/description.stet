@@ -34,6 +34,10 @@ pub data Language {
 
   // The same for comments.
   ends_inside_comments: Bool = true,
+
+  // These are laid over the colors, and never change them. Where several could open or close, the
+  // longest delimiter wins. A tie goes to the closer that was opened last, and then the first rule.
+  styles: List<StyleRule> = [],
 }
 
 // A comment with no `close` ends with its line.
@@ -76,6 +80,28 @@ pub data EmbedRule {
   closes_inner: Bool = false,
 }
 
+// A style, such as bold, which covers its opener, its closer and all that's between them. Those
+// count only in the language's own code, and can't have a `marker` or a `language_name`.
+pub data StyleRule {
+  // Rules with exactly the same name share a style, even across languages.
+  name: Text,
+  open: List<Piece>,
+  close: List<Piece> = [],
+  reach: Reach,
+}
+
+// How far a style goes. It also ends with the embed where it opened, before that closing marker.
+pub type Reach =
+  // The opener alone. The rule can't have a `close`.
+  | opener
+  // To the `close`, if there is one, or else up to the first line break in its own embed's code.
+  | line
+  // To the `close`, on any line. The rule has to have one.
+  | any_line
+
+// How many different names a grammar's styles can have. Each is one bit of a span's `styles`.
+pub const max_style_names = 32
+
 // These keep checkpoints small and highlighting fast, whatever a page's author writes. From the
 // opener that would go over `max_depth` or `max_marker_bytes`, a page is labeled `over_limit`.
 pub data Limits {
@@ -89,6 +115,10 @@ pub data Limits {
   // The most bytes in one run of a delimiter, or that `through` passes over. Text that needs more
   // isn't a delimiter. `not_through` looks just as far.
   max_run: Size = 256,
+
+  // How many styles can be open at once. An opener beyond that is passed over, and opens nothing.
+  // A rule for the opener alone always applies.
+  max_styles: Size = 8,
 }
 
 // A delimiter is a list of pieces that match one after another, within one line. A piece takes as
@@ -120,17 +150,26 @@ pub type Piece =
   // A run of anything but these characters, which may be empty. It stops at the end of the line.
   | up_to(Text)
 
-Language is Json
-Limits is Json
+// `fingerprint` adds these two fields itself.
+Language is Json { skip styles }
+Limits is Json { skip max_styles }
+StyleRule is Json
 
 // Add one whenever the same descriptions would leave something else open after a line. Otherwise a
 // checkpoint that was stored before would resume with colors that starting from the top doesn't
 // give.
 const revision = 1
 
-// A number that changes with the descriptions, their order, the limits or the revision.
+// A number that changes with the descriptions, their order, the limits or the revision. With no
+// styles, it's what it was before there were any, so that stored checkpoints still open.
 pub fn fingerprint(languages: [Language], limits: Limits) -> u32 {
-  crc.crc32(revision, json.encode(languages) + json.encode(limits))
+  var text = json.encode(languages) + json.encode(limits)
+  if languages.any(language => not language.styles.is_empty()) {
+    for language in languages { text.add(json.encode(language.styles)) }
+    text.add_int(limits.max_styles)
+  }
+
+  crc.crc32(revision, text)
 }
 
 // `language` is the name in the description that's wrong.
@@ -148,6 +187,11 @@ pub type Problem =
   | empty_delimiter
   | line_break_in_delimiter
   | misplaced_piece(Piece)
+  | empty_style_name
+  // This and the next two have the style's name.
+  | too_many_style_names(Text)
+  | unused_closer(Text)
+  | missing_closer(Text)
 
 Problem is Shown {
   fn text(self) -> Text {
@@ -159,6 +203,11 @@ Problem is Shown {
       :empty_delimiter => "a delimiter could match no text at all"
       :line_break_in_delimiter => "a delimiter has a line break, but can only match within a line"
       :misplaced_piece(piece) => "a delimiter has the piece {piece} where it has no meaning"
+      :empty_style_name => "a style has no name"
+      :too_many_style_names(name) =>
+        "the style {name} is one more than the {max_style_names} allowed"
+      :unused_closer(name) => "the style {name} covers only its opener, but has a closer"
+      :missing_closer(name) => "the style {name} reaches across lines, but has no closer"
     }
   }
 }

@@ -5,6 +5,7 @@ import ./delimiter { Delimiter }
 import ./description {
   BadDescription, CommentRule, EmbedRule, Language, Limits, Piece, Problem, StringRule,
 }
+import ./style_rules { StyleRules }
 import ./words { Vocabulary }
 
 pub type Kind = comment | string | embed
@@ -47,6 +48,7 @@ pub data Syntax {
 pub type Rules {
   pub readonly languages: List<Syntax> = [],
   pub readonly regions: List<Region> = [],
+  pub readonly styles: StyleRules,
   pub readonly limits: Limits,
   pub readonly fingerprint: u32,
 
@@ -98,7 +100,10 @@ spec fn Rules.has_all_openers(self) -> Bool {
 // Whether every language and region that the tables name has been added, and each mode stops
 // wherever a delimiter could begin.
 pub spec fn Rules.is_complete(self) -> Bool {
-  @names_only(@languages.size) and @has_all_openers() and @has_all_closers()
+  @names_only(@languages.size)
+    and @has_all_openers()
+    and @has_all_closers()
+    and @styles.modes.size == @languages.size
 }
 
 pub fn Rules.new(languages: [Language], limits: Limits) -> Rules fails BadDescription {
@@ -112,7 +117,12 @@ pub fn Rules.new(languages: [Language], limits: Limits) -> Rules fails BadDescri
 
   claim if succeeds { result.limits == limits and result.is_complete() }
 
-  var rules = Rules { limits, fingerprint: description.fingerprint(languages, limits) }
+  var rules = Rules {
+    styles: StyleRules.new(languages, limits.max_run),
+    limits,
+    fingerprint: description.fingerprint(languages, limits),
+  }
+
   for position, language in languages {
     if rules.find_language(language.name) is not none {
       fail BadDescription { language: language.name, problem: :repeated_name }
@@ -233,6 +243,7 @@ fn Rules.new_region(self, kind: Kind, open: [Piece], close: [Piece], owner: Lang
 // A string or a comment can end at its own closer, and anything can end at an embed's.
 fn Rules.stop_at_closers(edit self) {
   proved require @names_only(@languages.size) and @has_all_openers()
+  proved require @styles.modes.size == @languages.size
   claim @is_complete()
 
   embed_closers = @embed_closers()

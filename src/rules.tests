@@ -31,6 +31,10 @@ test "a message says which description is wrong, and how" {
     (Problem.repeated_name, "the name is already taken"),
     (:unknown_language("js"), "the embedded language js has no description"),
     (:not_a_word("a b"), "the keyword \"a b\" isn't one word"),
+    (:empty_style_name, "a style has no name"),
+    (:too_many_style_names("b"), "the style b is one more than the 32 allowed"),
+    (:unused_closer("b"), "the style b covers only its opener, but has a closer"),
+    (:missing_closer("b"), "the style b reaches across lines, but has no closer"),
   )
 
   bad = BadDescription { language: "lua", problem: problem.0 }

@@ -15,6 +15,9 @@ pub type Label =
   // The rest of a page that went over one of the `Limits`.
   | over_limit
 
+// Bit `i` is set for the style at position `i` of `Grammar.style_names`.
+pub type StyleSet = u32
+
 // The bytes from `start` up to `end`. Those count from the start of the line, so an edit to another
 // line never moves a span. `language` is a position in the list of descriptions.
 pub data Span { start: Size, end: Size, label: Label, language: Size }
