@@ -20,7 +20,7 @@ pub type StyleSet = u32
 
 // The bytes from `start` up to `end`. Those count from the start of the line, so an edit to another
 // line never moves a span. `language` is a position in the list of descriptions.
-pub data Span { start: Size, end: Size, label: Label, language: Size }
+pub data Span { start: Size, end: Size, label: Label, styles: StyleSet = 0, language: Size }
 
 // Whether the spans cover the bytes from 0 to `size` in order, with no gap, overlap or empty span.
 pub spec fn covers(spans: [Span], size: Int) -> Bool {
@@ -68,17 +68,20 @@ pub spec fn Painter.colors(self) -> [Color] { colors_of(@spans) }
 
 pub fn Painter.new() -> Painter { Painter {} }
 
-// Labels the bytes from `@end` up to `end`, as part of the last span if that's labeled the same.
-pub fn Painter.paint(edit self, end: Size, label: Label, language: Size) {
+// Labels the bytes from `@end` up to `end`, as part of the last span if that looks the same.
+pub fn Painter.paint(edit self, end: Size, label: Label, language: Size, styles: StyleSet = 0) {
   require end >= @end
   claim @end == end
   claim @colors() == filled((old self).colors(), end, color_of(label, language))
 
   if end == @end { return }
-  if @spans.last() is some(last) and last.label == label and last.language == language {
+  if @spans.last() is some(last)
+      and last.label == label
+      and last.language == language
+      and last.styles == styles {
     @spans[@spans.size - 1].end = end
   } else {
-    @spans.push(Span { start: @end, end, label, language })
+    @spans.push(Span { start: @end, end, label, styles, language })
   }
 
   @end = end
@@ -88,4 +91,33 @@ pub fn Painter.finish(take self) -> List<Span> {
   claim covers(result, old @end) and colors_of(result) == (old self).colors()
 
   @spans
+}
+
+// The bytes from `at` up to the next change have these styles.
+pub data StyleChange { at: Size, styles: StyleSet }
+
+// Cuts a line's spans wherever the styles change. The changes are in order, and of several at one
+// place the last counts.
+pub fn with_styles(take spans: List<Span>, changes: [StyleChange]) -> List<Span> {
+  if changes.is_empty() { return spans }
+
+  var painter = Painter.new(), styles: StyleSet = 0, next = 0
+  for span in spans {
+    while painter.end < span.end {
+      if changes.get(next) is some(change) and change.at <= painter.end {
+        styles = change.styles
+        next += 1
+      } else {
+        end = min(span.end, changes.get(next)?.at else span.end)
+        painter.paint(
+          end,
+          span.label,
+          span.language,
+          if span.label == :over_limit { 0 } else { styles },
+        )
+      }
+    }
+  }
+
+  painter.finish()
 }
