@@ -71,6 +71,7 @@ pub type Highlighter {
   claim has_no_break(@unfinished_line)
   claim @stack.frames.size <= @rules.limits.max_depth
   claim @stack.frames.sum(frame => frame.marker.size) <= @rules.limits.max_marker_bytes
+  claim @stack.styles.size <= @rules.limits.max_styles
   claim every method except [finish] { identical(@rules, old @rules) }
 
 // Starts at the top of a page that's in the named language.

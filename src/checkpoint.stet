@@ -3,7 +3,7 @@
 import bytes
 import crc
 import ./rules { Rules }
-import ./stack { Frame, Stack }
+import ./stack { Frame, OpenStyle, Stack }
 
 // The state at the start of a line. It holds no position, so if a line's checkpoint is the same
 // after an edit above it, so are the colors from there on. The bytes can be stored, and work with
@@ -21,6 +21,10 @@ BadCheckpoint is Shown {
 
 // A Stack's fields, as tuples, since a record is written with its fields' names.
 type SavedFrame = (Size, Size, List<u8>, Size)
+type SavedStyle = (Size, Size)
+type StyledStack = (Size, List<SavedFrame>, Bool, List<SavedStyle>)
+
+// A grammar with no styles saves what it did before there were any.
 type SavedStack = (Size, List<SavedFrame>, Bool)
 
 const checksum_size = 4
@@ -29,7 +33,13 @@ pub fn save(rules: Rules, stack: Stack) -> Checkpoint {
   claim if stack.fits(rules) { load(rules, result) == stack }
 
   frames = stack.frames.map(frame => (frame.region, frame.language, frame.marker, frame.nesting))
-  saved: SavedStack = (stack.page_language, frames, stack.is_over_limit)
+  if rules.styles.all.is_empty() {
+    saved: SavedStack = (stack.page_language, frames, stack.is_over_limit)
+    return seal(rules, bytes.encode(saved))
+  }
+
+  styles = stack.styles.map(style => (style.rule, style.depth))
+  saved: StyledStack = (stack.page_language, frames, stack.is_over_limit, styles)
   seal(rules, bytes.encode(saved))
 }
 
@@ -37,11 +47,19 @@ pub fn load(rules: Rules, checkpoint: Checkpoint) -> Stack fails BadCheckpoint {
   claim if succeeds { result.fits(rules) }
 
   body = unseal(rules, checkpoint) else fail BadCheckpoint {}
-  (page_language, saved, is_over_limit) = bytes.try_decode<SavedStack>(body)
+  (page_language, saved, is_over_limit, saved_styles) = decode(rules, body)
     else fail BadCheckpoint {}
   frames =
     saved.map(((region, language, marker, nesting)) => Frame { region, language, marker, nesting })
-  Stack.restore(rules, page_language, frames, is_over_limit) else fail BadCheckpoint {}
+  styles = saved_styles.map(((rule, depth)) => OpenStyle { rule, depth })
+  Stack.restore(rules, page_language, frames, is_over_limit, styles) else fail BadCheckpoint {}
+}
+
+fn decode(rules: Rules, body: [u8]) -> StyledStack? {
+  if not rules.styles.all.is_empty() { return bytes.try_decode<StyledStack>(body) }
+
+  (page_language, frames, is_over_limit) = try bytes.try_decode<SavedStack>(body)
+  (page_language, frames, is_over_limit, [])
 }
 
 // The checksum starts from the fingerprint, so it shows both damage and a change of descriptions.

@@ -120,3 +120,46 @@ test "a forged frame that's accepted can't crash or hang a scan" {
     }
   }
 }
+
+fn styled_rules() -> Rules {
+  var styled = copy languages
+  styled[0].styles = [
+    StyleRule { name: "a", open: [:text("(")], close: [:text(")")], reach: :any_line },
+  ]
+  Rules.new(styled, Limits {})
+}
+
+fn styled_checkpoint(line: Str) -> Checkpoint {
+  var stack = Stack.new(0)
+  _ = scan_line(styled_rules(), line, edit stack)
+  save(styled_rules(), stack)
+}
+
+test "styles add a byte to a checkpoint, and 3 for each that's open" {
+  expect styled_checkpoint("()\n").bytes.size == 9
+  expect styled_checkpoint("(".repeat(100) + "\n").bytes.size == 9 + 8 * 3
+}
+
+test "a style that has ended leaves nothing in a checkpoint" {
+  expect styled_checkpoint(`(){{(}}` + "\n") == styled_checkpoint("\n")
+
+  over_limit = `{{`.repeat(41) + "\n"
+  expect styled_checkpoint("(" + over_limit) == styled_checkpoint(over_limit)
+}
+
+fn forged_styles(styles: [SavedStyle]) -> Checkpoint {
+  saved: StyledStack = (0, [], false, copy styles)
+  seal(styled_rules(), bytes.encode(saved))
+}
+
+test "a forged checkpoint can't name a style that isn't there, or have too many" {
+  rules = styled_rules()
+  expect load(rules, forged_styles(List.filled(8, (0, 0)))) succeeds
+  expect load(rules, forged_styles(List.filled(9, (0, 0)))) fails BadCheckpoint {}
+  expect load(rules, forged_styles([(1, 0)])) fails BadCheckpoint {}
+}
+
+test "a forged style that's in no embed is gone after a line" {
+  var stack = load(styled_rules(), forged_styles([(0, 1 << 56), (0, 1)]))
+  expect scan_line(styled_rules(), ")\n", edit stack).last()?.end == 2 and stack == Stack.new(0)
+}

@@ -6,16 +6,19 @@ import ./reading {
   Place, is_reading, keeps_safe_frames, reading_keeps_safe_frames, start_of, text_of,
 }
 import ./rules { Kind, Rules }
-import ./spans { Label, Painter, Span, covers }
-import ./stack { Ending, Frame, Stack, may_end }
+import ./spans { Label, Painter, Span, covers, with_styles }
+import ./stack { Ending, Frame, Stack, may_end, styles_fit }
+import ./styling { Styler }
 
 // `text` is the line without its line break.
 type Scanner {
   rules: read Rules,
   text: [u8],
   painter: Painter = Painter.new(),
+  styler: Styler,
   is_break_escaped: Bool = false,
 }
+  claim @rules.is_complete() and styles_fit(@rules, @styler.open)
 
 // Returns the spans of a line and its line break, and leaves the stack ready for the next line.
 pub fn scan_line(rules: Rules, line: [u8], edit stack: Stack) -> List<Span> {
@@ -30,7 +33,7 @@ pub fn scan_line(rules: Rules, line: [u8], edit stack: Stack) -> List<Span> {
   claim never panics
   claim terminates
 
-  var scanner = Scanner { rules, text: without_break(line) }
+  var scanner = Scanner { rules, text: without_break(line), styler: Styler.new(rules, stack) }
   scanner.scan(edit stack)
 
   spec scanned = scanner.place(stack, scanner.text.size)
@@ -45,7 +48,9 @@ pub fn scan_line(rules: Rules, line: [u8], edit stack: Stack) -> List<Span> {
   }
 
   scanner.painter.paint(line.size, plain_label(rules, stack), stack.language())
-  scanner.painter.finish()
+  scanner.styler.read_break(rules, scanner.text.size, stack)
+  stack.set_styles(scanner.styler.open)
+  with_styles(scanner.painter.finish(), scanner.styler.changes)
 }
 
 fn without_break(line: [u8]) -> [u8] {
@@ -124,6 +129,7 @@ fn Scanner.paint_up_to(edit self, end: Size, stack: Stack) {
   if stack.literal(@rules) is some(region) {
     @painter.paint(end, delimiter_label(region.kind), language)
   } else {
+    @styler.read_code(@rules, @text, @painter.end, end, stack)
     @rules.language(language).vocabulary.paint(@text[..end], language, edit @painter)
   }
 }
@@ -286,6 +292,7 @@ fn Scanner.close(edit self, ending: Ending, edit stack: Stack) {
 
   kind = @rules.region(stack.frames[ending.index].region).kind
   stack.close_one_level(@rules, ending.index)
+  @styler.leave_embeds(@rules, @painter.end, stack)
   @painter.paint(ending.end, delimiter_label(kind), stack.language())
 }
 

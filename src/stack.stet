@@ -1,9 +1,13 @@
-// The languages, strings and comments that are open, which is all that one line passes to the next.
+// The languages, strings, comments and styles that are open, which is all that one line passes to
+// the next.
 
 import ./rules { Kind, Mode, Region, Rules }
 
 // One open region. `nesting` counts the comments that are open inside a comment.
 pub data Frame { region: Size, language: Size, marker: List<u8> = [], nesting: Size = 0 }
+
+// One open style. `depth` is how many frames were open when it was, which says what embed it's in.
+pub data OpenStyle { rule: Size, depth: Size }
 
 pub type Stack {
   pub readonly page_language: Size,
@@ -13,6 +17,9 @@ pub type Stack {
 
   // Once a region has been dropped, its closer would be taken for another's. So this stays set.
   pub readonly is_over_limit: Bool = false,
+
+  // The latest is last. These are set once for each line, after its colors are known.
+  pub readonly styles: List<OpenStyle> = [],
 }
   // Only these two remove a frame, and their callers have to prove that it may end.
   claim every method except [close, close_one_level] { @frames.size >= old @frames.size }
@@ -28,12 +35,13 @@ pub fn Stack.restore(
   page_language: Size,
   take frames: List<Frame>,
   is_over_limit: Bool,
+  take styles: List<OpenStyle>,
 ) -> Stack? {
-  stack = Stack { page_language, frames, is_over_limit }
+  stack = Stack { page_language, frames, is_over_limit, styles }
   if stack.fits(rules) { stack } else { none }
 }
 
-// Whether the stack is within the limits, and names only languages and regions that exist.
+// Whether the stack is within the limits, and names only languages, regions and styles that exist.
 pub fn Stack.fits(self, rules: Rules) -> Bool {
   @page_language < rules.languages.size
     and @frames.all(
@@ -41,6 +49,11 @@ pub fn Stack.fits(self, rules: Rules) -> Bool {
     )
     and @frames.size <= rules.limits.max_depth
     and marker_bytes(@frames) <= rules.limits.max_marker_bytes
+    and styles_fit(rules, @styles)
+}
+
+pub fn styles_fit(rules: Rules, styles: [OpenStyle]) -> Bool {
+  styles.size <= rules.limits.max_styles and styles.all(style => style.rule < rules.styles.all.size)
 }
 
 fn marker_bytes(frames: [Frame]) -> i128 { frames.sum(frame => i128(frame.marker.size)) }
@@ -76,6 +89,8 @@ pub fn Stack.open(edit self, rules: Rules, take frame: Frame) {
     @frames.push(frame)
   }
 }
+
+pub fn Stack.set_styles(edit self, take styles: List<OpenStyle>) { @styles = styles }
 
 // Counts one more comment inside the innermost frame.
 pub fn Stack.nest(edit self) {
