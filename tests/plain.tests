@@ -1,7 +1,7 @@
 // A slow, plain highlighter, which says what the library has to do. It works straight from the
 // descriptions, labels one byte at a time, and calls none of the library's code.
 
-import nestlight { CommentRule, EmbedRule, Label, Language, Limits, Piece, StringRule }
+import nestlight { CommentRule, EmbedRule, Label, Language, Limits, Piece, StringRule, StyleRule }
 
 // A byte's label and language.
 pub type Color = (Label, Size)
@@ -19,9 +19,13 @@ data Rule {
   language: Text = "",
 }
 
-// `owner` is the language that has the rule. `depth` is 1 unless comments are nested.
-data Open { rule: Rule, owner: Size, language: Size, marker: List<u8>, depth: Int = 1 }
+// `owner` is the language that has the rule. `depth` is 1 unless comments are nested. No two in a
+// page have the same `id`.
+data Open { rule: Rule, owner: Size, language: Size, marker: List<u8>, depth: Int = 1, id: Int }
 data Found { end: Size, marker: List<u8> = [], name: List<u8> = [] }
+
+// `home` is the `id` of the embed where the style opened, or 0 for the page.
+data OpenStyle { rule: StyleRule, home: Int }
 
 type Plain {
   languages: List<Language>,
@@ -32,25 +36,43 @@ type Plain {
 
   // A byte of code is `:text` here until its line's words are labeled.
   colors: List<Color> = [],
+
+  // For each byte of the line, the page's 0 and the `id` of all that the byte is inside. A marker
+  // isn't inside its own embed.
+  homes: List<List<Int>> = [],
+  last_id: Int = 0,
+  styles: List<OpenStyle> = [],
 }
 
-// Colors a page that's in the first of the languages.
-pub fn colors(languages: [Language], limits: Limits, page: [u8]) -> List<Color> {
-  var plain = Plain { languages, limits }, all = List<Color>()
+// Colors a page that's in the first of the languages, and names each byte's styles in sorted order.
+pub fn highlight(
+  languages: [Language],
+  limits: Limits,
+  page: [u8],
+) -> (List<Color>, List<List<Text>>) {
+  var plain = Plain { languages, limits }, all = List<Color>(), styles = List<List<Text>>()
   for line in page.split_inclusive('\n') {
     plain.line = line.strip_suffix("\r\n") else line.strip_suffix("\n") else line
     plain.colors = []
+    plain.homes = []
     plain.read_line()
     plain.label_words()
     plain.fill(line.size, plain.background())
     all.extend(plain.colors)
+    styles.append(plain.style_line())
   }
 
-  all
+  (all, styles)
 }
 
 fn Plain.language(self) -> Size { @open.last()?.language else 0 }
-fn Plain.fill(edit self, end: Size, label: Label) { @colors.grow_to(end, (label, @language())) }
+
+fn Plain.fill(edit self, end: Size, label: Label) {
+  @colors.grow_to(end, (label, @language()))
+  @fill_homes(end)
+}
+
+fn Plain.fill_homes(edit self, end: Size) { @homes.grow_to(end, [0] + @open.map(open => open.id)) }
 
 // A byte that isn't part of a UTF-8 character counts as a character.
 fn Plain.char_end(self) -> Size {
@@ -116,6 +138,7 @@ fn Plain.try_close(edit self, is_escaped: Bool) -> Bool {
     @colors.grow_to(found.end, (open.rule.label, open.owner))
     @open[index].depth -= 1
     if @open[index].depth == 0 { @open.truncate(index) }
+    @fill_homes(found.end)
     return true
   }
 
@@ -147,7 +170,8 @@ fn Plain.try_open(edit self) -> Bool {
 
   @fill(found.end, rule.label)
   language = @named(found.name) else @named(rule.language) else owner
-  @open.push(Open { rule, owner, language, marker: found.marker })
+  @last_id += 1
+  @open.push(Open { rule, owner, language, marker: found.marker, id: @last_id })
   true
 }
 
@@ -182,7 +206,11 @@ fn of_embed(rule: EmbedRule) -> Rule {
 
 // Matches the pieces at the first byte that has no color yet.
 fn Plain.find(self, pieces: [Piece], owner: Size, marker: [u8]) -> Found? {
-  var found = Found { end: @colors.size }, end: Size? = none
+  @find_at(@colors.size, pieces, owner, marker)
+}
+
+fn Plain.find_at(self, start: Size, pieces: [Piece], owner: Size, marker: [u8]) -> Found? {
+  var found = Found { end: start }, end: Size? = none
   for piece in pieces {
     if piece is :look_ahead { end = found.end }
     size = try @piece_size(piece, found.end, @languages[owner].ignores_case, marker)
@@ -280,4 +308,72 @@ fn Plain.label_words(edit self) {
     for i in at..end { @colors[i].0 = label }
     at = end
   }
+}
+
+// Returns the names of the styles on each byte of a line that has all its colors.
+fn Plain.style_line(edit self) -> List<List<Text>> {
+  var names = List<List<Text>>()
+  while names.size < @colors.size {
+    at = names.size
+    homes = copy @homes[at]
+    @styles.retain(style => homes.has(style.home))
+    if @colors[at].0 == :over_limit { @styles.clear() }
+    if at >= @line.size and @is_code(at) {
+      @styles.retain(style => style.rule.reach != :line or style.home != homes.last())
+    }
+
+    (end, covering) = @take_style_delimiter(at) else (at + 1, @style_names())
+    var sorted = covering.sorted()
+    sorted.dedup()
+    names.grow_to(end, sorted)
+  }
+
+  names
+}
+
+fn Plain.is_code(self, at: Size) -> Bool {
+  @colors[at].0 is :text | :keyword | :number | :punctuation
+}
+
+fn Plain.style_names(self) -> List<Text> { @styles.map(style => style.rule.name) }
+
+// Returns where a style's delimiter ends, if it's at `at` and takes only code.
+fn Plain.style_end(self, at: Size, pieces: [Piece]) -> Size? {
+  if pieces.is_empty() { return none }
+
+  language = @colors[at].1
+  end = (try @find_at(at, pieces, language, [])).end
+  for taken in at..end {
+    if not @is_code(taken) or @colors[taken].1 != language { return none }
+  }
+
+  end
+}
+
+// Acts on the delimiter that wins at `at`, and returns its end and the styles that cover it.
+fn Plain.take_style_delimiter(edit self, at: Size) -> (Size, List<Text>)? {
+  is_inside_char =
+    [1, 2, 3].any(back => @line.decode_char(at - back) is some((_, size)) and size > back)
+  if at >= @line.size or is_inside_char { return none }
+
+  home = @homes[at].last() else panic("every byte is in the page")
+  rules = copy @languages[@colors[at].1].styles
+  closers =
+    @styles.map(style => if style.home == home { @style_end(at, style.rule.close) } else { none })
+  openers = rules.map(rule => @style_end(at, rule.open))
+  end = try (closers + openers).filter_map(it => it).max()
+
+  before = @style_names()
+  if closers.find_last_where(it => it == end) is some(index) {
+    _ = @styles.remove(index)
+    return (end, before)
+  }
+
+  rule = rules[openers.find_where(it => it == end) else panic("one is longest")]
+  if rule.reach != :opener {
+    if @styles.size >= @limits.max_styles { return (end, before) }
+    @styles.push(OpenStyle { rule, home })
+  }
+
+  (end, before + [rule.name])
 }

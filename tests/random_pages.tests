@@ -1,23 +1,28 @@
 // Compares the library with the plain highlighter, on random pages and random descriptions.
 
 import nestlight {
-  CommentRule, EmbedRule, Grammar, Highlighter, Language, Limits, Line, Piece, StringRule,
+  CommentRule, EmbedRule, Grammar, Highlighter, Language, Limits, Line, Piece, Reach, StringRule,
+  StyleRule,
 }
 import random { Rng }
 import /src/samples
 import ./plain { Color }
 
-// Checks that each line is covered and has a small checkpoint, that the colors are the plain
-// version's, and that neither chunks nor resuming change anything. On a page of over 100 lines, it
-// resumes at about 10 of them.
+// Checks that each line is covered and has a small checkpoint, that the colors and styles are the
+// plain version's, and that neither chunks nor resuming change anything. On a page of over 100
+// lines, it resumes at about 10 of them.
 fn check(languages: [Language], limits: Limits, page: [u8], edit rng: Rng) {
   grammar = Grammar.new(languages, limits)
   lines = in_chunks(Highlighter.new(grammar, languages[0].name), page, edit rng)
   expect lines.size == page.count(byte => byte == '\n') + 1
 
-  var colors = List<Color>()
+  style_names = grammar.style_names()
+  style_bytes = if style_names.is_empty() { 0 } else { 1 + 4 * limits.max_styles }
+
+  var colors = List<Color>(), styles = List<List<Text>>()
   for number, line in lines {
-    expect line.checkpoint.bytes.size <= 12 + 6 * limits.max_depth + limits.max_marker_bytes
+    expect line.checkpoint.bytes.size
+      <= 12 + 6 * limits.max_depth + limits.max_marker_bytes + style_bytes
 
     offset = colors.size
     if lines.size <= 100 or rng.below(lines.size) < 10 {
@@ -26,16 +31,28 @@ fn check(languages: [Language], limits: Limits, page: [u8], edit rng: Rng) {
     }
 
     for i, span in line.spans {
-      expect i == 0 or colors.last() != (span.label, span.language)
+      expect i == 0
+        or colors.last() != (span.label, span.language)
+        or line.spans[i - 1].styles != span.styles
       expect offset + span.start == colors.size and span.start < span.end
       expect not is_inside_char(page, offset + span.end)
       colors.grow_to(offset + span.end, (span.label, span.language))
+      styles.grow_to(offset + span.end, names_in(span.styles, style_names))
     }
 
     expect colors.size == offset + line.size
   }
 
-  expect colors == plain.colors(languages, limits, page)
+  expect (colors, styles) == plain.highlight(languages, limits, page)
+}
+
+fn names_in(styles: u32, style_names: [Text]) -> List<Text> {
+  var found = List<Text>()
+  for bit in 0..32 {
+    if ((styles >> bit) & 1) == 1 { found.push(style_names[bit]) }
+  }
+
+  found.sorted()
 }
 
 fn is_inside_char(page: [u8], at: Size) -> Bool {
@@ -244,6 +261,78 @@ test "random descriptions agree with the plain version" (seed: u64) {
   tight = Limits { max_depth: rng.below(6), max_marker_bytes: rng.below(4), max_run: rng.below(4) }
   for limits in [Limits {}, Limits {}, Limits {}, tight] {
     check(languages, limits, random_page(edit rng, small_parts), edit rng)
+  }
+}
+
+// A style's delimiter is often a whole run, a single letter or part of another delimiter.
+fn random_style_pieces(edit rng: Rng, parts: [Str]) -> List<Piece> {
+  pieces: List<Piece> = match rng.below(4) {
+    0 => [:run(pick(edit rng, sets), 1)]
+    1 => random_pieces(edit rng, none)
+    else => [:text(pick(edit rng, parts.filter(part => not part.has('\n'))))]
+  }
+
+  pieces + random_look(edit rng)
+}
+
+fn random_style(edit rng: Rng, parts: [Str]) -> StyleRule {
+  reach = Reach.all[rng.below(Reach.all.size)]
+  has_closer = reach == :any_line or (reach == :line and rng.chance(0.7))
+  StyleRule {
+    name: pick(edit rng, ["p", "P", "q", "r", "s", "t"]),
+    open: random_style_pieces(edit rng, parts),
+    close: if has_closer { random_style_pieces(edit rng, parts) } else { [] },
+    reach,
+  }
+}
+
+fn with_random_styles(edit rng: Rng, languages: [Language], parts: [Str]) -> List<Language> {
+  languages.map(language => Language {
+    ..language,
+    styles: List.filled_by(rng.below(7), _ => random_style(edit rng, parts)),
+  })
+}
+
+test "random styles agree with the plain version" (seed: u64) {
+  set_time_limit(120s)
+  var rng = random.new(seed)
+  unstyled = names.map(name => random_language(edit rng, name))
+  languages = with_random_styles(edit rng, unstyled, small_parts)
+  styled_samples = with_random_styles(edit rng, samples.languages, sample_parts)
+  tight = Limits { max_depth: rng.below(6), max_run: rng.below(4), max_styles: rng.below(4) }
+  for limits in [Limits {}, Limits {}, tight] {
+    check(languages, limits, random_page(edit rng, small_parts), edit rng)
+    check(styled_samples, limits, random_page(edit rng, sample_parts), edit rng)
+  }
+
+  check(languages, Limits {}, damaged(edit rng, random_page(edit rng, small_parts)), edit rng)
+}
+
+test "long pages with styles agree with the plain version" (seed: u64) {
+  set_time_limit(120s)
+  var rng = random.new(seed)
+  languages = with_random_styles(edit rng, samples.languages, sample_parts)
+  check(languages, Limits {}, long_page(edit rng, sample_parts), edit rng)
+}
+
+fn colors_of(languages: [Language], page: [u8], edit rng: Rng) -> List<Color> {
+  highlighter = Highlighter.new(Grammar.new(languages, Limits {}), languages[0].name)
+  in_chunks(highlighter, page, edit rng)
+    .flat_map(line => line.spans)
+    .flat_map(span => List.filled(span.end - span.start, (span.label, span.language)))
+}
+
+// This doesn't use the plain version.
+test "styles change no byte's label or language" (seed: u64) {
+  var rng = random.new(seed)
+  random_languages = names.map(name => random_language(edit rng, name))
+  for (languages, parts) in [
+    (random_languages, small_parts[..]),
+    (samples.languages, sample_parts[..]),
+  ] {
+    styled = with_random_styles(edit rng, languages, parts)
+    page = random_page(edit rng, parts)
+    expect colors_of(styled, page, edit rng) == colors_of(languages, page, edit rng)
   }
 }
 
