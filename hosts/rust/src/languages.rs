@@ -1,6 +1,6 @@
 //! The wiki's descriptions of its languages.
 use stet_nestlight::Piece::{LineEnd, LineStart, LookAhead, SameMarker, UpTo, WordEdge};
-use stet_nestlight::{CommentRule, EmbedRule, Language, Piece, StringRule};
+use stet_nestlight::{CommentRule, EmbedRule, Language, Piece, Reach, StringRule, StyleRule};
 
 const LETTERS: &str = "abcdefghijklmnopqrstuvwxyzABCDEFGHIJKLMNOPQRSTUVWXYZ";
 const BLANKS: &str = " \t";
@@ -43,12 +43,17 @@ fn wiki() -> Language {
         EmbedRule { open: vec![text("<nowiki>")], ..tag("nowiki", "plain") },
     ];
 
+    let heading = style("heading", vec![LineStart, text("=")], vec![], Reach::Line);
+    let table =
+        style("table", vec![LineStart, text("{|")], vec![LineStart, text("|}")], Reach::AnyLine);
+
     Language {
         ignores_case: true,
         keywords: words("__TOC__ __NOTOC__"),
         punctuation: "=*#[]|".into(),
         comments: vec![comment(vec![text("<!--")], vec![text("-->")])],
         embeds: [braces(), blocks].concat(),
+        styles: [markup(), vec![heading, table]].concat(),
         ..Language::with_defaults("wiki".into())
     }
 }
@@ -62,6 +67,7 @@ fn template() -> Language {
         punctuation: "|=:".into(),
         has_numbers: true,
         ends_inside_comments: false,
+        styles: markup(),
         ..wiki()
     }
 }
@@ -118,6 +124,9 @@ fn ini() -> Language {
         ..StringRule::with_defaults(vec![text("<<"), marker(LETTERS, 1), LineEnd])
     };
 
+    let name = some_of(&format!("{LETTERS}0123456789_.-"));
+    let key = vec![LineStart, run(BLANKS), name, LookAhead, run(BLANKS), text("=")];
+
     Language {
         keywords: words("true false"),
         punctuation: "=[],".into(),
@@ -128,8 +137,23 @@ fn ini() -> Language {
         ],
         strings: vec![StringRule { embeds: vec![templates()], ..quoted("\"") }, heredoc],
         embeds: vec![embed(vec![WordEdge, text("lua:")], vec![], "lua")],
+        styles: vec![
+            style("section", vec![LineStart, text("[")], vec![text("]")], Reach::Line),
+            style("key", key, vec![], Reach::Opener),
+        ],
         ..Language::with_defaults("ini".into())
     }
+}
+
+/// The styles that wiki text and templates both have.
+fn markup() -> Vec<StyleRule> {
+    let pair = |name, open, close| style(name, vec![text(open)], vec![text(close)], Reach::Line);
+    vec![
+        pair("bold", "'''", "'''"),
+        pair("italic", "''", "''"),
+        pair("link", "[[", "]]"),
+        style("bullet", vec![LineStart, some_of("*#:;")], vec![], Reach::Opener),
+    ]
 }
 
 fn templates() -> EmbedRule {
@@ -187,6 +211,10 @@ fn comment(open: Vec<Piece>, close: Vec<Piece>) -> CommentRule {
     CommentRule { close, ..CommentRule::with_defaults(open) }
 }
 
+fn style(name: &str, open: Vec<Piece>, close: Vec<Piece>, reach: Reach) -> StyleRule {
+    StyleRule { name: name.into(), open, close, reach }
+}
+
 fn quoted(quote: &str) -> StringRule {
     StringRule {
         close: vec![text(quote)],
@@ -202,6 +230,10 @@ fn text(text: &str) -> Piece {
 
 fn run(chars: &str) -> Piece {
     Piece::Run { chars: chars.into(), at_least: 0 }
+}
+
+fn some_of(chars: &str) -> Piece {
+    Piece::Run { chars: chars.into(), at_least: 1 }
 }
 
 fn marker(chars: &str, at_least: usize) -> Piece {

@@ -23,6 +23,7 @@ fn an_edit_colors_only_the_lines_that_it_can_change() {
 #[test]
 fn an_edited_page_is_colored_as_a_new_one_would_be() {
     let typed = ["", "\n", "\r\n\n", "\"", "\\", "{{", "}}", "]==]", "/*", "</lua>", "\n````\n"];
+    let typed = [&typed[..], &["'''", "[[", "\n{|", "\n|}"]].concat();
     let grammar = grammar();
     for start in (0..=SAMPLE.len()).filter(|&at| SAMPLE.is_char_boundary(at)) {
         for (new, removed) in typed.iter().flat_map(|new| [(new, 0), (new, 1), (new, 45)]) {

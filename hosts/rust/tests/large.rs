@@ -66,13 +66,14 @@ fn hostile_pages() {
     check("braces that look far ahead", "", &[b"{{{{{", &[b' '; 300][..], b"}}}}}"].concat());
 
     // All 40 regions are open, and their count and the marker's size each take a second byte. So
-    // does the number of each rule after the first 24, as those for `<lua>` and the string are.
+    // does the number of each rule after the first 24, as those for `<lua>` and the string are. The
+    // list of open styles is empty, and takes one byte.
     let string = format!("<lua>[{}[", "=".repeat(128));
     let largest = check("the deepest templates", &format!("{deep}{string}"), b"\n");
-    assert_eq!(largest, 8 + 40 * 5 + 128 + 2 + 2);
+    assert_eq!(largest, 8 + 40 * 5 + 128 + 2 + 2 + 1);
 
     // Here that's so of every rule but the first.
     let tags = "<syntaxhighlight lang=template>".repeat(38);
     let largest = check("the largest state", &format!("{tags}{string}"), b"\n");
-    assert_eq!(largest, 8 + 40 * 5 + 128 + 2 + 39);
+    assert_eq!(largest, 8 + 40 * 5 + 128 + 2 + 39 + 1);
 }
