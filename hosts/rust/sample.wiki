@@ -3,6 +3,11 @@
 {{Infobox weapon | damage = 12.5 | rarity = {{#if: {{{rare|}}} | épique | common }}
  | on hit = <lua>apply({{"frost", 3}})</lua> }}
 
+{|
+| The '''[[Frost Blade|blade]] is ''very'' cold'''.
+|}
+* It drops from the second boss.
+
 <syntaxhighlight line lang="lua">
 --[==[ This comment holds ]] and goes on.
 ]==]

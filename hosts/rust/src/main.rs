@@ -7,6 +7,7 @@ use stet_nestlight::{Grammar, Highlighter, Limits};
 fn main() -> Result<(), Box<dyn Error>> {
     let languages = languages::all();
     let grammar = Grammar::new(&languages, &Limits::with_defaults())?;
+    let styles = grammar.style_names()?;
     let mut highlighter = Highlighter::new(&grammar, "wiki")?;
 
     let mut out = io::BufWriter::new(io::stdout().lock());
@@ -24,7 +25,7 @@ fn main() -> Result<(), Box<dyn Error>> {
 
         let mut done = 0;
         for line in highlighter.push(&chunk[..size])? {
-            write!(out, "{}", html::render(&waiting[done..], &line.spans, &languages))?;
+            write!(out, "{}", html::render(&waiting[done..], &line.spans, &languages, &styles))?;
             done += line.size;
         }
         waiting.drain(..done);
@@ -32,6 +33,6 @@ fn main() -> Result<(), Box<dyn Error>> {
     }
 
     let last = highlighter.finish()?;
-    write!(out, "{}{}", html::render(&waiting, &last.spans, &languages), html::FOOT)?;
+    write!(out, "{}{}", html::render(&waiting, &last.spans, &languages, &styles), html::FOOT)?;
     Ok(out.flush()?)
 }

@@ -1,5 +1,5 @@
 //! Calls the library as a preview server would.
-use preview::languages;
+use preview::{html, languages};
 use std::io::Write;
 use std::process::{Command, Stdio};
 use stet_nestlight::{stet, BadCheckpoint, Checkpoint, Grammar, Highlighter, Label, Limits, Line};
@@ -92,15 +92,39 @@ fn a_failure_arrives_as_its_own_type() {
     assert_eq!(error.to_string(), message);
 }
 
-#[test]
-fn the_program_writes_escaped_html() {
+fn previewed(page: &[u8]) -> String {
     let mut program = Command::new(env!("CARGO_BIN_EXE_preview"));
     let mut child = program.stdin(Stdio::piped()).stdout(Stdio::piped()).spawn().unwrap();
-    child.stdin.take().unwrap().write_all(b"&\n<lua>if").unwrap();
+    child.stdin.take().unwrap().write_all(page).unwrap();
+    String::from_utf8(child.wait_with_output().unwrap().stdout).unwrap()
+}
 
-    let html = String::from_utf8(child.wait_with_output().unwrap().stdout).unwrap();
-    assert!(html.ends_with(
+#[test]
+fn the_program_writes_escaped_html() {
+    assert!(previewed(b"&\n<lua>if").ends_with(
         "<pre>\n<span class=\"wiki text\">&amp;\n</span>\
          <span class=\"wiki delimiter\">&lt;lua></span><span class=\"lua keyword\">if</span></pre>\n"
     ));
+}
+
+#[test]
+fn the_program_gives_a_span_a_class_for_each_of_its_styles() {
+    assert!(previewed(b"=''a\n''b").ends_with(
+        "<pre>\n<span class=\"wiki punctuation style-heading\">=</span>\
+         <span class=\"wiki text style-italic style-heading\">''a</span>\
+         <span class=\"wiki text\">\n</span><span class=\"wiki text style-italic\">''b</span></pre>\n"
+    ));
+}
+
+#[test]
+fn each_style_has_a_look_that_no_other_style_overrides() {
+    let mut properties = Vec::new();
+    for name in grammar().style_names().unwrap() {
+        let (_, rest) = html::HEAD.split_once(&format!(".style-{name} {{")).expect(&name);
+        for declaration in rest.split_once('}').unwrap().0.split(';') {
+            let (property, _) = declaration.split_once(':').expect(&name);
+            assert!(!properties.contains(&property), "{property}");
+            properties.push(property);
+        }
+    }
 }
