@@ -6,11 +6,17 @@ use stet_nestlight::{Grammar, Highlighter, Limits, Line};
 
 const SIZE: usize = 2 << 20;
 
-/// What README.md gives as the largest checkpoint for these descriptions and the default limits.
+/// What README.md gives as the largest checkpoint for these descriptions and the default limits,
+/// with no style open and with some.
 const MAX_CHECKPOINT: usize = 400;
+const MAX_STYLED_CHECKPOINT: usize = 449;
+
+fn check(name: &str, start: &str, repeated: &[u8]) -> usize {
+    check_within(MAX_CHECKPOINT, name, start, repeated)
+}
 
 /// Returns the size of the largest checkpoint.
-fn check(name: &str, start: &str, repeated: &[u8]) -> usize {
+fn check_within(max_checkpoint: usize, name: &str, start: &str, repeated: &[u8]) -> usize {
     let page = [start.as_bytes(), &repeated.repeat(SIZE / repeated.len())].concat();
     let grammar = Grammar::new(&languages::all(), &Limits::with_defaults()).unwrap();
     let mut highlighter = Highlighter::new(&grammar, "wiki").unwrap();
@@ -34,7 +40,7 @@ fn check(name: &str, start: &str, repeated: &[u8]) -> usize {
 
     println!("{name}: {time:.0?}, with checkpoints of up to {largest} bytes");
     assert_eq!(covered, page.len(), "{name}");
-    assert!(largest <= MAX_CHECKPOINT, "{name}");
+    assert!(largest <= max_checkpoint, "{name}");
     assert!(time < Duration::from_secs(60), "{name}");
     largest
 }
@@ -76,4 +82,29 @@ fn hostile_pages() {
     let tags = "<syntaxhighlight lang=template>".repeat(38);
     let largest = check("the largest state", &format!("{tags}{string}"), b"\n");
     assert_eq!(largest, 8 + 40 * 5 + 128 + 2 + 39 + 1);
+}
+
+#[test]
+fn hostile_styles() {
+    let check = |name, start: &str, repeated: &[u8]| {
+        check_within(MAX_STYLED_CHECKPOINT, name, start, repeated)
+    };
+    check("endless links", "", b"[[");
+    check("endless tables", "", b"{|\n");
+    check("endless apostrophes", "", b"'");
+    check("near closers of styles", &"[[".repeat(8), b"]'");
+    check("styles that keep changing", &"[[".repeat(7), b"''a''b");
+    check("styles that templates end", &"[[".repeat(7), b"{{''}}");
+    check("one long bullet", "", b"*");
+    check(
+        "keys that look far ahead",
+        "```ini",
+        &[b"\n", &[b' '; 256][..], &[b'a'; 256], &[b' '; 257], b"="].concat(),
+    );
+
+    // The styles are over 23 frames deep, which takes a second byte.
+    let tags = "<syntaxhighlight lang=template>".repeat(38);
+    let state = format!("{tags}{}<lua>[{}[", "[[".repeat(9), "=".repeat(128));
+    let largest = check("the largest state with styles", &state, b"\n");
+    assert_eq!(largest, 8 + 40 * 5 + 128 + 2 + 39 + 1 + 8 * 4);
 }
