@@ -182,8 +182,9 @@ pub fn Delimiter.add_starts_to(self, edit starts: ByteSet) {
   if @steps.first() is not some(:line_start) { starts.add_all(@first_bytes) }
 }
 
-// `line` has no line break. A closer is given the marker that its opener matched.
-pub fn Delimiter.match_at(self, line: [u8], start: Size, open_marker: [u8] = []) -> Match? {
+// `line` has no line break. A closer is given the marker that its opener matched. It's inline
+// since most calls end at the first byte.
+pub inline fn Delimiter.match_at(self, line: [u8], start: Size, open_marker: [u8] = []) -> Match? {
   from line
   require start < line.size
   claim if result is some(found) { start < found.end <= line.size }
