@@ -120,6 +120,7 @@ export fn Highlighter.push(edit self, chunk: [u8]) -> List<Line> {
   claim result.sum(line => line.size) + @unfinished_line.size
     == old @unfinished_line.size + chunk.size
   claim every line in result { spans.covers(line.spans, line.size) }
+  claim every line in result { spans.is_plain_over_limit(line.spans) }
   claim never panics
   claim terminates
 
@@ -170,6 +171,7 @@ export fn Highlighter.push(edit self, chunk: [u8]) -> List<Line> {
 // Ends the page, and returns its last line, which is empty if the page ends with a line break.
 export fn Highlighter.finish(take self) -> Line {
   claim result.size == old @unfinished_line.size and spans.covers(result.spans, result.size)
+  claim spans.is_plain_over_limit(result.spans)
   claim replay_line(old @rules, old @stack, result, old @unfinished_line) is not none
   claim never panics
   claim terminates

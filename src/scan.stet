@@ -6,7 +6,7 @@ import ./reading {
   Place, is_reading, keeps_safe_frames, reading_keeps_safe_frames, start_of, text_of,
 }
 import ./rules { Kind, Rules }
-import ./spans { Label, Painter, Span, covers, with_styles }
+import ./spans { Label, Painter, Span, covers, is_plain_over_limit, with_styles }
 import ./stack { Ending, Frame, Stack, may_end, styles_fit }
 import ./styling { Styler }
 
@@ -23,7 +23,7 @@ type Scanner {
 // Returns the spans of a line and its line break, and leaves the stack ready for the next line.
 pub fn scan_line(rules: Rules, line: [u8], edit stack: Stack) -> List<Span> {
   proved require rules.is_complete() and stack.fits(rules)
-  claim covers(result, line.size)
+  claim covers(result, line.size) and is_plain_over_limit(result)
   claim is_reading(rules, old stack, line, result, stack)
   claim keeps_safe_frames(rules, old stack, line, stack) by {
     reading_keeps_safe_frames(rules, old stack, line, result, stack)
@@ -43,7 +43,9 @@ pub fn scan_line(rules: Rules, line: [u8], edit stack: Stack) -> List<Span> {
       == scanned.read_break(rules, scanner.text)
     invariant stack.is_over_limit or scanner.painter.end == scanner.text.size
 
+    prove ending.index < stack.frames.size
     stack.close(rules, ending.index)
+    prove stack.frames.size == ending.index
     scanner.is_break_escaped = false
   }
 
@@ -291,9 +293,13 @@ fn Scanner.close(edit self, ending: Ending, edit stack: Stack) {
     == (old self).place(old stack, old @painter.end).after_closer(@rules, ending.index, ending.end)
 
   kind = @rules.region(stack.frames[ending.index].region).kind
+  start = @painter.end
   stack.close_one_level(@rules, ending.index)
-  @styler.leave_embeds(@rules, @painter.end, stack)
   @painter.paint(ending.end, delimiter_label(kind), stack.language())
+  prove @place(stack, ending.end)
+    == (old self).place(old stack, start).after_closer(@rules, ending.index, ending.end)
+
+  @styler.leave_embeds(@rules, start, stack)
 }
 
 // `end` is where the inner comment's opener ends.

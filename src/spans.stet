@@ -31,6 +31,8 @@ pub spec fn covers(spans: [Span], size: Int) -> Bool {
     and (every i in 1..spans.size { spans[i - 1].end == spans[i].start })
 }
 
+spec fn end_of(spans: [Span]) -> Int { spans.last()?.end else 0 }
+
 // A byte's label and language, with keywords, numbers and punctuation counted as text.
 pub spec data Color { label: Label, language: Int }
 
@@ -42,6 +44,20 @@ spec fn color_of(label: Label, language: Int) -> Color {
 pub spec fn colors_of(spans: [Span]) -> [Color] {
   last = spans.last() else return []
   filled(colors_of(spans[..spans.size - 1]), last.end, color_of(last.label, last.language))
+}
+
+// The same, but keywords, numbers and punctuation keep their labels.
+pub spec fn labels_of(spans: [Span]) -> [Color] {
+  last = spans.last() else return []
+  filled(labels_of(spans[..spans.size - 1]), last.end, Color {
+    label: last.label,
+    language: last.language,
+  })
+}
+
+// Whether no text that's over the limit has a style.
+pub spec fn is_plain_over_limit(spans: [Span]) -> Bool {
+  every span in spans { span.label != :over_limit or span.styles == 0 }
 }
 
 // Adds `color` until there are `size` colors.
@@ -63,6 +79,7 @@ pub proof fn filling_adds_up(colors: [Color], first: Int, size: Int, color: Colo
 // Labels a line from left to right. `end` is how far it has got.
 pub type Painter { spans: List<Span> = [], pub readonly end: Size = 0 }
   claim covers(@spans, @end) and colors_of(@spans).size == @end
+  claim labels_of(@spans).size == @end and is_plain_over_limit(@spans)
 
 pub spec fn Painter.colors(self) -> [Color] { colors_of(@spans) }
 
@@ -71,8 +88,10 @@ pub fn Painter.new() -> Painter { Painter {} }
 // Labels the bytes from `@end` up to `end`, as part of the last span if that looks the same.
 pub fn Painter.paint(edit self, end: Size, label: Label, language: Size, styles: StyleSet = 0) {
   require end >= @end
+  proved require label != :over_limit or styles == 0
   claim @end == end
   claim @colors() == filled((old self).colors(), end, color_of(label, language))
+  claim labels_of(@spans) == filled(labels_of(old @spans), end, Color { label, language })
 
   if end == @end { return }
   if @spans.last() is some(last)
@@ -89,6 +108,7 @@ pub fn Painter.paint(edit self, end: Size, label: Label, language: Size, styles:
 
 pub fn Painter.finish(take self) -> List<Span> {
   claim covers(result, old @end) and colors_of(result) == (old self).colors()
+  claim is_plain_over_limit(result)
 
   @spans
 }
@@ -99,11 +119,31 @@ pub data StyleChange { at: Size, styles: StyleSet }
 // Cuts a line's spans wherever the styles change. The changes are in order, and of several at one
 // place the last counts.
 pub fn with_styles(take spans: List<Span>, changes: [StyleChange]) -> List<Span> {
+  proved require covers(spans, end_of(spans)) and is_plain_over_limit(spans)
+  claim covers(result, end_of(old spans)) and is_plain_over_limit(result)
+
+  // Whatever the changes are, every byte keeps its label and its language.
+  claim labels_of(result) == labels_of(old spans) and colors_of(result) == colors_of(old spans)
+
   if changes.is_empty() { return spans }
 
   var painter = Painter.new(), styles: StyleSet = 0, next = 0
-  for span in spans {
+  for count, span in spans {
+    invariant painter.end == end_of(spans[..count])
+    invariant labels_of(painter.spans) == labels_of(spans[..count])
+    invariant painter.colors() == colors_of(spans[..count])
+
     while painter.end < span.end {
+      decreases span.end - painter.end + changes.size - next
+      invariant span.start <= painter.end <= span.end and next <= changes.size
+      invariant labels_of(painter.spans) == filled(labels_of(spans[..count]), painter.end, Color {
+        label: span.label,
+        language: span.language,
+      })
+
+      invariant painter.colors()
+        == filled(colors_of(spans[..count]), painter.end, color_of(span.label, span.language))
+
       if changes.get(next) is some(change) and change.at <= painter.end {
         styles = change.styles
         next += 1
