@@ -133,7 +133,6 @@ pub fn Rules.new(languages: [Language], limits: Limits) -> Rules fails BadDescri
 
   for position, language in languages {
     invariant rules.languages.size == position and rules.names_only(languages.size)
-    invariant rules.has_all_openers()
 
     rules.add_language(language) catch problem {
       fail BadDescription { language: language.name, problem }

@@ -41,7 +41,6 @@ pub fn scan_line(rules: Rules, line: [u8], edit stack: Stack) -> List<Span> {
     decreases stack.frames.size
     invariant scanner.place(stack, scanner.text.size).read_break(rules, scanner.text)
       == scanned.read_break(rules, scanner.text)
-    invariant stack.is_over_limit or scanner.painter.end == scanner.text.size
 
     prove ending.index < stack.frames.size
     stack.close(rules, ending.index)

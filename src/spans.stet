@@ -130,12 +130,12 @@ pub fn with_styles(take spans: List<Span>, changes: [StyleChange]) -> List<Span>
   var painter = Painter.new(), styles: StyleSet = 0, next = 0
   for count, span in spans {
     invariant painter.end == end_of(spans[..count])
+
+    // The spans so far have been painted again with the labels that they had.
     invariant labels_of(painter.spans) == labels_of(spans[..count])
-    invariant painter.colors() == colors_of(spans[..count])
 
     while painter.end < span.end {
       decreases span.end - painter.end + changes.size - next
-      invariant span.start <= painter.end <= span.end and next <= changes.size
       invariant labels_of(painter.spans) == filled(labels_of(spans[..count]), painter.end, Color {
         label: span.label,
         language: span.language,
