@@ -59,6 +59,7 @@ test "a delimiter counts only in code, which can be a keyword, a number or punct
 test "a delimiter that runs past the code doesn't count, but it can look there" {
   short = alone("S", text("a"))
   expect styled([alone("L", text("a<")), short], "a<!---->a<") == "S«a»<!---->L«a<»"
+  expect styled([in_line("A", "(", "a<")], "(a<!---->a<b") == "A«(a<!---->a<»b"
   expect styled([alone("A", [:run("a<", 1)])], "aa<!---->aa") == "aa<!---->A«aa»"
   expect styled([alone("A", [:text("a"), :look_ahead, :text("<!")])], "aa<!--") == "aA«a»<!--"
 }

@@ -466,3 +466,19 @@ test "a comment that's nested 70,000 deep agrees with the plain version" {
   page = "<js>" + "/* ".repeat(70_000) + "\n" + "*/ ".repeat(69_999) + "let\n*/let"
   check(samples.languages, Limits {}, page, edit rng)
 }
+
+// These closers tie, and some would take the start of a comment or a template.
+test "styles that share their delimiters agree with the plain version" (seed: u64) {
+  var rng = random.new(seed)
+  delimiters = ["a", "b", "aa", "a<", `b{`]
+  styles = ["p", "q", "r", "s"].map(name => StyleRule {
+    name,
+    open: [:text(pick(edit rng, delimiters))],
+    close: [:text(pick(edit rng, delimiters))],
+    reach: if rng.chance(0.5) { :line } else { :any_line },
+  })
+
+  languages = samples.languages.map(language => Language { ..language, styles })
+  parts = ["a", "a", "b", "b", "<", "<!--", "-->", `{{`, `}}`, "\n"]
+  check(languages, Limits {}, random_page(edit rng, parts), edit rng)
+}
