@@ -1,6 +1,6 @@
 # nestlight
 
-Colors streaming wiki source that embeds scripts and settings inside one another. You describe each language and push a page's bytes. For each line you get labeled spans, and a checkpoint of a few bytes to resume from after an edit. You keep the page, the colors and the rendering.
+Colors streaming wiki source that embeds scripts and settings inside one another. You describe each language and push a page's bytes. For each line you get labeled spans, with any styles that you've named, and a checkpoint of a few bytes to resume from after an edit. You keep the page, the colors and the rendering.
 
 ## Using it from Rust
 
@@ -65,7 +65,7 @@ So the sample gets no colors, and a closing tag in one of its strings ends it. T
 
 ## Describing a language
 
-A `Language` has keywords, punctuation, comments, strings and embeds. src/description.stet explains each field, and so does `cargo doc`. An opener or a closer is a list of pieces:
+A `Language` has keywords, punctuation, comments, strings, embeds and styles. src/description.stet explains each field, and so does `cargo doc`. An opener or a closer is a list of pieces:
 
 | For | `open` | `close` |
 |-|-|-|
@@ -79,15 +79,62 @@ A `Language` has keywords, punctuation, comments, strings and embeds. src/descri
 
 NotBefore, NotThrough and the pieces after a LookAhead only look at text. That text keeps its own colors, and doesn't count toward the longest opener. They stay on the line, and each stops at `max_run`. UpTo is a run of anything but its characters, so LookAhead, UpTo `>`, LineEnd says that the rest of the line has no `>`.
 
+## Styles
+
+A style, such as bold or a link, is laid over the colors and never changes them. You name it, and give it an opener and a reach:
+
+| `Reach` | The style covers | `close` |
+|-|-|-|
+| `Opener` | The opener alone | None |
+| `Line` | Through its closer, or up to the line's end | Optional |
+| `AnyLine` | Through its closer, on any line | Needed |
+
+```rust
+use stet_nestlight::{Grammar, Highlighter, Language, Limits, Piece, Reach, StyleRule};
+
+fn main() -> Result<(), Box<dyn std::error::Error>> {
+    let text = |text: &str| vec![Piece::Text(text.into())];
+
+    let mut wiki = Language::with_defaults("wiki".into());
+    wiki.styles = vec![
+        StyleRule { name: "bold".into(), open: text("**"), close: text("**"), reach: Reach::Line },
+        StyleRule { name: "link".into(), open: text("[["), close: text("]]"), reach: Reach::Line },
+    ];
+
+    let grammar = Grammar::new(&[wiki], &Limits::with_defaults())?;
+    let lines = Highlighter::new(&grammar, "wiki")?.push(b"**a [[b]]** c\n")?;
+
+    // Bit `i` of a span's `styles` stands for the name at position `i`.
+    let names = grammar.style_names()?;
+    let span = lines[0].spans[1];
+    let bits = (0..names.len()).filter(|bit| span.styles & (1 << bit) != 0);
+    assert_eq!((span.start, span.end), (4, 9));
+    assert_eq!(bits.map(|bit| &names[bit]).collect::<Vec<_>>(), ["bold", "link"]);
+    Ok(())
+}
+```
+
+Rules with exactly the same name share a style, even across languages, and a grammar can have 32 names. A name can't be empty. The delimiters take any piece but Marker, SameMarker and LanguageName, and follow their language on case.
+
+1. A style's delimiter counts only where every byte that it takes is its own language's code: text, keyword, number or punctuation. It may look ahead at anything.
+2. The delimiter that starts first wins, and then the longest. A tie goes to a closer, latest opened first, and then to the first opener listed. Matching goes on after it.
+3. A style covers its opener, its closer and all between, including comments, strings and embeds.
+4. A closer ends only its own opening, so styles can overlap. A rule can open again inside itself.
+5. A style belongs to the embed, or the page, where it opened. Its closer isn't seen in a deeper embed, even of the same language. It ends when its embed does, before that closing marker.
+6. A `Line` style stops before the first line break in its own embed's code. A break inside a comment, a string or a deeper embed doesn't end it.
+7. `max_styles`, which is 8, bounds the styles open at once. An opener beyond it is passed over whole, and opens nothing. An `Opener` rule always applies. Styles count toward no other limit, and text that's labeled `OverLimit` has none.
+
+The caller has bold, italic, link and bullet in wiki text and templates, heading and table in wiki text, and section and key in settings. Its preview gives a span a class for each, such as `style-bold`.
+
 ## Size and speed
 
-A checkpoint takes 8 bytes, and about 5 more and the author's marker for each language, string or comment that's open. With the default `Limits` and descriptions like the caller's, it stays under 400. A page that goes over the limits on depth or markers is labeled `OverLimit` from there on. But a marker or a tag's attributes of more than `max_run`, which is 256 bytes, aren't taken for a delimiter at all, and get no such label.
+A checkpoint takes 8 bytes, and about 5 more and the author's marker for each language, string or comment that's open. If the grammar has styles it takes one more, and 3 or 4 for each that's open. With the default `Limits` and descriptions like the caller's, it stays under 450, and under 400 while no style is open. A page that goes over the limits on depth or markers is labeled `OverLimit` from there on. But a marker or a tag's attributes of more than `max_run`, which is 256 bytes, aren't taken for a delimiter at all, and get no such label.
 
-Called from Rust on one core, 2 MiB of prose took 7 ms, and 2 MiB of dense code took 37 ms. With the caller's descriptions, the slowest hostile page that we found, two million blank lines inside the largest state, took 3 s. Closers that begin with `Run` or `Through` can be about five times slower. If you raise `max_depth` or `max_run`, a hostile page's time grows in step with them.
+Called from Rust on one core, 2 MiB of prose took 7 ms, and 2 MiB of dense code took 37 ms. The caller's styles bring prose with a link in each sentence to 12 ms. With the caller's descriptions, the slowest hostile page that we found, two million blank lines inside the largest state, took 3.5 s. Closers that begin with `Run` or `Through` can be about five times slower. If you raise `max_depth`, `max_run` or `max_styles`, a hostile page's time grows in step with them.
 
-Push a stranger's page in chunks, and drop the lines that you don't need. That hostile page took 25 MB in chunks of 16 KiB, but 2.5 GB when it was pushed at once and kept.
+Push a stranger's page in chunks, and drop the lines that you don't need. That hostile page took 25 MB in chunks of 16 KiB, but 2.7 GB when it was pushed at once and kept.
 
-The caller's `Page` keeps every line, so it refuses a page or an edit that would make more than 200,000 lines, with the error `TooManyLines`. A page has one more line than it has line breaks. It counts before it colors anything, and a refused edit leaves the page as it was. With that many lines inside the largest state, it took 260 MB and 0.3 s. The library and the streaming preview have no limit on lines.
+The caller's `Page` keeps every line, so it refuses a page or an edit that would make more than 200,000 lines, with the error `TooManyLines`. A page has one more line than it has line breaks. It counts before it colors anything, and a refused edit leaves the page as it was. With that many lines inside the largest state, it took 260 MB and 0.5 s. The library and the streaming preview have no limit on lines.
 
 ## What's proved
 
@@ -95,9 +142,11 @@ These hold for every grammar and every page, of any size, whether or not it's UT
 
 **Coverage.** Lines end at the line breaks and nowhere else, no byte is lost, and each line's spans cover its bytes exactly once, in order.
 
-**Chunks and resuming** (src/whole_pages.stet). A whole page gives the same lines, spans and checkpoints wherever it's cut into chunks. The same grammar accepts each line's checkpoint, and resuming from it gives the lines that starting from the top does, even if the text from that line on has been edited.
+**Chunks and resuming** (src/whole_pages.stet). A whole page gives the same lines, spans, styles and checkpoints wherever it's cut into chunks. The same grammar accepts each line's checkpoint, and resuming from it gives the lines that starting from the top does, even if the text from that line on has been edited.
 
 **Colors.** src/reading.stet says how a line is read, one delimiter or byte at a time. Each line from `push` and `finish` agrees with that on what's open afterward, on each byte's language, and on whether the byte is code, a string, an escape, a comment, a delimiter or over the limit.
+
+**Styles.** That reading takes no notice of styles, so they can't open or end anything else. Laying them over a line's spans keeps every byte's label and language, including keywords, numbers and punctuation. Text that's over the limit has no styles. Where a style begins and ends is only tested.
 
 **What ends a language, a string or a comment** (src/endings.stet). Once a page is over the limits, nothing more opens or ends. Until then:
 - A language is never ended while a string or a comment is open inside it, unless its description says so. If it does say so for strings, its closer ends it from a string that's directly inside it, unless the string's own closer is at the same place.
@@ -107,22 +156,23 @@ These hold for every grammar and every page, of any size, whether or not it's UT
 
 **Authors' markers** (src/markers.stet). An opener's marker runs to the last of its characters, and `same_marker` matches just those bytes. If that's followed by `line_end`, or by text that begins with a byte that's in neither of two markers, the closer can't match at one place for both. That leaves out what comes before the marker, so a closer can still take the end of a longer one, as `END` in `BACKEND`. NOTES.md says how to describe one that doesn't. It also leaves out a `same_marker` or a bound that comes after a `look_ahead`.
 
-**Hostile pages.** No call of a `Highlighter` panics, unless memory runs out, and coloring and resuming always come to an end. The state never goes over `max_depth` or `max_marker_bytes`. All of that holds after resuming from a forged checkpoint too.
+**Hostile pages.** No call of a `Highlighter` panics, unless memory runs out, and coloring and resuming always come to an end. The state never goes over `max_depth`, `max_marker_bytes` or `max_styles`. All of that holds after resuming from a forged checkpoint too.
 
 ### Where the proofs stop
 
-They start from the tables that `Grammar.new` builds. It's proved that those keep the limits, and what each description says about ending inside strings and comments. That they have the rest of the descriptions right, such as each rule's kind, its pieces and the bytes that those can begin with, is only tested. So is what each piece matches, apart from what's said of markers above, and finding a language by its name.
+They start from the tables that `Grammar.new` builds. It's proved that those keep the limits, and what each description says about ending inside strings and comments. That they have the rest of the descriptions right, such as each rule's kind, its pieces and the bytes that those can begin with, is only tested. So is what each piece matches, apart from what's said of markers above, finding a language by its name, and that style rules leave the other tables alone.
 
 ## What's only tested
 
-The colors are compared with those of a slow, plain highlighter that works straight from the descriptions. That's the check on the tables, the pieces, and which code is a keyword, a number or punctuation. It runs on random descriptions and pages, including long ones and ones that aren't UTF-8.
+The colors and the styles are compared with those of a slow, plain highlighter that works straight from the descriptions. That's the check on the tables, the pieces, which code is a keyword, a number or punctuation, and which bytes have a style. It runs on random descriptions and pages, including long ones and ones that aren't UTF-8.
 
 Also tested:
-- Spans don't split a character, and neighbors with the same label and language are joined.
+- Spans don't split a character, and neighbors with the same label, language and styles are joined.
+- Descriptions give each byte the same label and language with their styles as without. Those that have no styles give the checkpoints that they did before there were any.
 - Text that a delimiter only looks at keeps its own colors.
 - A language that ignores case is colored the same in either case.
 - Bad descriptions, and damaged or outdated checkpoints, are refused. A checkpoint works with a grammar that's made again from the same descriptions.
 - How many bytes a checkpoint takes, and how long hostile pages of 2 MiB take.
-- The Rust caller, with its descriptions, its guesses and its limit on lines, and threads that share a grammar.
+- The Rust caller, with its descriptions, its styles, its guesses and its limit on lines, and threads that share a grammar.
 
 Nothing limits a line's length, so the caller's limit on a page is what bounds the memory.
