@@ -128,7 +128,7 @@ The caller has bold, italic, link and bullet in wiki text and templates, heading
 
 ## Size and speed
 
-A checkpoint takes 8 bytes, and about 5 more and the author's marker for each language, string or comment that's open. If the grammar has styles it takes one more, and 3 or 4 for each that's open. With the default `Limits` and descriptions like the caller's, it stays under 450, and under 400 while no style is open. A page that goes over the limits on depth or markers is labeled `OverLimit` from there on. But a marker or a tag's attributes of more than `max_run`, which is 256 bytes, aren't taken for a delimiter at all, and get no such label.
+A checkpoint takes 8 bytes, and about 5 more and the author's marker for each language, string or comment that's open. If the grammar has styles it takes one more, and about 4 for each style that's open. With the default `Limits` and descriptions like the caller's, it stays under 450, and under 400 while no style is open. A page that goes over the limits on depth or markers is labeled `OverLimit` from there on. But a marker or a tag's attributes of more than `max_run`, which is 256 bytes, aren't taken for a delimiter at all, and get no such label.
 
 Called from Rust on one core, 2 MiB of prose took 7 ms, and 2 MiB of dense code took 37 ms. The caller's styles bring prose with a link in each sentence to 12 ms. With the caller's descriptions, the slowest hostile page that we found, two million blank lines inside the largest state, took 3.5 s. Closers that begin with `Run` or `Through` can be about five times slower. If you raise `max_depth`, `max_run` or `max_styles`, a hostile page's time grows in step with them.
 
