@@ -14,6 +14,8 @@ None.
 8. A description that I wrote before gives the same colors, as fast.
 9. Styles never change any byte's label or language, whatever an author leaves unclosed.
 10. A description without styles gives the same spans and checkpoints as before there were styles, as fast.
+11. Where my page's language allows a byte order mark, putting one in front of a page that doesn't begin with one changes no label, language or style of that page's bytes.
+12. A description that doesn't allow a byte order mark gives the same spans and checkpoints as before it could, as fast.
 
 ## Other rules
 - The caller decides how small a checkpoint is, by `Limits`. They have defaults, and can be raised to any size.
@@ -39,6 +41,9 @@ None.
 - `max_styles` counts each opening, in all the embeds together, even of a style that's already on.
 - An opener beyond `max_styles` still wins over a shorter delimiter, or one that's listed later. It gets no style of its own, and the closer that was meant for it ends an earlier opening of its rule.
 - `max_styles` makes no difference to the checkpoints of a grammar that has no styles.
+- Where a page's language allows a byte order mark, its first line's checkpoint is unlike any other line's, even if the page has no mark. Only a mark that's pushed right after that checkpoint is the page's.
+- Allowing the mark, or no longer allowing it, outdates the stored checkpoints of pages in that language. Those of pages in the grammar's other languages stay the same.
+- In the Rust caller, only wiki allows the mark. A page that starts in a template doesn't.
 - In the Rust caller, a fence closes only at exactly as many backticks as opened it, unlike Markdown's. Blanks may follow them.
 - In the Rust caller, a line with another backtick after its opening run isn't a fence, unless that's over `max_run` bytes past the run and the language's name.
 - In the Rust caller, a tag ends at its first `>`, even in quotes. One that ends in `/>` is ordinary text.
