@@ -163,3 +163,12 @@ test "a forged style that's in no embed is gone after a line" {
   var stack = load(styled_rules(), forged_styles([(0, 1 << 56), (0, 1)]))
   expect scan_line(styled_rules(), ")\n", edit stack).last()?.end == 2 and stack == Stack.new(0)
 }
+
+// These bytes came from the last build that knew nothing of byte order marks.
+test "descriptions with styles give the checkpoints that they always did" {
+  expect save(styled_rules(), Stack.new(1)).bytes == [100, 1, 96, 0, 96, 68, 178, 208, 231]
+
+  frames: List<u8> = [100, 0, 99, 100, 1, 0, 64, 0, 100, 2, 1, 64, 0, 100, 9, 1, 65, 61, 0]
+  rest: List<u8> = [0, 97, 98, 0, 1, 245, 29, 131, 16]
+  expect styled_checkpoint(`{{(<lua>[=[` + "\n").bytes == frames + rest
+}
