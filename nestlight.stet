@@ -78,7 +78,9 @@ pub type Highlighter {
 export fn Highlighter.new(grammar: Grammar, language: Str) -> Highlighter fails UnknownLanguage {
   claim if succeeds { identical(result.rules, grammar.rules) }
   claim if grammar.rules.find_language(language) is some(position) {
-    succeeds and result.stack == Stack.new(position) and result.unfinished_line.is_empty()
+    succeeds
+      and result.stack == Stack.at_top(grammar.rules, position)
+      and result.unfinished_line.is_empty()
   } else {
     fails
   }
@@ -86,7 +88,7 @@ export fn Highlighter.new(grammar: Grammar, language: Str) -> Highlighter fails 
   claim never panics
 
   position = grammar.rules.find_language(language) else fail UnknownLanguage { name: language }
-  Highlighter { rules: grammar.rules, stack: Stack.new(position) }
+  Highlighter { rules: grammar.rules, stack: Stack.at_top(grammar.rules, position) }
 }
 
 // Starts at the line that the checkpoint came with. Push the page from that line's first byte.

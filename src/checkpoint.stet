@@ -22,24 +22,30 @@ BadCheckpoint is Shown {
 // A Stack's fields, as tuples, since a record is written with its fields' names.
 type SavedFrame = (Size, Size, List<u8>, Size)
 type SavedStyle = (Size, Size)
-type StyledStack = (Size, List<SavedFrame>, Bool, List<SavedStyle>)
+type StyledStack = (PageCode, List<SavedFrame>, Bool, List<SavedStyle>)
 
 // A grammar with no styles saves what it did before there were any.
-type SavedStack = (Size, List<SavedFrame>, Bool)
+type SavedStack = (PageCode, List<SavedFrame>, Bool)
+
+// The position of the page's language. One that allows a byte order mark has two negative codes
+// instead, an odd one for the first line and an even one for the rest. So the other languages save
+// what they did before there were marks, and no checkpoint outlives a change to that setting.
+type PageCode = Int
 
 const checksum_size = 4
 
 pub fn save(rules: Rules, stack: Stack) -> Checkpoint {
   claim if stack.fits(rules) { load(rules, result) == stack }
 
+  page = page_code(rules, stack)
   frames = stack.frames.map(frame => (frame.region, frame.language, frame.marker, frame.nesting))
   if rules.styles.all.is_empty() {
-    saved: SavedStack = (stack.page_language, frames, stack.is_over_limit)
+    saved: SavedStack = (page, frames, stack.is_over_limit)
     return seal(rules, bytes.encode(saved))
   }
 
   styles = stack.styles.map(style => (style.rule, style.depth))
-  saved: StyledStack = (stack.page_language, frames, stack.is_over_limit, styles)
+  saved: StyledStack = (page, frames, stack.is_over_limit, styles)
   seal(rules, bytes.encode(saved))
 }
 
@@ -47,19 +53,32 @@ pub fn load(rules: Rules, checkpoint: Checkpoint) -> Stack fails BadCheckpoint {
   claim if succeeds { result.fits(rules) }
 
   body = unseal(rules, checkpoint) else fail BadCheckpoint {}
-  (page_language, saved, is_over_limit, saved_styles) = decode(rules, body)
-    else fail BadCheckpoint {}
+  (page, saved, is_over_limit, saved_styles) = decode(rules, body) else fail BadCheckpoint {}
+  (page_language, is_mark_allowed) = read_page_code(rules, page) else fail BadCheckpoint {}
   frames =
     saved.map(((region, language, marker, nesting)) => Frame { region, language, marker, nesting })
   styles = saved_styles.map(((rule, depth)) => OpenStyle { rule, depth })
-  Stack.restore(rules, page_language, frames, is_over_limit, styles) else fail BadCheckpoint {}
+  Stack.restore(rules, page_language, frames, is_over_limit, styles, is_mark_allowed)
+    else fail BadCheckpoint {}
+}
+
+fn page_code(rules: Rules, stack: Stack) -> PageCode {
+  if not rules.allows_mark(stack.page_language) { return stack.page_language }
+  -2 * stack.page_language - if stack.is_mark_allowed { 1 } else { 2 }
+}
+
+// Returns the page's language, and whether a byte order mark may come next.
+fn read_page_code(rules: Rules, code: PageCode) -> (Size, Bool)? {
+  language = try Size.of(if code < 0 { (-1 - code) / 2 } else { code })
+  if rules.allows_mark(language) != (code < 0) { return none }
+  (language, code < 0 and code % 2 != 0)
 }
 
 fn decode(rules: Rules, body: [u8]) -> StyledStack? {
   if not rules.styles.all.is_empty() { return bytes.try_decode<StyledStack>(body) }
 
-  (page_language, frames, is_over_limit) = try bytes.try_decode<SavedStack>(body)
-  (page_language, frames, is_over_limit, [])
+  (page, frames, is_over_limit) = try bytes.try_decode<SavedStack>(body)
+  (page, frames, is_over_limit, [])
 }
 
 // The checksum starts from the fingerprint, so it shows both damage and a change of descriptions.

@@ -172,3 +172,50 @@ test "descriptions with styles give the checkpoints that they always did" {
   rest: List<u8> = [0, 97, 98, 0, 1, 245, 29, 131, 16]
   expect styled_checkpoint(`{{(<lua>[=[` + "\n").bytes == frames + rest
 }
+
+// Only the language at `position` allows a byte order mark.
+fn rules_with_mark(position: Size) -> Rules {
+  var changed = copy languages
+  changed[position].allows_byte_order_mark = true
+  Rules.new(changed, Limits {})
+}
+
+test "a checkpoint says whether a byte order mark may come next, and is no larger" {
+  language = each(0..languages.size)
+  rules = rules_with_mark(language)
+  var stack = Stack.at_top(rules, language)
+  first = save(rules, stack)
+  expect load(rules, first) == stack and stack.is_mark_allowed
+
+  _ = scan_line(rules, "\n", edit stack)
+  second = save(rules, stack)
+  expect load(rules, second) == stack and stack == Stack.new(language)
+  expect first.bytes.size == 8 and second.bytes.size == 8
+}
+
+test "a checkpoint is refused once its page's language allows the mark, or no longer does" {
+  language = each(0..languages.size)
+  (off, on) = (sample_rules(), rules_with_mark(language))
+  expect load(on, save(off, Stack.at_top(off, language))) fails BadCheckpoint {}
+  expect load(off, save(on, Stack.at_top(on, language))) fails BadCheckpoint {}
+  expect load(off, save(on, Stack.new(language))) fails BadCheckpoint {}
+}
+
+test "allowing the mark in another language changes none of a page's checkpoints" {
+  rules = rules_with_mark(1)
+  var stack = Stack.at_top(rules, 0)
+  expect save(rules, stack) == checkpoint_after("\n")
+
+  _ = scan_line(rules, "<lua>[=[\n", edit stack)
+  expect save(rules, stack) == checkpoint_after("<lua>[=[\n")
+}
+
+test "a forged checkpoint can't allow the mark in another language, or with anything open" {
+  rules = rules_with_mark(0)
+  expect load(rules, forged((-1, [], false))) == Stack.at_top(rules, 0)
+  expect load(rules, forged((-1, [(0, 0, [], 0)], false))) fails BadCheckpoint {}
+  expect load(rules, forged((-1, [], true))) fails BadCheckpoint {}
+
+  code = each(-3, -4, -1 - 2 * languages.size, Int.min_value(), Int.max_value())
+  expect load(rules, forged((code, [], false))) fails BadCheckpoint {}
+}

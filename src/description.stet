@@ -38,6 +38,11 @@ pub data Language {
   // These are laid over the colors, and never change them. Where several could open or close, the
   // longest delimiter wins. A tie goes to the closer that was opened last, and then the first rule.
   styles: List<StyleRule> = [],
+
+  // Whether a page in this language may begin with a byte order mark, the bytes EF BB BF. That mark
+  // is text with no style, and the first line is read as though it started just after it. This has
+  // no effect where the language is embedded.
+  allows_byte_order_mark: Bool = false,
 }
 
 // A comment with no `close` ends with its line.
@@ -150,8 +155,13 @@ pub type Piece =
   // A run of anything but these characters, which may be empty. It stops at the end of the line.
   | up_to(Text)
 
-// `fingerprint` adds these two fields itself.
-Language is Json { skip styles }
+// `fingerprint` adds the styles and their limit itself. Each checkpoint says whether its own page's
+// language allows a byte order mark.
+Language is Json {
+  skip styles
+  skip allows_byte_order_mark
+}
+
 Limits is Json { skip max_styles }
 StyleRule is Json
 

@@ -43,6 +43,7 @@ pub data Syntax {
   mode: Mode,
   ends_inside_strings: Bool,
   ends_inside_comments: Bool,
+  allows_byte_order_mark: Bool,
 }
 
 pub type Rules {
@@ -107,11 +108,12 @@ pub spec fn Rules.is_complete(self) -> Bool {
 }
 
 pub fn Rules.new(languages: [Language], limits: Limits) -> Rules fails BadDescription {
-  // What `stack.may_end` reads is what the descriptions say.
+  // What `stack.may_end` and `allows_mark` read is what the descriptions say.
   claim if succeeds {
     result.languages.size == languages.size and every i in 0..languages.size {
       result.languages[i].ends_inside_strings == languages[i].ends_inside_strings
         and result.languages[i].ends_inside_comments == languages[i].ends_inside_comments
+        and result.languages[i].allows_byte_order_mark == languages[i].allows_byte_order_mark
     }
   }
 
@@ -151,6 +153,11 @@ pub fn Rules.language(self, position: Size) -> read Syntax {
   @languages.get(position) else panic("a language's position comes from these rules")
 }
 
+// Whether there's such a language, and its pages may begin with a byte order mark.
+pub fn Rules.allows_mark(self, position: Size) -> Bool {
+  @languages.get(position)?.allows_byte_order_mark == true
+}
+
 pub fn Rules.region(self, position: Size) -> read Region {
   proved require position < @regions.size
 
@@ -179,6 +186,7 @@ fn Rules.add_language(edit self, language: Language) fails Problem {
     mode,
     ends_inside_strings: language.ends_inside_strings,
     ends_inside_comments: language.ends_inside_comments,
+    allows_byte_order_mark: language.allows_byte_order_mark,
   })
 }
 

@@ -33,6 +33,7 @@ pub fn scan_line(rules: Rules, line: [u8], edit stack: Stack) -> List<Span> {
   claim never panics
   claim terminates
 
+  stack.leave_top()
   var scanner = Scanner { rules, text: without_break(line), styler: Styler.new(rules, stack) }
   scanner.scan(edit stack)
 

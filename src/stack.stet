@@ -20,6 +20,9 @@ pub type Stack {
 
   // The latest is last. These are set once for each line, after its colors are known.
   pub readonly styles: List<OpenStyle> = [],
+
+  // Whether the next line is the first of a page whose language allows a byte order mark.
+  pub readonly is_mark_allowed: Bool = false,
 }
   // Only these two remove a frame, and their callers have to prove that it may end.
   claim every method except [close, close_one_level] { @frames.size >= old @frames.size }
@@ -27,7 +30,12 @@ pub type Stack {
 // The frame at `index` ends with the text up to `end`.
 pub data Ending { index: Size, end: Size }
 
+// The state below a page's first line, when nothing is open.
 pub fn Stack.new(page_language: Size) -> Stack { Stack { page_language } }
+
+pub fn Stack.at_top(rules: Rules, page_language: Size) -> Stack {
+  Stack { page_language, is_mark_allowed: rules.allows_mark(page_language) }
+}
 
 // Rebuilds a stack from outside data, or returns none if that doesn't fit the rules.
 pub fn Stack.restore(
@@ -36,12 +44,14 @@ pub fn Stack.restore(
   take frames: List<Frame>,
   is_over_limit: Bool,
   take styles: List<OpenStyle>,
+  is_mark_allowed: Bool,
 ) -> Stack? {
-  stack = Stack { page_language, frames, is_over_limit, styles }
+  stack = Stack { page_language, frames, is_over_limit, styles, is_mark_allowed }
   if stack.fits(rules) { stack } else { none }
 }
 
 // Whether the stack is within the limits, and names only languages, regions and styles that exist.
+// Nothing can be open before a byte order mark.
 pub fn Stack.fits(self, rules: Rules) -> Bool {
   @page_language < rules.languages.size
     and @frames.all(
@@ -50,6 +60,7 @@ pub fn Stack.fits(self, rules: Rules) -> Bool {
     and @frames.size <= rules.limits.max_depth
     and marker_bytes(@frames) <= rules.limits.max_marker_bytes
     and styles_fit(rules, @styles)
+    and (not @is_mark_allowed or self == Stack.at_top(rules, @page_language))
 }
 
 pub fn styles_fit(rules: Rules, styles: [OpenStyle]) -> Bool {
@@ -91,6 +102,8 @@ pub fn Stack.open(edit self, rules: Rules, take frame: Frame) {
 }
 
 pub fn Stack.set_styles(edit self, take styles: List<OpenStyle>) { @styles = styles }
+
+pub fn Stack.leave_top(edit self) { @is_mark_allowed = false }
 
 // Counts one more comment inside the innermost frame.
 pub fn Stack.nest(edit self) {
