@@ -6,9 +6,11 @@ import ./reading {
   Place, is_reading, keeps_safe_frames, reading_keeps_safe_frames, start_of, text_of,
 }
 import ./rules { Kind, Rules }
-import ./spans { Label, Painter, Span, covers, is_plain_over_limit, with_styles }
+import ./spans { Label, Painter, Span, covers, is_plain_over_limit, with_styles, with_text_before }
 import ./stack { Ending, Frame, Stack, may_end, styles_fit }
 import ./styling { Styler }
+
+const byte_order_mark: [u8] = [0xEF, 0xBB, 0xBF]
 
 // `text` is the line without its line break.
 type Scanner {
@@ -33,7 +35,22 @@ pub fn scan_line(rules: Rules, line: [u8], edit stack: Stack) -> List<Span> {
   claim never panics
   claim terminates
 
+  has_mark = stack.is_mark_allowed and line.starts_with(byte_order_mark)
   stack.leave_top()
+  if not has_mark { return scan_whole(rules, line, edit stack) }
+
+  // The scan never gets the mark, so nothing in it can take the mark or see it.
+  rest = scan_whole(rules, line[byte_order_mark.size..], edit stack)
+  with_text_before(rest, byte_order_mark.size, stack.page_language)
+}
+
+// The same, for a line or the rest of one in which no byte order mark is special.
+fn scan_whole(rules: Rules, line: [u8], edit stack: Stack) -> List<Span> {
+  proved require rules.is_complete() and stack.fits(rules) and not stack.is_mark_allowed
+  claim covers(result, line.size) and is_plain_over_limit(result)
+  claim is_reading(rules, old stack, line, result, stack)
+  claim stack.fits(rules)
+
   var scanner = Scanner { rules, text: without_break(line), styler: Styler.new(rules, stack) }
   scanner.scan(edit stack)
 

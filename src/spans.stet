@@ -113,6 +113,17 @@ pub fn Painter.finish(take self) -> List<Span> {
   @spans
 }
 
+// Moves a line's spans along by `size` bytes, which become text with no style.
+pub fn with_text_before(spans: [Span], size: Size, language: Size) -> List<Span> {
+  var painter = Painter.new()
+  painter.paint(size, :text, language)
+  for span in spans {
+    painter.paint(size + span.end, span.label, span.language, span.styles)
+  }
+
+  painter.finish()
+}
+
 // The bytes from `at` up to the next change have these styles.
 pub data StyleChange { at: Size, styles: StyleSet }
 

@@ -1,0 +1,90 @@
+// Pages that begin with a byte order mark. In a page here, ◊ stands for one.
+
+import nestlight {
+  CommentRule, EmbedRule, Grammar, Highlighter, Label, Language, Limits, Line, Piece, StyleRule,
+}
+
+const mark = "\u{FEFF}"
+
+// Its comments open with the mark.
+const notes = Language {
+  name: "notes",
+  has_numbers: true,
+  comments: [CommentRule { open: [:text(mark)] }],
+  allows_byte_order_mark: true,
+}
+
+fn highlighter(languages: [Language], limits: Limits = Limits {}) -> Highlighter {
+  Highlighter.new(Grammar.new(languages, limits), languages[0].name)
+}
+
+fn lines_of(take start: Highlighter, chunks: [[u8]]) -> List<Line> {
+  var lines = List<Line>()
+  for chunk in chunks { lines.append(start.push(chunk)) }
+  lines.push(start.finish())
+  lines
+}
+
+// Returns the end and the label of each span, in a page that's in the first of the languages.
+fn labels(languages: [Language], page: Str, limits: Limits = Limits {}) -> List<(Size, Label)> {
+  lines_of(highlighter(languages, limits), [page.replace("◊", mark)])
+    .flat_map(line => line.spans)
+    .map(span => (span.end, span.label))
+}
+
+test "no delimiter takes the page's mark, even one whose text is that character" {
+  expect labels([notes], "◊12 ◊a") == [(3, :text), (5, :number), (6, :text), (10, :comment)]
+}
+
+test "only the page's own language decides" {
+  off = Language { ..notes, name: "off", allows_byte_order_mark: false }
+  expect labels([off], "◊12 ◊a") == [(10, :comment)]
+  expect labels([off, notes], "◊12 ◊a") == [(10, :comment)]
+  expect labels([notes, off], "◊12") == [(3, :text), (5, :number)]
+
+  outer = Language { name: "outer", embeds: [EmbedRule { open: [:text("<")], language: "notes" }] }
+  expect labels([outer, notes], "<◊1") == [(1, :delimiter), (5, :comment)]
+}
+
+test "a second mark, and one on a later line, are read as any other text is" {
+  expect labels([notes], "◊◊1") == [(3, :text), (7, :comment)]
+  expect labels([notes], "\n◊1") == [(1, :text), (4, :comment)]
+  expect labels([notes], "◊\n◊1") == [(4, :text), (4, :comment)]
+}
+
+test "a part of a mark is a letter" {
+  part = mark.bytes[..each(1, 2)]
+  [line] = lines_of(highlighter([notes]), [part, "12"]) else panic("there's one line")
+  expect line.spans.map(span => (span.end, span.label)) == [(part.size + 2, :text)]
+}
+
+test "the first line and its first word start after the mark" {
+  edge: Piece = each(Piece.line_start, :word_edge)
+  edged = Language { ..notes, comments: [CommentRule { open: [edge, :text("a")] }] }
+  expect labels([edged], "◊ab") == [(3, :text), (5, :comment)]
+}
+
+test "the mark joins only text that has no style" {
+  star = StyleRule { name: "star", open: [:line_start, :text("*")], reach: :line }
+  starred = Language { ..notes, styles: [star] }
+  expect labels([starred], "◊") == [(3, :text)]
+  expect labels([starred], "◊a\r\n") == [(6, :text)]
+
+  [line] = lines_of(highlighter([starred]), [mark, "*a"]) else panic("there's one line")
+  expect line.spans.map(span => (span.end, span.styles)) == [(3, 0), (5, 1)]
+}
+
+test "the mark is text even if the page goes over the limit right after it" {
+  expect labels([notes], "◊◊a", Limits { max_depth: 0 }) == [(3, :text), (7, :over_limit)]
+}
+
+test "a page can be cut inside its mark, and resumed at any line" {
+  page = "{mark}1\n{mark}1".bytes
+  whole = lines_of(highlighter([notes]), [page])
+  cut = each(0..=page.size)
+  expect lines_of(highlighter([notes]), [page[..cut], page[cut..]]) == whole
+
+  grammar = Grammar.new([notes], Limits {})
+  expect lines_of(Highlighter.resume(grammar, whole[0].checkpoint), [page]) == whole
+  expect lines_of(Highlighter.resume(grammar, whole[1].checkpoint), [page[5..]]) == whole[1..]
+}
