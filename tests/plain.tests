@@ -51,7 +51,12 @@ pub fn highlight(
   page: [u8],
 ) -> (List<Color>, List<List<Text>>) {
   var plain = Plain { languages, limits }, all = List<Color>(), styles = List<List<Text>>()
-  for line in page.split_inclusive('\n') {
+  if languages[0].allows_byte_order_mark and page.decode_char(0) is some(('\u{FEFF}', size)) {
+    all.grow_to(size, (:text, 0))
+    styles.grow_to(size, [])
+  }
+
+  for line in page[all.size..].split_inclusive('\n') {
     plain.line = line.strip_suffix("\r\n") else line.strip_suffix("\n") else line
     plain.colors = []
     plain.homes = []

@@ -482,3 +482,75 @@ test "styles that share their delimiters agree with the plain version" (seed: u6
   parts = ["a", "a", "b", "b", "<", "<!--", "-->", `{{`, `}}`, "\n"]
   check(languages, Limits {}, random_page(edit rng, parts), edit rng)
 }
+
+const mark = "\u{FEFF}"
+
+// Adds rules that would take a byte order mark or see one, if they could.
+fn with_rules_for_marks(edit rng: Rng, language: Language) -> Language {
+  var changed = Language { ..language, allows_byte_order_mark: rng.chance(0.7) }
+  open = random_pieces(edit rng, :text(mark))
+  match rng.below(4) {
+    0 => changed.comments.push(CommentRule { open: [:text(mark)] })
+    1 => changed.strings.push(StringRule { open, close: [:text(mark)] })
+    2 => changed.embeds.push(EmbedRule { open, language: language.name })
+    else => changed.keywords.push(mark)
+  }
+
+  changed
+}
+
+// Returns random descriptions and the samples, each with the parts of its pages.
+fn grammars_for_marks(edit rng: Rng) -> List<(List<Language>, List<Str>)> {
+  random_languages = names.map(name => random_language(edit rng, name))
+  [(random_languages, small_parts[..]), (samples.languages, sample_parts[..])].map(
+    ((languages, parts)) => {
+      marked_parts = parts + [mark, mark, "\n\u{FEFF}"]
+      marked = languages.map(language => with_rules_for_marks(edit rng, language))
+      (with_random_styles(edit rng, marked, marked_parts), marked_parts)
+    }
+  )
+}
+
+test "pages with byte order marks agree with the plain version" (seed: u64) {
+  set_time_limit(120s)
+  var rng = random.new(seed)
+  for (languages, parts) in grammars_for_marks(edit rng) {
+    tight = Limits { max_depth: rng.below(3), max_run: rng.below(4), max_styles: rng.below(3) }
+    check(languages, Limits {}, random_page(edit rng, parts), edit rng)
+    check(languages, Limits {}, mark + random_page(edit rng, parts), edit rng)
+    check(languages, tight, mark + random_page(edit rng, parts), edit rng)
+    check(languages, Limits {}, damaged(edit rng, mark + random_page(edit rng, parts)), edit rng)
+  }
+}
+
+fn lines_in(languages: [Language], page: [u8], edit rng: Rng) -> List<Line> {
+  in_chunks(Highlighter.new(Grammar.new(languages, Limits {}), languages[0].name), page, edit rng)
+}
+
+// Returns each byte's label, language and styles.
+fn looks_of(lines: [Line]) -> List<(Color, u32)> {
+  lines
+    .flat_map(line => line.spans)
+    .flat_map(
+      span => List.filled(span.end - span.start, ((span.label, span.language), span.styles))
+    )
+}
+
+// This doesn't use the plain version.
+test "a byte order mark changes no label, language or style of the page behind it" (seed: u64) {
+  var rng = random.new(seed)
+  for (languages, parts) in grammars_for_marks(edit rng) {
+    on = languages.map(language => Language { ..language, allows_byte_order_mark: true })
+    off = languages.map(language => Language { ..language, allows_byte_order_mark: false })
+    page = random_page(edit rng, parts)
+    marked = looks_of(lines_in(on, mark + page, edit rng))
+    expect marked[mark.size..] == looks_of(lines_in(off, page, edit rng))
+    if not page.starts_with(mark) {
+      expect marked[mark.size..] == looks_of(lines_in(on, page, edit rng))
+    }
+
+    // Nor do the other languages' settings change a span or a checkpoint.
+    expect lines_in(off[..1] + on[1..], mark + page, edit rng)
+      == lines_in(off, mark + page, edit rng)
+  }
+}
