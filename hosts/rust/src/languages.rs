@@ -54,6 +54,7 @@ fn wiki() -> Language {
         comments: vec![comment(vec![text("<!--")], vec![text("-->")])],
         embeds: [braces(), blocks].concat(),
         styles: [markup(), vec![heading, table]].concat(),
+        allows_byte_order_mark: true,
         ..Language::with_defaults("wiki".into())
     }
 }
@@ -68,6 +69,7 @@ fn template() -> Language {
         has_numbers: true,
         ends_inside_comments: false,
         styles: markup(),
+        allows_byte_order_mark: false,
         ..wiki()
     }
 }

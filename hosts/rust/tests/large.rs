@@ -58,6 +58,8 @@ fn hostile_pages() {
     let deep = "{{ ".repeat(38);
     check("blank lines", "", b"\n");
     check("bytes that aren't UTF-8", "<lua>\"", b"\\\x80\xff\0\r");
+    check("endless byte order marks", "", "\u{FEFF}".as_bytes());
+    check("a span for each byte after a byte order mark", "\u{FEFF}", b"a=");
     check("endless templates", "", b"{{\n");
     check("endless nested comments", "```ini\n", b"/*\n");
     check("tags that never end", "", b"<syntaxhighlight ");

@@ -117,6 +117,16 @@ fn the_program_gives_a_span_a_class_for_each_of_its_styles() {
 }
 
 #[test]
+fn the_program_keeps_a_byte_order_mark_and_shows_the_heading_behind_it() {
+    assert!(previewed("\u{FEFF}== Frost ==".as_bytes()).ends_with(
+        "<pre>\n<span class=\"wiki text\">\u{FEFF}</span>\
+         <span class=\"wiki punctuation style-heading\">==</span>\
+         <span class=\"wiki text style-heading\"> Frost </span>\
+         <span class=\"wiki punctuation style-heading\">==</span></pre>\n"
+    ));
+}
+
+#[test]
 fn each_style_has_a_look_that_no_other_style_overrides() {
     let mut properties = Vec::new();
     for name in grammar().style_names().unwrap() {

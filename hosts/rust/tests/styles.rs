@@ -12,8 +12,10 @@ fn grammar() -> Grammar {
     grammar_of(&languages::all())
 }
 
+/// The descriptions as they were before styles, when none allowed a byte order mark either.
 fn unstyled_grammar() -> Grammar {
-    let unstyled = |language| Language { styles: vec![], ..language };
+    let unstyled =
+        |language| Language { styles: vec![], allows_byte_order_mark: false, ..language };
     grammar_of(&languages::all().into_iter().map(unstyled).collect::<Vec<_>>())
 }
 
