@@ -173,7 +173,7 @@ pub proof fn reading_keeps_safe_frames(
   spans: [Span],
   after: Stack,
 ) {
-  require is_reading(rules, before, line, spans, after)
+  require before.fits(rules) and is_reading(rules, before, line, spans, after)
   claim keeps_safe_frames(rules, before, line, after)
 
   prove every index in 0..before.frames.size {

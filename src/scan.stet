@@ -105,7 +105,7 @@ spec fn Scanner.read_from(self, stack: Stack, at: Int) -> Place {
 
 fn Scanner.scan(edit self, edit stack: Stack) {
   proved require @rules.is_complete() and stack.fits(@rules)
-  proved require not @is_break_escaped
+  proved require not @is_break_escaped and not stack.is_mark_allowed
   require @painter.end == 0
   claim @place(stack, @text.size) == start_of(old stack).read_text(@rules, @text)
   claim stack.is_over_limit or @painter.end == @text.size
@@ -157,7 +157,7 @@ fn Scanner.paint_up_to(edit self, end: Size, stack: Stack) {
 // end.
 fn Scanner.read_delimiter(edit self, at: Size, edit stack: Stack) {
   proved require @rules.is_complete() and stack.fits(@rules)
-  proved require not stack.is_over_limit and not @is_break_escaped
+  proved require not stack.is_over_limit and not @is_break_escaped and not stack.is_mark_allowed
   require @painter.end <= at < @text.size
   claim @read_from(stack, max(at + 1, @painter.end)) == (old self).read_from(old stack, at)
   claim if @is_break_escaped { @painter.end == @text.size }
@@ -276,7 +276,7 @@ fn Scanner.find_opener(self, at: Size, stack: Stack) -> (Size, Match)? {
 // An embed's delimiters belong to the language around it.
 fn Scanner.open(edit self, position: Size, found: Match, edit stack: Stack) {
   proved require @rules.is_complete() and position < @rules.regions.size
-  proved require stack.fits(@rules) and not stack.is_over_limit
+  proved require stack.fits(@rules) and not stack.is_over_limit and not stack.is_mark_allowed
   require @painter.end < found.end
   claim @painter.end == if stack.is_over_limit { old @painter.end } else { found.end }
   claim @place(stack, max(old @painter.end + 1, @painter.end))
@@ -326,8 +326,13 @@ fn Scanner.nest(edit self, end: Size, edit stack: Stack) {
   claim @place(stack, end)
     == (old self).place(old stack, old @painter.end).labeled(end, :comment).nested()
 
+  spec labeled = @place(stack, @painter.end).labeled(end, :comment)
   @painter.paint(end, :comment, stack.language())
+  prove @painter.colors() == labeled.colors and labeled.colors.size == end
+  prove @place(stack, end) == labeled
   stack.nest()
+  prove stack.frames == labeled.nested().frames
+  prove stack.is_over_limit == labeled.nested().is_over_limit
 }
 
 // `after` is where the escape ends. It hides the string's own closer, but not an embed's, since the

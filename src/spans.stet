@@ -33,9 +33,10 @@ pub spec fn covers(spans: [Span], size: Int) -> Bool {
 
 spec fn end_of(spans: [Span]) -> Int { spans.last()?.end else 0 }
 
-// A byte's label and language, with keywords, numbers and punctuation counted as text.
-pub spec data Color { label: Label, language: Int }
+// A byte's label and language. Only `looks_of` gives it styles.
+pub spec data Color { label: Label, language: Int, styles: StyleSet = 0 }
 
+// Keywords, numbers and punctuation count as text.
 spec fn color_of(label: Label, language: Int) -> Color {
   Color { label: if label is :keyword | :number | :punctuation { :text } else { label }, language }
 }
@@ -53,6 +54,13 @@ pub spec fn labels_of(spans: [Span]) -> [Color] {
     label: last.label,
     language: last.language,
   })
+}
+
+// The same, with each byte's styles too.
+pub spec fn looks_of(spans: [Span]) -> [Color] {
+  last = spans.last() else return []
+  Span { end, label, language, styles, .. } = last
+  filled(looks_of(spans[..spans.size - 1]), end, Color { label, language, styles })
 }
 
 // Whether no text that's over the limit has a style.
@@ -76,9 +84,17 @@ pub proof fn filling_adds_up(colors: [Color], first: Int, size: Int, color: Colo
   claim filled(filled(colors, first, color), size, color) == filled(colors, size, color)
 }
 
+proof fn filling_moves_along(before: [Color], colors: [Color], size: Int, color: Color) {
+  decreases size - colors.size
+  claim filled(before + colors, before.size + size, color) == before + filled(colors, size, color)
+
+  if size > colors.size { filling_moves_along(before, colors, size - 1, color) }
+}
+
 // Labels a line from left to right. `end` is how far it has got.
 pub type Painter { spans: List<Span> = [], pub readonly end: Size = 0 }
   claim covers(@spans, @end) and colors_of(@spans).size == @end
+  claim looks_of(@spans).size == @end
   claim labels_of(@spans).size == @end and is_plain_over_limit(@spans)
 
 pub spec fn Painter.colors(self) -> [Color] { colors_of(@spans) }
@@ -92,6 +108,7 @@ pub fn Painter.paint(edit self, end: Size, label: Label, language: Size, styles:
   claim @end == end
   claim @colors() == filled((old self).colors(), end, color_of(label, language))
   claim labels_of(@spans) == filled(labels_of(old @spans), end, Color { label, language })
+  claim looks_of(@spans) == filled(looks_of(old @spans), end, Color { label, language, styles })
 
   if end == @end { return }
   if @spans.last() is some(last)
@@ -115,9 +132,29 @@ pub fn Painter.finish(take self) -> List<Span> {
 
 // Moves a line's spans along by `size` bytes, which become text with no style.
 pub fn with_text_before(spans: [Span], size: Size, language: Size) -> List<Span> {
+  proved require covers(spans, end_of(spans)) and is_plain_over_limit(spans)
+  require size + (spans.last()?.end else 0) <= Size.max_items()
+  claim covers(result, size + end_of(spans)) and is_plain_over_limit(result)
+
+  // Every byte that's moved keeps its label, its language and its styles.
+  spec text = filled([], size, Color { label: :text, language })
+  claim looks_of(result) == text + looks_of(spans) and colors_of(result) == text + colors_of(spans)
+
   var painter = Painter.new()
   painter.paint(size, :text, language)
-  for span in spans {
+  for count, span in spans {
+    invariant painter.end == size + end_of(spans[..count])
+    invariant looks_of(painter.spans) == text + looks_of(spans[..count])
+    invariant painter.colors() == text + colors_of(spans[..count])
+
+    spec look = Color { label: span.label, language: span.language, styles: span.styles }
+    proof filling_moves_along(text, looks_of(spans[..count]), span.end, look)
+    proof filling_moves_along(
+      text,
+      colors_of(spans[..count]),
+      span.end,
+      color_of(span.label, span.language),
+    )
     painter.paint(size + span.end, span.label, span.language, span.styles)
   }
 

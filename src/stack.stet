@@ -60,7 +60,11 @@ pub fn Stack.fits(self, rules: Rules) -> Bool {
     and @frames.size <= rules.limits.max_depth
     and marker_bytes(@frames) <= rules.limits.max_marker_bytes
     and styles_fit(rules, @styles)
-    and (not @is_mark_allowed or self == Stack.at_top(rules, @page_language))
+    and (not @is_mark_allowed or (rules.allows_mark(@page_language) and @has_nothing_open()))
+}
+
+fn Stack.has_nothing_open(self) -> Bool {
+  @frames.is_empty() and @styles.is_empty() and not @is_over_limit
 }
 
 pub fn styles_fit(rules: Rules, styles: [OpenStyle]) -> Bool {
@@ -91,6 +95,7 @@ pub fn Stack.mode(self, rules: Rules) -> read Mode {
 
 pub fn Stack.open(edit self, rules: Rules, take frame: Frame) {
   proved require frame.region < rules.regions.size and frame.language < rules.languages.size
+  proved require not @is_mark_allowed
   claim if (old self).fits(rules) { @fits(rules) }
 
   markers = marker_bytes(@frames) + frame.marker.size
