@@ -1,4 +1,4 @@
-// Rules 2 and 4 of NOTES.md, proved of whole pages. These functions make the calls that a host
+// Rules 2, 4 and 11 of NOTES.md, proved of whole pages. These functions make the calls that a host
 // would, and only claims use them.
 
 part of nestlight
@@ -63,6 +63,44 @@ fn resuming_changes_nothing(
   }
 
   proof_only(if joined(edited) == above + joined(rest) { from_top == lines[..number] + resumed })
+}
+
+// Where the page's language allows a byte order mark, one in front of the page changes nothing
+// behind it.
+fn mark_changes_nothing(
+  grammar: Grammar,
+  language: Str,
+  page: [List<u8>],
+  marked_page: [List<u8>],
+) -> ProofOnly<Bool> {
+  proved require gains_mark(joined(page), joined(marked_page))
+  claim if succeeds { result }
+
+  top = Highlighter.new(grammar, language)
+  lines = all_lines(top, page)
+  marked = all_lines(top, marked_page)
+
+  spec position = top.stack.page_language
+  spec is_allowed = grammar.rules.languages[position].allows_byte_order_mark
+  proof if is_allowed {
+    page_ignores_mark(grammar.rules, top.stack, lines, marked, joined(page), joined(marked_page))
+  }
+
+  proof_only(if is_allowed { differ_by_mark(lines, marked, position) })
+}
+
+// Whether `marked` is a byte order mark and then `text`, which doesn't begin with one.
+spec fn gains_mark(text: [u8], marked: [u8]) -> Bool {
+  starts_with_mark(marked) and marked[3..] == text and not starts_with_mark(text)
+}
+
+// Whether `marked` has three bytes of text with no style, and then every label, language and style
+// that `lines` has.
+spec fn differ_by_mark(lines: [Line], marked: [Line], language: Size) -> Bool {
+  mark = spans.filled([], 3, spans.Color { label: :text, language })
+  0 < lines.size == marked.size
+    and spans.looks_of(marked[0].spans) == mark + spans.looks_of(lines[0].spans)
+    and marked[1..] == lines[1..]
 }
 
 fn all_lines(start: Highlighter, chunks: [List<u8>]) -> List<Line> {
@@ -203,4 +241,87 @@ proof fn page_has_one_coloring(rules: Rules, start: Stack, a: [Line], b: [Line],
 
   cut = text.size - a[a.size - 1].size
   replay_has_one_coloring(rules, start, a[..a.size - 1], b[..b.size - 1], text[..cut])
+}
+
+proof fn line_ignores_mark(rules: Rules, top: Stack, a: Line, b: Line, text: [u8], marked: [u8]) {
+  require top.is_mark_allowed and gains_mark(text, marked)
+  require replay_line(rules, top, a, text) is not none
+  require replay_line(rules, top, b, marked) is not none
+  claim replay_line(rules, top, a, text) == replay_line(rules, top, b, marked)
+  claim differ_by_mark([a], [b], top.page_language)
+}
+
+proof fn replay_ignores_mark(
+  rules: Rules,
+  top: Stack,
+  a: [Line],
+  b: [Line],
+  text: [u8],
+  marked: [u8],
+) {
+  require top.is_mark_allowed and gains_mark(text, marked)
+  require replay(rules, top, a, text) is not none and replay(rules, top, b, marked) is not none
+  decreases a.size
+  claim replay(rules, top, a, text) == replay(rules, top, b, marked)
+  claim differ_by_mark(a, b, top.page_language)
+
+  replay_ends_at_break(rules, top, a, text)
+  replay_ends_at_break(rules, top, b, marked)
+  prove a.size > 0 and b.size > 0
+
+  (x, y) = (a[a.size - 1], b[b.size - 1])
+  (cut, marked_cut) = (text.size - x.size, marked.size - y.size)
+  replay_ends_at_break(rules, top, a[..a.size - 1], text[..cut])
+  replay_ends_at_break(rules, top, b[..b.size - 1], marked[..marked_cut])
+  if a.size == 1 {
+    prove marked_cut == 0 and b.size == 1
+    line_ignores_mark(rules, top, x, y, text, marked)
+  } else {
+    // Both last lines start after the same line break.
+    prove marked_cut == cut + 3
+    prove text[cut..] == marked[marked_cut..]
+    replay_ignores_mark(
+      rules,
+      top,
+      a[..a.size - 1],
+      b[..b.size - 1],
+      text[..cut],
+      marked[..marked_cut],
+    )
+    prove x == y
+  }
+}
+
+proof fn page_ignores_mark(
+  rules: Rules,
+  top: Stack,
+  a: [Line],
+  b: [Line],
+  text: [u8],
+  marked: [u8],
+) {
+  require top.is_mark_allowed and gains_mark(text, marked)
+  require is_page(rules, top, a, text) and is_page(rules, top, b, marked)
+  claim differ_by_mark(a, b, top.page_language)
+
+  (x, y) = (a[a.size - 1], b[b.size - 1])
+  (cut, marked_cut) = (text.size - x.size, marked.size - y.size)
+  replay_ends_at_break(rules, top, a[..a.size - 1], text[..cut])
+  replay_ends_at_break(rules, top, b[..b.size - 1], marked[..marked_cut])
+  if a.size == 1 {
+    prove marked_cut == 0 and b.size == 1
+    line_ignores_mark(rules, top, x, y, text, marked)
+  } else {
+    prove marked_cut == cut + 3
+    prove text[cut..] == marked[marked_cut..]
+    replay_ignores_mark(
+      rules,
+      top,
+      a[..a.size - 1],
+      b[..b.size - 1],
+      text[..cut],
+      marked[..marked_cut],
+    )
+    prove x == y
+  }
 }
