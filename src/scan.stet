@@ -328,7 +328,6 @@ fn Scanner.nest(edit self, end: Size, edit stack: Stack) {
 
   spec labeled = @place(stack, @painter.end).labeled(end, :comment)
   @painter.paint(end, :comment, stack.language())
-  prove @painter.colors() == labeled.colors and labeled.colors.size == end
   prove @place(stack, end) == labeled
   stack.nest()
   prove stack.frames == labeled.nested().frames

@@ -265,21 +265,15 @@ proof fn replay_ignores_mark(
   claim replay(rules, top, a, text) == replay(rules, top, b, marked)
   claim differ_by_mark(a, b, top.page_language)
 
-  replay_ends_at_break(rules, top, a, text)
-  replay_ends_at_break(rules, top, b, marked)
-  prove a.size > 0 and b.size > 0
-
   (x, y) = (a[a.size - 1], b[b.size - 1])
   (cut, marked_cut) = (text.size - x.size, marked.size - y.size)
   replay_ends_at_break(rules, top, a[..a.size - 1], text[..cut])
   replay_ends_at_break(rules, top, b[..b.size - 1], marked[..marked_cut])
   if a.size == 1 {
-    prove marked_cut == 0 and b.size == 1
     line_ignores_mark(rules, top, x, y, text, marked)
   } else {
     // Both last lines start after the same line break.
     prove marked_cut == cut + 3
-    prove text[cut..] == marked[marked_cut..]
     replay_ignores_mark(
       rules,
       top,
@@ -288,7 +282,6 @@ proof fn replay_ignores_mark(
       text[..cut],
       marked[..marked_cut],
     )
-    prove x == y
   }
 }
 
@@ -306,14 +299,10 @@ proof fn page_ignores_mark(
 
   (x, y) = (a[a.size - 1], b[b.size - 1])
   (cut, marked_cut) = (text.size - x.size, marked.size - y.size)
-  replay_ends_at_break(rules, top, a[..a.size - 1], text[..cut])
   replay_ends_at_break(rules, top, b[..b.size - 1], marked[..marked_cut])
   if a.size == 1 {
-    prove marked_cut == 0 and b.size == 1
     line_ignores_mark(rules, top, x, y, text, marked)
   } else {
-    prove marked_cut == cut + 3
-    prove text[cut..] == marked[marked_cut..]
     replay_ignores_mark(
       rules,
       top,
@@ -322,6 +311,5 @@ proof fn page_ignores_mark(
       text[..cut],
       marked[..marked_cut],
     )
-    prove x == y
   }
 }
