@@ -79,6 +79,14 @@ A `Language` has keywords, punctuation, comments, strings, embeds and styles. sr
 
 NotBefore, NotThrough and the pieces after a LookAhead only look at text. That text keeps its own colors, and doesn't count toward the longest opener. They stay on the line, and each stops at `max_run`. UpTo is a run of anything but its characters, so LookAhead, UpTo `>`, LineEnd says that the rest of the line has no `>`.
 
+### A byte order mark
+
+Some editors save a file with the bytes EF BB BF at its start. Set `allows_byte_order_mark` if a page in that language may begin with them. It's off by default, and only the page's own language decides. The caller sets it for wiki.
+
+The mark is then text with no style, and joins its neighbor as any text does. Offsets and the line's size count its three bytes. The first line is read as though it started just after the mark, so no delimiter takes it or sees it. A second mark, one anywhere else in the page and a part of one are letters, like any other bytes outside ASCII.
+
+Changing the setting outdates the stored checkpoints of pages in that language, and `resume` refuses them.
+
 ## Styles
 
 A style, such as bold or a link, is laid over the colors and never changes them. You name it, and give it an opener and a reach:
@@ -144,7 +152,9 @@ These hold for every grammar and every page, of any size, whether or not it's UT
 
 **Chunks and resuming** (src/whole_pages.stet). A whole page gives the same lines, spans, styles and checkpoints wherever it's cut into chunks. The same grammar accepts each line's checkpoint, and resuming from it gives the lines that starting from the top does, even if the text from that line on has been edited.
 
-**Colors.** src/reading.stet says how a line is read, one delimiter or byte at a time. Each line from `push` and `finish` agrees with that on what's open afterward, on each byte's language, and on whether the byte is code, a string, an escape, a comment, a delimiter or over the limit.
+**A byte order mark** (src/whole_pages.stet). Where the page's language allows one, putting it in front of a page that doesn't begin with one changes no label, language or style of that page's bytes. The mark is text in the page's language, with no style.
+
+**Colors.** src/reading.stet says how a line is read, one delimiter or byte at a time, after any byte order mark that's allowed at the top of the page. Each line from `push` and `finish` agrees with that on what's open afterward, on each byte's language, and on whether the byte is code, a string, an escape, a comment, a delimiter or over the limit.
 
 **Styles.** That reading takes no notice of styles, so they can't open or end anything else. Laying them over a line's spans keeps every byte's label and language, including keywords, numbers and punctuation. Text that's over the limit has no styles. Where a style begins and ends is only tested.
 
@@ -160,7 +170,7 @@ These hold for every grammar and every page, of any size, whether or not it's UT
 
 ### Where the proofs stop
 
-They start from the tables that `Grammar.new` builds. It's proved that those keep the limits, and what each description says about ending inside strings and comments. That they have the rest of the descriptions right, such as each rule's kind, its pieces and the bytes that those can begin with, is only tested. So is what each piece matches, apart from what's said of markers above, finding a language by its name, and that style rules leave the other tables alone.
+They start from the tables that `Grammar.new` builds. It's proved that those keep the limits, and what each description says about ending inside strings and comments and about a byte order mark. That they have the rest of the descriptions right, such as each rule's kind, its pieces and the bytes that those can begin with, is only tested. So is what each piece matches, apart from what's said of markers above, finding a language by its name, and that style rules leave the other tables alone.
 
 ## What's only tested
 
@@ -169,6 +179,7 @@ The colors and the styles are compared with those of a slow, plain highlighter t
 Also tested:
 - Spans don't split a character, and neighbors with the same label, language and styles are joined.
 - Descriptions give each byte the same label and language with their styles as without. Those that have no styles give the checkpoints that they did before there were any.
+- A page whose language doesn't allow a byte order mark has the checkpoints that it did before any could, whatever the other languages allow.
 - Text that a delimiter only looks at keeps its own colors.
 - A language that ignores case is colored the same in either case.
 - Bad descriptions, and damaged or outdated checkpoints, are refused. A checkpoint works with a grammar that's made again from the same descriptions.

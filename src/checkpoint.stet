@@ -5,10 +5,10 @@ import crc
 import ./rules { Rules }
 import ./stack { Frame, OpenStyle, Stack }
 
-// The state at the start of a line. It holds no position, so if a line's checkpoint is the same
-// after an edit above it, so are the colors from there on. The bytes can be stored, and work with
-// any Grammar that's made from the same descriptions and limits, until a version of this library
-// reads those differently.
+// The state at the start of a line. It holds no position, beyond whether a byte order mark may come
+// next. If a line's checkpoint is the same after an edit above it, so are the colors from there on.
+// The bytes can be stored, and work with any Grammar that's made from the same descriptions and
+// limits, until a version of this library reads those differently.
 pub data Checkpoint { bytes: List<u8> }
 
 pub data BadCheckpoint {}
