@@ -154,23 +154,29 @@ These hold for every grammar and every page, of any size, whether or not it's UT
 
 **A byte order mark** (src/whole_pages.stet). Where the page's language allows one, putting it in front of a page that doesn't begin with one changes no label, language or style of that page's bytes. The mark is text in the page's language, with no style.
 
-**Colors.** src/reading.stet says how a line is read, one delimiter or byte at a time, after any byte order mark that's allowed at the top of the page. Each line from `push` and `finish` agrees with that on what's open afterward, on each byte's language, and on whether the byte is code, a string, an escape, a comment, a delimiter or over the limit.
+**Colors.** src/reading.stet is a plain statement of how to read a line, one delimiter or byte at a time. Every line from `push` and `finish` agrees with it on each byte's language, on whether the byte is code, a string, an escape, a comment, a delimiter or over the limit, and on which languages, strings and comments are open afterward. Which code is a keyword, a number or punctuation is only tested.
 
-**Styles.** That reading takes no notice of styles, so they can't open or end anything else. Laying them over a line's spans keeps every byte's label and language, including keywords, numbers and punctuation. Text that's over the limit has no styles. Where a style begins and ends is only tested.
+**Styles.** A style never opens or ends a language, a string or a comment. Laying styles over a line's spans keeps every byte's label and language. Text that's over the limit has no styles. Where a style begins and ends is only tested.
 
 **What ends a language, a string or a comment** (src/endings.stet). Once a page is over the limits, nothing more opens or ends. Until then:
-- A language is never ended while a string or a comment is open inside it, unless its description says so. If it does say so for strings, its closer ends it from a string that's directly inside it, unless the string's own closer is at the same place.
+- A language never ends while a string is open inside it, unless it has `ends_inside_strings`. The same goes for comments and `ends_inside_comments`, but that one is on by default.
+- A language that has `ends_inside_strings` does end at its closer in one of its own strings, unless the string's closer is at the same place.
 - Anything that's open ends only at its own closer, at its line's end if it's that kind, or along with something around it.
-- In a comment that nests, an opener with the same marker calls for one more closer, unless a closer is at the same place. The comment's closer ends its inner comments first, one each time.
-- So a string that holds its language open, and doesn't end with its line, is still open after any line that lacks its closer, and so is all that's around it.
+- In a comment that nests, each repeat of its own opener, with the same marker, calls for one more closer, unless a closer is at the same place. Each closer ends one comment, innermost first.
+- Where a language doesn't end inside strings, a string that can span lines stays open through any line that lacks its closer, and so does everything around it.
 
-**Authors' markers** (src/markers.stet). An opener's marker runs to the last of its characters, and `same_marker` matches just those bytes. If that's followed by `line_end`, or by text that begins with a byte that's in neither of two markers, the closer can't match at one place for both. That leaves out what comes before the marker, so a closer can still take the end of a longer one, as `END` in `BACKEND`. NOTES.md says how to describe one that doesn't. It also leaves out a `same_marker` or a bound that comes after a `look_ahead`.
+**Authors' markers** (src/markers.stet). An opener's marker never stops short of the end of its run, and `SameMarker` matches exactly those bytes. A closer doesn't take a marker for another that begins the same way, such as `END` for `ENDS`. That's proved where the very next piece after `SameMarker` is `LineEnd`, or text whose first byte is in neither marker, and both come before any `LookAhead`. So it covers the caller's heredocs and Lua's long brackets. The caller's fence allows blanks after its marker, and is only tested.
 
-**Hostile pages.** No call of a `Highlighter` panics, unless memory runs out, and coloring and resuming always come to an end. The state never goes over `max_depth`, `max_marker_bytes` or `max_styles`. All of that holds after resuming from a forged checkpoint too.
+A closer can still take the end of a longer marker, as `END` in `BACKEND`. NOTES.md says how to describe one that doesn't.
+
+**Hostile pages.** No call of a `Highlighter` panics, unless memory runs out, and coloring and resuming always come to an end. The state never goes over `max_depth`, `max_marker_bytes` or `max_styles`. All of that holds after resuming from a forged checkpoint too. How long a page takes is only tested.
 
 ### Where the proofs stop
 
-They start from the tables that `Grammar.new` builds. It's proved that those keep the limits, and what each description says about ending inside strings and comments and about a byte order mark. That they have the rest of the descriptions right, such as each rule's kind, its pieces and the bytes that those can begin with, is only tested. So is what each piece matches, apart from what's said of markers above, finding a language by its name, and that style rules leave the other tables alone.
+`Grammar.new` turns your descriptions into tables, and the proofs are about those tables. They're proved to keep your limits, `ends_inside_strings`, `ends_inside_comments` and `allows_byte_order_mark`. These are only tested:
+- That the tables have the rest of your descriptions right, and that adding styles changes nothing else in them.
+- Which text a delimiter matches, apart from what's said of markers above. The rules above say what happens once an opener or a closer is found, and not that the right ones are found.
+- Finding a language by its name.
 
 ## What's only tested
 
