@@ -1,7 +1,7 @@
 //! Checks the wiki's styles, on pages whose look an author would know.
 use preview::{languages, page::Page};
 use stet_nestlight::{
-    Checkpoint, Grammar, Highlighter, Label, Language, Limits, Piece, Reach, Span, StyleRule,
+    Grammar, Highlighter, Label, Language, Limits, Piece, Reach, Span, StyleRule,
 };
 
 fn grammar_of(languages: &[Language]) -> Grammar {
@@ -12,10 +12,8 @@ fn grammar() -> Grammar {
     grammar_of(&languages::all())
 }
 
-/// The descriptions as they were before styles, when none allowed a byte order mark either.
 fn unstyled_grammar() -> Grammar {
-    let unstyled =
-        |language| Language { styles: vec![], allows_byte_order_mark: false, ..language };
+    let unstyled = |language| Language { styles: vec![], ..language };
     grammar_of(&languages::all().into_iter().map(unstyled).collect::<Vec<_>>())
 }
 
@@ -173,22 +171,4 @@ fn a_refusal_names_the_language() {
     let mut marked = language("two", 1);
     marked.styles[0].open.push(Piece::Marker { chars: "=".into(), at_least: 1 });
     assert!(refusal(marked).starts_with("in the description of two, a delimiter has the piece"));
-}
-
-/// The bytes came from the last build that had no styles.
-#[test]
-fn a_checkpoint_from_before_styles_resumes_with_descriptions_that_have_none() {
-    let stored = Checkpoint {
-        bytes: vec![
-            99, 0, 99, 100, 1, 1, 64, 0, 100, 24, 28, 2, 64, 0, 100, 24, 38, 2, 65, 61, 0, 0, 84,
-            90, 167, 112,
-        ],
-    };
-    let grammar = unstyled_grammar();
-    let page = Page::new(&grammar, "{{a|<lua>[=[\n]=] end").unwrap();
-    assert_eq!(page.lines()[1].checkpoint, stored);
-
-    let mut resumed = Highlighter::resume(&grammar, &stored).unwrap();
-    assert!(resumed.push(b"]=] end").unwrap().is_empty());
-    assert_eq!(resumed.finish().unwrap(), page.lines()[1]);
 }

@@ -1,0 +1,264 @@
+//! The wiki's descriptions, as they were before the library could read an attribute or pair up
+//! brackets. The stored bytes in main.rs came from these, so never bring them up to date.
+use stet_nestlight::Piece::{LineEnd, LineStart, LookAhead, SameMarker, UpTo, WordEdge};
+use stet_nestlight::{CommentRule, EmbedRule, Language, Piece, Reach, StringRule, StyleRule};
+
+const LETTERS: &str = "abcdefghijklmnopqrstuvwxyzABCDEFGHIJKLMNOPQRSTUVWXYZ";
+const BLANKS: &str = " \t";
+
+/// A span's `language` is a position in this list.
+pub fn all() -> Vec<Language> {
+    vec![wiki(), template(), lua(), js(), ini(), Language::with_defaults("plain".into())]
+}
+
+fn wiki() -> Language {
+    let fence = EmbedRule {
+        closes_inner: true,
+        ..embed(
+            vec![LineStart, marker("`", 3), language_name(0), not_through("`", "")],
+            vec![LineStart, SameMarker, run(BLANKS), LineEnd],
+            "plain",
+        )
+    };
+    let sample = EmbedRule {
+        open: vec![
+            text("<syntaxhighlight"),
+            WordEdge,
+            through("lang=", ">"),
+            run("\"'"),
+            language_name(1),
+            not_self_closing(),
+            through(">", "<"),
+        ],
+        ..tag("syntaxhighlight", "plain")
+    };
+    let blocks = vec![
+        fence,
+        sample,
+        tag("syntaxhighlight", "plain"),
+        tag("lua", "lua"),
+        tag("script", "js"),
+        broken_tag("syntaxhighlight"),
+        broken_tag("lua"),
+        broken_tag("script"),
+        EmbedRule { open: vec![text("<nowiki>")], ..tag("nowiki", "plain") },
+    ];
+
+    let heading = style("heading", vec![LineStart, text("=")], vec![], Reach::Line);
+    let table =
+        style("table", vec![LineStart, text("{|")], vec![LineStart, text("|}")], Reach::AnyLine);
+
+    Language {
+        ignores_case: true,
+        keywords: words("__TOC__ __NOTOC__"),
+        punctuation: "=*#[]|".into(),
+        comments: vec![comment(vec![text("<!--")], vec![text("-->")])],
+        embeds: [braces(), blocks].concat(),
+        styles: [markup(), vec![heading, table]].concat(),
+        allows_byte_order_mark: true,
+        ..Language::with_defaults("wiki".into())
+    }
+}
+
+/// A comment in a template can hold `}}`, as it does when another template is commented out.
+fn template() -> Language {
+    Language {
+        name: "template".into(),
+        keywords: words("#if #ifeq #switch #expr #invoke"),
+        word_chars: "#".into(),
+        punctuation: "|=:".into(),
+        has_numbers: true,
+        ends_inside_comments: false,
+        styles: markup(),
+        allows_byte_order_mark: false,
+        ..wiki()
+    }
+}
+
+/// A string in a Lua sample can hold `</lua>`.
+fn lua() -> Language {
+    let long_close = vec![text("]"), SameMarker, text("]")];
+    let long_string = StringRule {
+        close: long_close.clone(),
+        ..StringRule::with_defaults(vec![text("["), marker("=", 0), text("[")])
+    };
+
+    Language {
+        keywords: words(
+            "and break do else elseif end false for function goto if in local nil not or repeat \
+             return then true until while",
+        ),
+        punctuation: "+-*/%^#<>=~(){}[];:,.".into(),
+        has_numbers: true,
+        comments: vec![
+            comment(vec![text("--")], vec![]),
+            comment(vec![text("--["), marker("=", 0), text("[")], long_close),
+        ],
+        strings: vec![quoted("\""), quoted("'"), long_string],
+        ..Language::with_defaults("lua".into())
+    }
+}
+
+/// As in a browser, `</script>` ends a script even inside a string.
+fn js() -> Language {
+    Language {
+        keywords: words("const else false for function if let new null return true var while"),
+        word_chars: "$".into(),
+        punctuation: "+-*/%<>=!&|?(){}[];:,.".into(),
+        has_numbers: true,
+        comments: vec![
+            comment(vec![text("//")], vec![]),
+            comment(vec![text("/*")], vec![text("*/")]),
+        ],
+        strings: vec![
+            quoted("\""),
+            quoted("'"),
+            StringRule { ends_with_line: false, ..quoted("`") },
+        ],
+        ends_inside_strings: true,
+        ..Language::with_defaults("js".into())
+    }
+}
+
+/// The game's settings have comments that nest, heredocs, templates in strings, and Lua hooks.
+fn ini() -> Language {
+    let heredoc = StringRule {
+        close: vec![LineStart, SameMarker, LineEnd],
+        ..StringRule::with_defaults(vec![text("<<"), marker(LETTERS, 1), LineEnd])
+    };
+
+    let name = some_of(&format!("{LETTERS}0123456789_.-"));
+    let key = vec![LineStart, run(BLANKS), name, LookAhead, run(BLANKS), text("=")];
+
+    Language {
+        keywords: words("true false"),
+        punctuation: "=[],".into(),
+        has_numbers: true,
+        comments: vec![
+            comment(vec![text(";")], vec![]),
+            CommentRule { nests: true, ..comment(vec![text("/*")], vec![text("*/")]) },
+        ],
+        strings: vec![StringRule { embeds: vec![templates()], ..quoted("\"") }, heredoc],
+        embeds: vec![embed(vec![WordEdge, text("lua:")], vec![], "lua")],
+        styles: vec![
+            style("section", vec![LineStart, text("[")], vec![text("]")], Reach::Line),
+            style("key", key, vec![], Reach::Opener),
+        ],
+        ..Language::with_defaults("ini".into())
+    }
+}
+
+/// The styles that wiki text and templates both have.
+fn markup() -> Vec<StyleRule> {
+    let pair = |name, open, close| style(name, vec![text(open)], vec![text(close)], Reach::Line);
+    vec![
+        pair("bold", "'''", "'''"),
+        pair("italic", "''", "''"),
+        pair("link", "[[", "]]"),
+        style("bullet", vec![LineStart, some_of("*#:;")], vec![], Reach::Opener),
+    ]
+}
+
+fn templates() -> EmbedRule {
+    embed(vec![text("{{")], vec![text("}}")], "template")
+}
+
+/// Splits a run of opening braces as README.md says. Each rule takes the first of the braces that
+/// are left, and the longest opener wins. A brace that no rule takes is text.
+fn braces() -> Vec<EmbedRule> {
+    let rule = |open, ahead: &[Piece], close| {
+        embed([&[text(open), LookAhead], ahead].concat(), vec![text(close)], "template")
+    };
+    let template = |ahead: &[Piece]| rule("{{", ahead, "}}");
+    let parameter = |ahead: &[Piece]| rule("{{{", ahead, "}}}");
+
+    // Two more braces, after which the next brace or `<` begins exactly two closing ones.
+    let inner_template = [text("{{"), through("}}", "{}<"), not_before("}")];
+
+    vec![
+        // Two braces are left.
+        template(&[not_before("{")]),
+        // Three are, and fewer or more than two closing ones come next.
+        parameter(&[not_before("{"), not_through("}}", "{}<")]),
+        parameter(&[through("}}}", "{}<")]),
+        // Four or five are, and the last two open a template.
+        template(&inner_template),
+        parameter(&inner_template),
+        // Five or more are, and the next three open a parameter.
+        template(&[text("{{{")]),
+        parameter(&[text("{{{")]),
+    ]
+}
+
+fn tag(name: &str, language: &str) -> EmbedRule {
+    let open = vec![text(&format!("<{name}")), WordEdge, not_self_closing(), through(">", "<")];
+    let close = vec![text(&format!("</{name}")), run(BLANKS), text(">")];
+    EmbedRule { closes_inner: true, ..embed(open, close, language) }
+}
+
+/// A tag that goes on to the next line. It's plain, since the rest of the tag would be read as code.
+fn broken_tag(name: &str) -> EmbedRule {
+    let open = vec![text(&format!("<{name}")), WordEdge, LookAhead, UpTo("<>".into()), LineEnd];
+    EmbedRule { open, ..tag(name, "plain") }
+}
+
+fn not_self_closing() -> Piece {
+    not_through("/>", "<>")
+}
+
+fn embed(open: Vec<Piece>, close: Vec<Piece>, language: &str) -> EmbedRule {
+    EmbedRule { close, ..EmbedRule::with_defaults(open, language.into()) }
+}
+
+fn comment(open: Vec<Piece>, close: Vec<Piece>) -> CommentRule {
+    CommentRule { close, ..CommentRule::with_defaults(open) }
+}
+
+fn style(name: &str, open: Vec<Piece>, close: Vec<Piece>, reach: Reach) -> StyleRule {
+    StyleRule { name: name.into(), open, close, reach }
+}
+
+fn quoted(quote: &str) -> StringRule {
+    StringRule {
+        close: vec![text(quote)],
+        ends_with_line: true,
+        escape: Some('\\'),
+        ..StringRule::with_defaults(vec![text(quote)])
+    }
+}
+
+fn text(text: &str) -> Piece {
+    Piece::Text(text.into())
+}
+
+fn run(chars: &str) -> Piece {
+    Piece::Run { chars: chars.into(), at_least: 0 }
+}
+
+fn some_of(chars: &str) -> Piece {
+    Piece::Run { chars: chars.into(), at_least: 1 }
+}
+
+fn marker(chars: &str, at_least: usize) -> Piece {
+    Piece::Marker { chars: chars.into(), at_least }
+}
+
+fn language_name(at_least: usize) -> Piece {
+    Piece::LanguageName { chars: LETTERS.into(), at_least }
+}
+
+fn through(text: &str, not_past: &str) -> Piece {
+    Piece::Through { text: text.into(), not_past: not_past.into() }
+}
+
+fn not_before(text: &str) -> Piece {
+    Piece::NotBefore(text.into())
+}
+
+fn not_through(text: &str, not_past: &str) -> Piece {
+    Piece::NotThrough { text: text.into(), not_past: not_past.into() }
+}
+
+fn words(list: &str) -> Vec<String> {
+    list.split_whitespace().map(String::from).collect()
+}
