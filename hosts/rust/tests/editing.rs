@@ -34,3 +34,23 @@ fn an_edited_page_is_colored_as_a_new_one_would_be() {
         }
     }
 }
+
+#[test]
+fn an_edit_with_a_bad_range_is_refused() {
+    let grammar = grammar();
+    let mut page = Page::new(&grammar, "aé\nb").unwrap();
+    let lines = page.lines().to_vec();
+    for (start, end) in [(2, 3), (1, 2), (2, 2), (4, 1), (0, 6), (6, 6)] {
+        let error = page.edit(&grammar, start..end, "x").expect_err("it's refused");
+        assert_eq!(
+            error.to_string(),
+            format!("the range {start}..{end} is backward, past the end or inside a character")
+        );
+        assert!(page.text() == "aé\nb" && page.lines() == lines);
+    }
+
+    page.edit(&grammar, 5..5, "c").unwrap();
+    page.edit(&grammar, 1..3, "e").unwrap();
+    assert_eq!(page.text(), "ae\nbc");
+    assert_eq!(page.lines(), Page::new(&grammar, "ae\nbc").unwrap().lines());
+}
