@@ -54,3 +54,30 @@ fn an_edit_with_a_bad_range_is_refused() {
     assert_eq!(page.text(), "ae\nbc");
     assert_eq!(page.lines(), Page::new(&grammar, "ae\nbc").unwrap().lines());
 }
+
+/// A browser can send any two numbers.
+#[test]
+fn every_edit_gives_the_edited_page_or_changes_nothing() {
+    let grammar = grammar();
+    for text in ["", "é", "\u{FEFF}<lua>€\r\n'😀\n\n</lua>é"] {
+        let edges: Vec<_> = text.char_indices().map(|(at, _)| at).chain([text.len()]).collect();
+        let offsets = (0..text.len() + 3).chain([isize::MAX as usize, usize::MAX]);
+        for (start, end) in offsets.clone().flat_map(|it| offsets.clone().map(move |end| (it, end)))
+        {
+            for new in ["", "é", "\n'"] {
+                let mut page = Page::new(&grammar, text).unwrap();
+                let is_good = edges.contains(&start) && edges.contains(&end) && start <= end;
+                let is_accepted = page.edit(&grammar, start..end, new).is_ok();
+                assert_eq!(is_accepted, is_good, "{start}..{end} of {text:?}");
+
+                let expected = if is_good {
+                    [&text[..start], new, &text[end..]].concat()
+                } else {
+                    text.into()
+                };
+                assert_eq!(page.text(), expected);
+                assert_eq!(page.lines(), Page::new(&grammar, &expected).unwrap().lines());
+            }
+        }
+    }
+}

@@ -58,6 +58,16 @@ fn an_edit_is_refused_just_if_the_page_would_have_too_many_lines() {
     }
 }
 
+#[test]
+fn a_bad_range_is_reported_before_too_many_lines() {
+    let grammar = grammar();
+    let mut page = Page::new(&grammar, "aé\nb").unwrap();
+    for (start, end) in [(4, 1), (1, 2), (0, 6)] {
+        let error = page.edit(&grammar, start..end, &"\n".repeat(200_000)).unwrap_err();
+        assert!(error.to_string().starts_with(&format!("the range {start}..{end} ")), "{error}");
+    }
+}
+
 /// Adds up the bytes that each thread asks for.
 struct Counting;
 
