@@ -11,11 +11,12 @@ None.
 5. A comment or a block ends at its own closing marker, and not at an inner comment's or one with another author's marker.
 6. No page, however odd, crashes or hangs my server, or makes the checkpoints large.
 7. Text that a delimiter only looks at keeps its own colors.
-8. A description that I wrote before gives the same colors, as fast.
+8. A description that I wrote before gives the same spans and checkpoints, as fast.
 9. Styles never change any byte's label or language, whatever an author leaves unclosed.
 10. A description without styles gives the same spans and checkpoints as before there were styles, as fast.
 11. Where my page's language allows a byte order mark, putting one in front of a page that doesn't begin with one changes no label, language or style of that page's bytes.
 12. A description that doesn't allow a byte order mark gives the same spans and checkpoints as before it could, as fast.
+13. No edit, whatever its range, crashes my server, and a refused one changes nothing.
 
 ## Other rules
 - The caller decides how small a checkpoint is, by `Limits`. They have defaults, and can be raised to any size.

@@ -49,6 +49,8 @@ hosts/rust is a small caller. It has descriptions of a wiki, Lua, JavaScript and
 
     cargo run --release --manifest-path hosts/rust/Cargo.toml < hosts/rust/sample.wiki > dist/sample.html
 
+`Page::edit` refuses a range that's backward, goes past the page's end or has either end inside a character. The error is `BadRange`, which holds the range and comes before `TooManyLines`. The page stays as it was.
+
 test/hosts.sh builds the crate and runs the caller's tests.
 
 ### What the caller guesses
@@ -190,6 +192,6 @@ Also tested:
 - A language that ignores case is colored the same in either case.
 - Bad descriptions, and damaged or outdated checkpoints, are refused. A checkpoint works with a grammar that's made again from the same descriptions.
 - How many bytes a checkpoint takes, and how long hostile pages of 2 MiB take.
-- The Rust caller, with its descriptions, its styles, its guesses and its limit on lines, and threads that share a grammar.
+- The Rust caller, with its descriptions, its styles, its guesses, its check of an edit's range and its limit on lines, and threads that share a grammar.
 
 Nothing limits a line's length, so the caller's limit on a page is what bounds the memory.

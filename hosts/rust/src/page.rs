@@ -16,6 +16,17 @@ impl fmt::Display for TooManyLines {
 
 impl Error for TooManyLines {}
 
+#[derive(Debug)]
+pub struct BadRange(pub Range<usize>);
+
+impl fmt::Display for BadRange {
+    fn fmt(&self, f: &mut fmt::Formatter) -> fmt::Result {
+        write!(f, "the range {:?} is backward, past the end or inside a character", self.0)
+    }
+}
+
+impl Error for BadRange {}
+
 pub struct Page {
     text: String,
     lines: Vec<Line>,
@@ -42,13 +53,17 @@ impl Page {
     }
 
     /// Replaces a range of bytes, and returns the numbers of the lines that were colored again.
-    /// An edit that would make too many lines changes nothing.
+    /// An edit that has a bad range, or would make too many lines, changes nothing.
     pub fn edit(
         &mut self,
         grammar: &Grammar,
         range: Range<usize>,
         new: &str,
     ) -> Result<Range<usize>, Box<dyn Error>> {
+        if self.text.get(range.clone()).is_none() {
+            return Err(BadRange(range).into());
+        }
+
         let (first, start) = self.line_at(range.start);
         let (last, _) = self.line_at(range.end);
 
