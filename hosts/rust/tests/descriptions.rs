@@ -374,3 +374,23 @@ fn only_a_tag_that_is_seen_to_reach_the_end_of_its_line_goes_on() {
         }
     }
 }
+
+/// Whether the page's last line is a heading in wiki text, and has no other style.
+fn ends_with_heading(grammar: &Grammar, text: &str) -> bool {
+    let page = Page::new(grammar, text).unwrap();
+    let heading = Page::new(grammar, "== After ==").unwrap();
+    page.lines().last().unwrap().spans == heading.lines()[0].spans
+}
+
+#[test]
+fn a_placeholder_opens_no_block() {
+    let line = "Save <script-name>.js, <lua@example.org> or <lua-x\n";
+    assert_eq!(shown(line), line);
+    assert!(ends_with_heading(&grammar(), &format!("{line}== After ==")));
+
+    assert_eq!(color_of("<LUA\tid=a>end</lua>", "end"), "lua Keyword");
+    assert_eq!(
+        shown("<lua\n>end</lua>"),
+        "wiki.Delimiter(<lua)plain.Text(\n>end)wiki.Delimiter(</lua>)"
+    );
+}
