@@ -394,3 +394,17 @@ fn a_placeholder_opens_no_block() {
         "wiki.Delimiter(<lua)plain.Text(\n>end)wiki.Delimiter(</lua>)"
     );
 }
+
+#[test]
+fn a_name_begins_a_tag_just_before_a_blank_a_closing_bracket_or_the_line_break() {
+    let grammar = grammar();
+    for next in (0..128).map(char::from).chain(['é', '\u{A0}', '\u{2028}']) {
+        for (before, name) in ["", "{{a|"].iter().flat_map(|it| TAGS.map(|name| (it, name))) {
+            for rest in ["", "x", ">", "x>", " lang=lua>"] {
+                let page = format!("{before}<{name}{next}{rest}\nif");
+                let is_tag = " \t>\n".contains(next) || (next, rest) == ('\r', "");
+                assert_eq!(is_ordinary_text(&grammar, &page), !is_tag, "{page:?}");
+            }
+        }
+    }
+}
