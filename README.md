@@ -75,11 +75,11 @@ A `Language` has keywords, punctuation, comments, strings, embeds and styles. sr
 | Lua's `[==[ … ]==]` | Text `[`, Marker of `=`, Text `[` | Text `]`, SameMarker, Text `]` |
 | A heredoc | Text `<<`, Marker of letters | LineStart, SameMarker, LineEnd |
 | A fence, as in `~~~~lua` | LineStart, Marker of 3 or more `~`, LanguageName of letters | LineStart, SameMarker, LineEnd |
-| A tag with attributes | Text `<script`, WordEdge, Through `>` | Text `</script>` |
-| A tag that doesn't close itself | Text `<b`, WordEdge, NotThrough `/>` short of `>`, Through `>` | Text `</b>` |
+| A tag with attributes | Text `<script`, BeforeOrEnd a blank or `>`, Through `>` | Text `</script>` |
+| A tag that doesn't close itself | Text `<b`, BeforeOrEnd a blank or `>`, NotThrough `/>` short of `>`, Through `>` | Text `</b>` |
 | Math, if it ends on its line | Text `$`, LookAhead, Through `$` | Text `$` |
 
-NotBefore, NotThrough and the pieces after a LookAhead only look at text. That text keeps its own colors, and doesn't count toward the longest opener. They stay on the line, and each stops at `max_run`. UpTo is a run of anything but its characters, so LookAhead, UpTo `>`, LineEnd says that the rest of the line has no `>`.
+BeforeOrEnd, NotBefore, NotThrough and the pieces after a LookAhead only look at text. That text keeps its own colors, and doesn't count toward the longest opener. They stay on the line, and each stops at `max_run`. UpTo is a run of anything but its characters, so LookAhead, UpTo `>`, LineEnd says that the rest of the line has no `>`.
 
 ### A byte order mark
 

@@ -20,6 +20,7 @@ type Step =
   | word_edge
   | not_before(List<u8>)
   | not_through(text: List<u8>, not_past: ByteSet)
+  | before_or_end(ByteSet)
 
 pub type Delimiter {
   steps: List<Step> = [],
@@ -111,7 +112,8 @@ fn Delimiter.add(edit self, piece: Piece, shape: Piece) fails Problem {
       @first_bytes.add_all(ByteSet.of_bytes_where(_ => true))
       @needs_text = not text.is_empty()
     }
-    :same_marker | :line_start | :line_end | :word_edge | :not_before(_) | :not_through(_, _) => {}
+    :same_marker | :line_start | :line_end | :word_edge => {}
+    :not_before(_) | :not_through(_, _) | :before_or_end(_) => {}
   }
 }
 
@@ -132,6 +134,7 @@ fn Delimiter.step_for(self, piece: Piece) -> Step fails Problem {
     :word_edge => :word_edge
     :not_before(text) => :not_before(one_line(text))
     :not_through(text, not_past) => :not_through(one_line(text), @set_of(not_past))
+    :before_or_end(chars) => :before_or_end(@set_of(chars))
     // `add` takes a delimiter's first one.
     :look_ahead => fail :misplaced_piece(piece)
   }
@@ -283,7 +286,9 @@ fn Delimiter.step_end(self, step: Step, line: [u8], at: Size, open_marker: [u8])
   }
 
   // What these look at is left for the next piece, or for the rest of the line.
-  claim if step is :not_before(_) | :not_through(_, _) and result is some(end) { end == at }
+  claim if step is :not_before(_) | :not_through(_, _) | :before_or_end(_) and result is some(end) {
+    end == at
+  }
 
   // No piece reads far past `max_run`, or a long line of near misses would take quadratic time.
   reach = at + min(@max_run, line.size - at)
@@ -307,6 +312,7 @@ fn Delimiter.step_end(self, step: Step, line: [u8], at: Size, open_marker: [u8])
     :not_through(text, not_past) => if @through_end(line, at, reach, text, not_past) is none {
       return at
     }
+    :before_or_end(chars) => if at == line.size or chars.has(line[at]) { return at }
   }
 
   none

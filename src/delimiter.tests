@@ -89,6 +89,14 @@ test "a piece can rule out text that's up to max_run bytes ahead" {
   expect opened(unclosed + [:through(">", "")], "<a/b>c") == "<a/b>"
 }
 
+test "a piece can ask for one of some characters next, or the end of the line" {
+  name: List<Piece> = [:text("<b"), :before_or_end(" x")]
+  expect opened(name, each("<b", "<b ", "<bx")) == "<b"
+  expect opened(name, each("<b-", "<bé", "<b\r", "<bX")) is none
+  expect opened(name, "<bX", ignores_case: true) == "<b"
+  expect opened([:before_or_end("a")], "a") fails :empty_delimiter
+}
+
 test "the pieces after a look_ahead have to match, but aren't part of the delimiter" {
   call: List<Piece> = [:text("$"), :look_ahead, :through("(", " "), :not_before(")")]
   expect opened(call, each("$(", "$f(x)", "$12345678(")) == "$"

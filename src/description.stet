@@ -154,6 +154,8 @@ pub type Piece =
   | look_ahead
   // A run of anything but these characters, which may be empty. It stops at the end of the line.
   | up_to(Text)
+  // Just before one of these characters, or at the end of the line. It takes no text.
+  | before_or_end(Text)
 
 // `fingerprint` adds the styles and their limit itself. Each checkpoint says whether its own page's
 // language allows a byte order mark.

@@ -257,6 +257,9 @@ fn Plain.piece_size(self, piece: Piece, at: Size, ignores_case: Bool, marker: [u
     :not_through(text, not_past) => {
       if @piece_size(:through(text, not_past), at, ignores_case, marker) is none { return 0 }
     }
+    :before_or_end(chars) => {
+      if rest.first_items(1).all(byte => is_among(byte, chars, ignores_case)) { return 0 }
+    }
     :look_ahead => return 0
   }
 

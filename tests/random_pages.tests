@@ -170,7 +170,7 @@ const small_parts = [
 ]
 
 fn random_piece(edit rng: Rng) -> Piece {
-  match rng.below(9) {
+  match rng.below(10) {
     0 => :run(pick(edit rng, sets), rng.below(2))
     1 => :through(pick(edit rng, texts), pick(edit rng, sets))
     2 => :line_start
@@ -179,6 +179,7 @@ fn random_piece(edit rng: Rng) -> Piece {
     5 => :not_before(pick(edit rng, texts))
     6 => :not_through(pick(edit rng, texts), pick(edit rng, sets))
     7 => :up_to(pick(edit rng, sets))
+    8 => :before_or_end(pick(edit rng, sets))
     else => :text(pick(edit rng, texts))
   }
 }
