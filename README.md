@@ -61,7 +61,9 @@ A guess only looks at the rest of its line, for up to `max_run` bytes. A wrong o
 
 That takes the innermost template for a parameter if its `}}` is on a later line, is over `max_run` bytes away, comes after another brace or a `<`, or has another `}` right after it. So it misses `{{{{a|{{b}}}}|c}}` and `{{a|{{{!}}}}`. It also misses three templates that open at once, as in `{{{{{{a}}|b}}|c}}`.
 
-**A tag that goes on to the next line.** Where `<lua`, `<script` or `<syntaxhighlight` has no `>` or `<` after it on its line, that much is the delimiter, and everything from there to its closing tag is plain.
+**A tag.** `<lua`, `<script` and `<syntaxhighlight` begin one only where a blank, `>` or the line's end comes next, so the placeholder `<script-name>` is ordinary text. A blank is a space or a tab.
+
+**A tag that goes on to the next line.** Where such a name has no `>` or `<` after it on its line, that much is the delimiter, and everything from there to its closing tag is plain.
 
 So the sample gets no colors, and a closing tag in one of its strings ends it. The rest of the page is plain if the tag closes itself on a later line, or if it's only prose that mentions `<script` and has no closing tag. If the line has a `<` or goes on for over `max_run` bytes after the name, the tag is ordinary text, and its sample is read as wiki.
 

@@ -22,7 +22,7 @@ fn wiki() -> Language {
     let sample = EmbedRule {
         open: vec![
             text("<syntaxhighlight"),
-            WordEdge,
+            end_of_name(),
             through("lang=", ">"),
             run("\"'"),
             language_name(1),
@@ -190,15 +190,22 @@ fn braces() -> Vec<EmbedRule> {
 }
 
 fn tag(name: &str, language: &str) -> EmbedRule {
-    let open = vec![text(&format!("<{name}")), WordEdge, not_self_closing(), through(">", "<")];
+    let open =
+        vec![text(&format!("<{name}")), end_of_name(), not_self_closing(), through(">", "<")];
     let close = vec![text(&format!("</{name}")), run(BLANKS), text(">")];
     EmbedRule { closes_inner: true, ..embed(open, close, language) }
 }
 
 /// A tag that goes on to the next line. It's plain, since the rest of the tag would be read as code.
 fn broken_tag(name: &str) -> EmbedRule {
-    let open = vec![text(&format!("<{name}")), WordEdge, LookAhead, UpTo("<>".into()), LineEnd];
+    let open =
+        vec![text(&format!("<{name}")), end_of_name(), LookAhead, UpTo("<>".into()), LineEnd];
     EmbedRule { open, ..tag(name, "plain") }
+}
+
+/// After anything else the name is ordinary text, as in the placeholder `<script-name>`.
+fn end_of_name() -> Piece {
+    Piece::BeforeOrEnd(format!("{BLANKS}>"))
 }
 
 fn not_self_closing() -> Piece {

@@ -188,12 +188,13 @@ fn is_ordinary_text(grammar: &Grammar, page: &str) -> bool {
 }
 
 #[test]
-fn a_tag_is_ordinary_text_just_if_it_ends_in_a_slash() {
+fn a_tag_is_ordinary_text_just_if_a_slash_ends_it_or_follows_its_name() {
     let grammar = grammar();
     for attributes in joinings(&["/", " ", " lang=lua", " lang='js'", " src=\"a/é\""], 3) {
         for (before, name) in ["", "{{a|"].iter().flat_map(|it| TAGS.map(|name| (it, name))) {
             let page = format!("{before}<{name}{attributes}>if/>\n{{{{a}}}}");
-            assert_eq!(is_ordinary_text(&grammar, &page), attributes.ends_with('/'), "{page:?}");
+            let has_slash = attributes.starts_with('/') || attributes.ends_with('/');
+            assert_eq!(is_ordinary_text(&grammar, &page), has_slash, "{page:?}");
         }
     }
 }
