@@ -409,3 +409,42 @@ fn a_name_begins_a_tag_just_before_a_blank_a_closing_bracket_or_the_line_break()
         }
     }
 }
+
+#[test]
+fn a_template_literal_can_hold_another() {
+    let page = "```js\nconst html = `\n  ${names.map(n => `<li>${n}'s blade</li>`).join(\"\")}\n\
+                `;\n```\n== After ==";
+    assert!(ends_with_heading(&grammar(), page));
+    assert!(shown(page).contains(
+        "js.String(`\n  )js.Delimiter(${)js.Text(names)js.Punctuation(.)js.Text(map)\
+         js.Punctuation(()js.Text(n )js.Punctuation(=>)js.Text( )js.String(`<li>)\
+         js.Delimiter(${)js.Text(n)js.Delimiter(})js.String('s blade</li>`)js.Punctuation().)\
+         js.Text(join)js.Punctuation(()js.String(\"\")js.Punctuation())js.Delimiter(})\
+         js.String(\n`)js.Punctuation(;)js.Text(\n)wiki.Delimiter(```)\n"
+    ));
+}
+
+#[test]
+fn braces_pair_up_in_the_code_of_a_template_literal() {
+    assert_eq!(
+        shown(r#"<script>`a ${f({b: "}"}, /*}*/ 1)} \${c}`; let d</script>"#),
+        "wiki.Delimiter(<script>)js.String(`a )js.Delimiter(${)js.Text(f)js.Punctuation(({)\
+         js.Text(b)js.Punctuation(:)js.Text( )js.String(\"}\")js.Punctuation(},)js.Text( )\
+         js.Comment(/*}*/)js.Text( )js.Number(1)js.Punctuation())js.Delimiter(})js.String( )\
+         js.Escape(\\$)js.String({c}`)js.Punctuation(;)js.Text( )js.Keyword(let)js.Text( d)\
+         wiki.Delimiter(</script>)"
+    );
+}
+
+#[test]
+fn a_sample_can_be_cut_short_in_a_template_literal() {
+    for (sample, closer) in [
+        ("```js\nlet a = `cut\n", "```"),
+        ("```js\n`${ `${\n", "```"),
+        ("<script>`${ { \"", "</script>"),
+    ] {
+        let page = format!("{sample}{closer}\n== After ==");
+        assert!(shown(&page).contains(&format!("wiki.Delimiter({closer})\n")), "{page:?}");
+        assert!(ends_with_heading(&grammar(), &page), "{page:?}");
+    }
+}
