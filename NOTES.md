@@ -37,6 +37,7 @@ None.
 - Languages' names ignore ASCII case. An author's marker has to be repeated exactly, even in a language that ignores case.
 - A number is a word that begins with a digit, with at most one fraction. A sign isn't part of it, even in an exponent.
 - `nests` has no effect on a comment that has no closer. It counts only that rule's own opener, so a `/*` doesn't nest in a `/**` that's described separately.
+- For an embed that has `brackets`, a closing one with no pair is ordinary code. If the embed ends with its line, an open bracket holds it open.
 - A style's delimiter is matched against the whole line, and then counts only if all that it takes is code. So a run that goes on into a comment isn't cut short, and a shorter delimiter can win in its place.
 - The break that ends a one-line comment, string or embed is code of the language around that. So it ends that language's styles that reach to the line's end.
 - `max_styles` counts each opening, in all the embeds together, even of a style that's already on.

@@ -83,6 +83,10 @@ A `Language` has keywords, punctuation, comments, strings, embeds and styles. sr
 
 BeforeOrEnd, NotBefore, NotThrough and the pieces after a LookAhead only look at text. That text keeps its own colors, and doesn't count toward the longest opener. They stay on the line, and each stops at `max_run`. UpTo is a run of anything but its characters, so LookAhead, UpTo `>`, LineEnd says that the rest of the line has no `>`.
 
+### Code inside a string
+
+A string can have embeds of its own, as JavaScript's template literal has `${…}`. Give such an embed `brackets`, and those pair up in its code, where they keep their labels and count toward no limit. Its closer then counts only in that code, and outside every pair. The closer of a tag or a fence around it works as usual.
+
 ### A byte order mark
 
 Some editors save a file with the bytes EF BB BF at its start. Set `allows_byte_order_mark` if a page in that language may begin with them. It's off by default, and only the page's own language decides. The caller sets it for wiki.

@@ -19,6 +19,7 @@ pub type Language = description.Language
 pub type CommentRule = description.CommentRule
 pub type StringRule = description.StringRule
 pub type EmbedRule = description.EmbedRule
+pub type Brackets = description.Brackets
 pub type StyleRule = description.StyleRule
 pub type Reach = description.Reach
 pub type Piece = description.Piece

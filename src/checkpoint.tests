@@ -121,6 +121,23 @@ test "a forged frame that's accepted can't crash or hang a scan" {
   }
 }
 
+test "open brackets hardly add to a checkpoint, and a forged count of them can't crash a scan" {
+  rules = Rules.new(samples.with_literals(), Limits {})
+  var stack = Stack.new(2)
+  _ = scan_line(rules, "~$(" + "(".repeat(10_000) + "\n", edit stack)
+  expect save(rules, stack).bytes.size == 8 + 5 + 5 + 2
+
+  stack.set_brackets(1 << 56)
+  expect scan_line(rules, "(()\n", edit stack).last()?.end == 4
+}
+
+test "a checkpoint is refused once an embed's brackets have changed" {
+  var changed = samples.with_literals()
+  saved = save(Rules.new(changed, Limits {}), Stack.new(0))
+  changed[2].strings[2].embeds[0].brackets = none
+  expect load(Rules.new(changed, Limits {}), saved) fails BadCheckpoint {}
+}
+
 fn styled_rules() -> Rules {
   var styled = copy languages
   styled[0].styles = [

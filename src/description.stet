@@ -83,7 +83,16 @@ pub data EmbedRule {
   // Whether its end also ends the languages that are still open inside it. That suits a tag or a
   // fence, and not a bracket such as `}}`, which an inner language may use for something else.
   closes_inner: Bool = false,
+
+  // Brackets that pair up in the embed's own code, as braces do in JavaScript's `${…}`. With these,
+  // it can only end itself in that code, and outside every pair. So it never does in a string, a
+  // comment or another embed, whatever `closes_inner` and its language say.
+  brackets: Brackets? = none,
 }
+
+// These stay code, and count toward no limit. One that's part of a string's, a comment's or an
+// embed's delimiter pairs with nothing.
+pub data Brackets { open: Char, close: Char }
 
 // A style, such as bold, which covers its opener, its closer and all that's between them. Those
 // count only in the language's own code, and can't have a `marker` or a `language_name`.

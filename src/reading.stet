@@ -92,6 +92,8 @@ pub spec fn Place.next(self, rules: Rules, text: [u8]) -> Place {
     @labeled(end, :comment).nested()
   } else if @longest(rules, text, @openers(rules)) is some((position, opener)) {
     @after_opener(rules, position, opener)
+  } else if @brackets_after(rules, text) is some(count) {
+    @with_nesting(count).plain_up_to(rules, @at() + 1)
   } else {
     @plain_up_to(rules, @at() + 1)
   }
@@ -155,7 +157,21 @@ pub spec fn Place.inner_comment(self, rules: Rules, text: [u8]) -> Int? {
 pub spec fn Place.nested(self) -> Place {
   frame = @frames.last() else return self
   nesting = Size.of(frame.nesting + 1) else return Place { ..self, is_over_limit: true }
+  @with_nesting(nesting)
+}
+
+pub spec fn Place.with_nesting(self, nesting: Size) -> Place {
+  frame = @frames.last() else return self
   Place { ..self, frames: @frames.with_item_at(@frames.size - 1, Frame { ..frame, nesting }) }
+}
+
+// Returns how many brackets are open in the innermost frame after this one, if one of its own is
+// here. A closing bracket with no pair is ordinary code.
+pub spec fn Place.brackets_after(self, rules: Rules, text: [u8]) -> Size? {
+  frame = try @frames.last()
+  pair = try (try rules.regions.get(frame.region)).brackets
+  if frame.nesting > 0 and @found(pair.close, text, []) is not none { return frame.nesting - 1 }
+  if @found(pair.open, text, []) is not none { Size.of(frame.nesting + 1) } else { none }
 }
 
 pub spec fn Place.openers(self, rules: Rules) -> [Size] {

@@ -15,7 +15,7 @@ pub data Mode {
   // The regions that can open here, in the order that breaks a tie.
   openers: List<Size> = [],
 
-  // No opener, closer or escape begins at any other byte, unless that's the first of its line.
+  // No opener, closer, escape or bracket is at any other byte, unless that's the first of its line.
   stops: ByteSet = ByteSet.new(),
 }
 
@@ -32,10 +32,13 @@ pub data Region {
   escape: Delimiter? = none,
   nests: Bool = false,
   closes_inner: Bool = false,
+  brackets: BracketPair? = none,
 
   // An embed uses its language's mode instead.
   mode: Mode = Mode {},
 }
+
+pub data BracketPair { open: Delimiter, close: Delimiter }
 
 // One language.
 pub data Syntax {
@@ -80,9 +83,13 @@ spec fn Region.closes_in(self, stops: ByteSet) -> Bool {
   if @close is some(close) { close.starts_in(stops) }
 }
 
+// Whether the stops have every embed's closer, and the brackets that decide where that counts.
 spec fn Rules.embeds_close_in(self, stops: ByteSet) -> Bool {
   every region in @regions {
-    if region.kind == :embed { region.closes_in(stops) }
+    (if region.kind == :embed { region.closes_in(stops) })
+      and (if region.brackets is some(pair) {
+        pair.open.starts_in(stops) and pair.close.starts_in(stops)
+      })
   }
 }
 
@@ -211,7 +218,7 @@ fn Rules.string(self, rule: StringRule, owner: Language) -> Region fails Problem
   if rule.ends_with_line { region.ends_with_line = true }
 
   if rule.escape is some(char) {
-    escape = Delimiter.opener([:text("{char}")], owner.ignores_case, @limits.max_run)
+    escape = @one_char(char, owner)
     escape.add_starts_to(edit region.mode.stops)
     region.escape = escape
   }
@@ -224,7 +231,18 @@ fn Rules.embed(self, rule: EmbedRule, owner: Language) -> Region fails Problem {
   if rule.ends_with_line { region.ends_with_line = true }
   region.language = @find_language(rule.language) else fail :unknown_language(rule.language)
   region.closes_inner = rule.closes_inner
+  if rule.brackets is some(pair) {
+    region.brackets = BracketPair {
+      open: @one_char(pair.open, owner),
+      close: @one_char(pair.close, owner),
+    }
+  }
+
   region
+}
+
+fn Rules.one_char(self, char: Char, owner: Language) -> Delimiter fails Problem {
+  Delimiter.opener([:text("{char}")], owner.ignores_case, @limits.max_run)
 }
 
 // `owner` is the language that's being added, which will be the next in the list.
@@ -264,6 +282,10 @@ fn Rules.embed_closers(self) -> ByteSet {
   var starts = ByteSet.new()
   for region in @regions {
     if region.kind == :embed and region.close is some(close) { close.add_starts_to(edit starts) }
+    if region.brackets is some(pair) {
+      pair.open.add_starts_to(edit starts)
+      pair.close.add_starts_to(edit starts)
+    }
   }
 
   starts

@@ -1,6 +1,6 @@
 // Descriptions that the tests share, and a way to write spans as text.
 
-import ./description { CommentRule, EmbedRule, Language, Piece, StringRule }
+import ./description { Brackets, CommentRule, EmbedRule, Language, Piece, StringRule }
 import ./spans { Span }
 
 const letters = "abcdefghijklmnopqrstuvwxyz"
@@ -100,4 +100,19 @@ pub fn show(line: Str, spans: [Span]) -> Text {
       }
     })
     .join("")
+}
+
+// The samples, where js also has a string between `~`, which holds code in `$(…)`.
+pub fn with_literals() -> List<Language> {
+  code = EmbedRule {
+    open: [:text("$(")],
+    close: [:text(")")],
+    language: "js",
+    brackets: Brackets { open: '(', close: ')' },
+  }
+
+  var changed = copy languages
+  changed[2].punctuation = "()"
+  changed[2].strings.push(StringRule { open: [:text("~")], close: [:text("~")], embeds: [code] })
+  changed
 }

@@ -154,7 +154,8 @@ fn Scanner.paint_up_to(edit self, end: Size, stack: Stack) {
 }
 
 // If a closer, an escape or an opener is at `at`, acts on the first of those, and paints to its
-// end.
+// end. Otherwise it counts any bracket that's there, which is painted later with the code around
+// it.
 fn Scanner.read_delimiter(edit self, at: Size, edit stack: Stack) {
   proved require @rules.is_complete() and stack.fits(@rules)
   proved require not stack.is_over_limit and not @is_break_escaped and not stack.is_mark_allowed
@@ -189,6 +190,9 @@ fn Scanner.read_delimiter(edit self, at: Size, edit stack: Stack) {
     prove @place(stack, at) == here
     prove next == here.after_opener(@rules, region, found)
     @open(region, found, edit stack)
+  } else if @find_bracket(at, stack) is some(count) {
+    stack.set_brackets(count)
+    prove @place(stack, at + 1) == next
   } else {
     prove @place(stack, at + 1) == next
   }
@@ -271,6 +275,20 @@ fn Scanner.find_opener(self, at: Size, stack: Stack) -> (Size, Match)? {
   }
 
   best
+}
+
+// If one of the innermost embed's brackets is at `at`, returns how many are open after it.
+fn Scanner.find_bracket(self, at: Size, stack: Stack) -> Size? {
+  proved require stack.fits(@rules)
+  require at < @text.size
+  claim if @painter.end <= at { result == @place(stack, at).brackets_after(@rules, @text) }
+
+  frame = try stack.frames.last()
+  pair = try @rules.region(frame.region).brackets
+  if frame.nesting > 0 and pair.close.match_at(@text, at) is not none { return frame.nesting - 1 }
+
+  // No page is long enough to fill the count, but a forged checkpoint could.
+  if pair.open.match_at(@text, at) is not none { Size.of(frame.nesting + 1) } else { none }
 }
 
 // An embed's delimiters belong to the language around it.

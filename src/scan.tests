@@ -1,8 +1,8 @@
 import ./description { Limits }
-import ./samples { languages, show }
+import ./samples { show, with_literals }
 
 fn colored(language: Str, page: Str, limits: Limits = Limits {}) -> Text {
-  rules = Rules.new(languages, limits)
+  rules = Rules.new(with_literals(), limits)
   var stack = Stack.new(rules.find_language(language) else panic("no such sample"))
   var shown = ""
   for line in page.split_inclusive('\n') {
@@ -20,7 +20,8 @@ test "a string hides keywords, comments and its escaped quote" {
 test "an escape protects one character, and not the stray bytes after it" {
   // In Windows-1252, 0x85 is an ellipsis.
   var stack = Stack.new(1)
-  spans = scan_line(Rules.new(languages, Limits {}), ['"', '\\', 'n', 0x85, '"'], edit stack)
+  spans =
+    scan_line(Rules.new(samples.languages, Limits {}), ['"', '\\', 'n', 0x85, '"'], edit stack)
   expect spans.map(span => (span.end, span.label)) == [(1, :string), (3, :escape), (5, :string)]
 }
 
@@ -116,4 +117,19 @@ test "a page is over the limit from the opener that doesn't fit" {
   expect colored("wiki", `{{{{a{{}}` + "\nb", limits)
     == `wiki.delimiter({{{{)awiki.over_limit({{}}` + "\n)wiki.over_limit(b)"
   expect colored("wiki", "~~~lua\n[[]][=[", limits).ends_with("lua.string([[]])lua.over_limit([=[)")
+}
+
+test "an embed's brackets pair up, and stay code" {
+  expect colored("js", "~$(((\n)))(~)")
+    == "js.string(~)js.delimiter($()js.punctuation((()js.text(\n)js.punctuation()))js.delimiter())js.string((~)js.punctuation())"
+}
+
+test "a bracket in a string, a comment or another embed pairs with nothing and ends nothing" {
+  (open, close) = each(("\"", "\""), ("/*", "*/"), ("~", "~"), ("<lua>", "</lua>"))
+  expect colored("js", "~$({open}{each("(", ")")}{close})~").ends_with(")js.string(~)")
+}
+
+test "brackets count toward no limit, and don't hide the closer of an embed around them" {
+  page = "<js>~$(" + "(".repeat(100) + "</js>a"
+  expect colored("wiki", page, Limits { max_depth: 3 }).ends_with("((()wiki.delimiter(</js>)a")
 }

@@ -3,7 +3,8 @@
 
 import ./rules { Kind, Mode, Region, Rules }
 
-// One open region. `nesting` counts the comments that are open inside a comment.
+// One open region. `nesting` counts the comments that are open inside a comment, or the brackets
+// that are open in an embed's code.
 pub data Frame { region: Size, language: Size, marker: List<u8> = [], nesting: Size = 0 }
 
 // One open style. `depth` is how many frames were open when it was, which says what embed it's in.
@@ -126,6 +127,16 @@ pub fn Stack.nest(edit self) {
   }
 }
 
+// Sets how many brackets are open in the innermost frame.
+pub fn Stack.set_brackets(edit self, count: Size) {
+  require @frames.size > 0
+  claim every rules: Rules {
+    if (old self).fits(rules) { @fits(rules) }
+  }
+
+  @frames[@frames.size - 1].nesting = count
+}
+
 pub spec fn is_kind(rules: Rules, frame: Frame, kind: Kind) -> Bool {
   rules.regions.get(frame.region) is some(region) and region.kind == kind
 }
@@ -152,6 +163,7 @@ pub spec fn is_exposed(rules: Rules, frames: [Frame], index: Int, is_escaped: Bo
   frame = frames.get(index) else return false
   region = rules.regions.get(frame.region) else return false
   if region.kind != :embed { return index == frames.size - 1 and not is_escaped }
+  if region.brackets is not none { return index == frames.size - 1 and frame.nesting == 0 }
 
   may_end(rules, frames, index)
     and (region.closes_inner
@@ -205,6 +217,7 @@ pub fn Stack.find_ending(
     }
 
     can_end = match region.kind {
+      :embed if region.brackets is not none => index == @frames.size - 1 and frame.nesting == 0
       :embed => region.closes_inner or not has_embed
       :string | :comment => index == @frames.size - 1 and not is_escaped
     }

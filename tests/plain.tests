@@ -1,7 +1,9 @@
 // A slow, plain highlighter, which says what the library has to do. It works straight from the
 // descriptions, labels one byte at a time, and calls none of the library's code.
 
-import nestlight { CommentRule, EmbedRule, Label, Language, Limits, Piece, StringRule, StyleRule }
+import nestlight {
+  Brackets, CommentRule, EmbedRule, Label, Language, Limits, Piece, StringRule, StyleRule,
+}
 
 // A byte's label and language.
 pub type Color = (Label, Size)
@@ -14,14 +16,24 @@ data Rule {
   ends_with_line: Bool = false,
   nests: Bool = false,
   closes_inner: Bool = false,
+  brackets: Brackets? = none,
   escape: Char? = none,
   embeds: List<EmbedRule> = [],
   language: Text = "",
 }
 
 // `owner` is the language that has the rule. `depth` is 1 unless comments are nested. No two in a
-// page have the same `id`.
-data Open { rule: Rule, owner: Size, language: Size, marker: List<u8>, depth: Int = 1, id: Int }
+// page have the same `id`. `unpaired` counts the opening brackets that wait for a closing one.
+data Open {
+  rule: Rule,
+  owner: Size,
+  language: Size,
+  marker: List<u8>,
+  depth: Int = 1,
+  unpaired: Int = 0,
+  id: Int,
+}
+
 data Found { end: Size, marker: List<u8> = [], name: List<u8> = [] }
 
 // `home` is the `id` of the embed where the style opened, or 0 for the page.
@@ -102,6 +114,7 @@ fn Plain.read_line(edit self) {
       @fill(escape.end, :escape)
       is_escaped = true
     } else if not @try_nest() and not @try_open() {
+      @pair_bracket()
       @fill(@char_end(), @background())
     }
   }
@@ -120,6 +133,7 @@ fn Plain.can_end(self, index: Size, is_escaped: Bool) -> Bool {
   inner = @open[index + 1..]
   rule = @open[index].rule
   if rule.label != :delimiter { return inner.is_empty() and not is_escaped }
+  if rule.brackets is not none { return inner.is_empty() and @open[index].unpaired == 0 }
   if not rule.closes_inner and inner.any(open => open.rule.label == :delimiter) { return false }
 
   for ended in index..@open.size {
@@ -159,6 +173,16 @@ fn Plain.try_nest(edit self) -> Bool {
   @fill(found.end, :comment)
   @open[@open.size - 1].depth += 1
   true
+}
+
+fn Plain.pair_bracket(edit self) {
+  top = copy (@open.last() else return)
+  Brackets { open, close } = top.rule.brackets else return
+  if top.unpaired > 0 and @find([:text("{close}")], top.owner, []) is not none {
+    @open[@open.size - 1].unpaired -= 1
+  } else if @find([:text("{open}")], top.owner, []) is not none {
+    @open[@open.size - 1].unpaired += 1
+  }
 }
 
 fn Plain.try_open(edit self) -> Bool {
@@ -205,8 +229,8 @@ fn of_string(rule: StringRule) -> Rule {
 }
 
 fn of_embed(rule: EmbedRule) -> Rule {
-  EmbedRule { open, close, language, ends_with_line, closes_inner } = rule
-  Rule { label: :delimiter, open, close, language, ends_with_line, closes_inner }
+  EmbedRule { open, close, language, ends_with_line, closes_inner, brackets } = rule
+  Rule { label: :delimiter, open, close, language, ends_with_line, closes_inner, brackets }
 }
 
 // Matches the pieces at the first byte that has no color yet.

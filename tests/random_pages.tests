@@ -1,8 +1,8 @@
 // Compares the library with the plain highlighter, on random pages and random descriptions.
 
 import nestlight {
-  CommentRule, EmbedRule, Grammar, Highlighter, Language, Limits, Line, Piece, Reach, StringRule,
-  StyleRule,
+  Brackets, CommentRule, EmbedRule, Grammar, Highlighter, Language, Limits, Line, Piece, Reach,
+  StringRule, StyleRule,
 }
 import random { Rng }
 import /src/samples
@@ -160,6 +160,13 @@ test "pages in the sample languages agree with the plain version" (seed: u64) {
   }
 }
 
+test "pages with code in their strings agree with the plain version" (seed: u64) {
+  var rng = random.new(seed)
+  parts = ["~", "~$(", "$(", "(", ")", ")", "\"", "/*", "*/", "<js>", "</js>", "\n", "\n~~~", "js"]
+  languages = with_random_styles(edit rng, samples.with_literals(), parts)
+  check(languages, Limits {}, "~~~js\n" + random_page(edit rng, parts), edit rng)
+}
+
 // With so few characters, delimiters often overlap, tie and hide one another.
 const texts = ["<", ">", "<<", "a", "B", "=", "=>", "\\", "é", "1"]
 const sets = ["=", "ab", "<=", "B "]
@@ -221,7 +228,13 @@ fn random_embed(edit rng: Rng) -> EmbedRule {
     language: pick(edit rng, names),
     ends_with_line: rng.chance(0.2),
     closes_inner: rng.chance(0.5),
+    brackets: if rng.chance(0.25) { random_brackets(edit rng) } else { none },
   }
+}
+
+fn random_brackets(edit rng: Rng) -> Brackets {
+  chars: [Char] = ['<', '>', '.', 'b', 'é']
+  Brackets { open: chars[rng.below(chars.size)], close: chars[rng.below(chars.size)] }
 }
 
 fn random_string(edit rng: Rng) -> StringRule {
