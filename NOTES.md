@@ -27,7 +27,7 @@ None.
 - A line ends with LF or CR LF, and comes out once that arrives, so the highlighter holds one unfinished line. A lone CR is ordinary text.
 - A page doesn't have to be UTF-8. Bytes outside ASCII count as letters, and one that's part of no character counts as a character by itself.
 - A delimiter is within one line, and so is all that it looks at. So a closing tag can't be broken across lines.
-- The delimiter that starts first wins. At one position, a closer comes before an escape and an escape before an opener. The innermost closer wins, and the longest opener.
+- The delimiter that starts first wins. At one position, a closer comes before an escape and an escape before an opener. The innermost closer wins, unless it's a string's that has `closes_last`. The longest opener wins.
 - Delimiters are found even inside a word, unless they have a `word_edge`.
 - A string or a comment starts right after its opener, even a heredoc.
 - An escape hides its string's closer, but not that of a language which ends inside strings.

@@ -87,6 +87,8 @@ BeforeOrEnd, NotBefore, NotThrough and the pieces after a LookAhead only look at
 
 A string can have embeds of its own, as JavaScript's template literal has `${…}`. Give such an embed `brackets`, and those pair up in its code, where they keep their labels and count toward no limit. Its closer then counts only in that code, and outside every pair. The closer of a tag or a fence around it works as usual.
 
+Where a string's closer is at the same place as its language's, as a backtick is at a closing fence, the string's wins. Set the string's `closes_last` for the language's to win, if that has `ends_inside_strings`.
+
 ### A byte order mark
 
 Some editors save a file with the bytes EF BB BF at its start. Set `allows_byte_order_mark` if a page in that language may begin with them. It's off by default, and only the page's own language decides. The caller sets it for wiki.

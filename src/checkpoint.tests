@@ -131,10 +131,15 @@ test "open brackets hardly add to a checkpoint, and a forged count of them can't
   expect scan_line(rules, "(()\n", edit stack).last()?.end == 4
 }
 
-test "a checkpoint is refused once an embed's brackets have changed" {
+test "a checkpoint is refused once an embed's brackets or a string's closes_last have changed" {
   var changed = samples.with_literals()
   saved = save(Rules.new(changed, Limits {}), Stack.new(0))
-  changed[2].strings[2].embeds[0].brackets = none
+  match each(0..3) {
+    0 => changed[2].strings[2].embeds[0].brackets = none
+    1 => changed[2].strings[2].closes_last = false
+    else => changed[1].strings[0].closes_last = true
+  }
+
   expect load(Rules.new(changed, Limits {}), saved) fails BadCheckpoint {}
 }
 

@@ -67,6 +67,10 @@ pub data StringRule {
 
   // The languages that can be embedded in the string, as with `${` in JavaScript.
   embeds: List<EmbedRule> = [],
+
+  // Whether its closer gives way to that of a language which can end at the same place, as a
+  // backtick does to a closing fence. Otherwise the string's closer wins.
+  closes_last: Bool = false,
 }
 
 // A part of the page that's in another language. One with no `close` ends with its line.
@@ -166,14 +170,15 @@ pub type Piece =
   // Just before one of these characters, or at the end of the line. It takes no text.
   | before_or_end(Text)
 
-// `fingerprint` adds the styles and their limit itself. Each checkpoint says whether its own page's
-// language allows a byte order mark.
+// `fingerprint` adds the styles, their limit and `closes_last` itself. Each checkpoint says whether
+// its own page's language allows a byte order mark.
 Language is Json {
   skip styles
   skip allows_byte_order_mark
 }
 
 Limits is Json { skip max_styles }
+StringRule is Json { skip closes_last }
 StyleRule is Json
 
 // Add one whenever the same descriptions would leave something else open after a line. Otherwise a
@@ -181,14 +186,17 @@ StyleRule is Json
 // give.
 const revision = 1
 
-// A number that changes with the descriptions, their order, the limits or the revision. With no
-// styles, it's what it was before there were any, so that stored checkpoints still open.
+// A number that changes with the descriptions, their order, the limits or the revision. For
+// descriptions that use nothing new it stays what it was, so that stored checkpoints still open.
 pub fn fingerprint(languages: [Language], limits: Limits) -> u32 {
   var text = json.encode(languages) + json.encode(limits)
   if languages.any(language => not language.styles.is_empty()) {
     for language in languages { text.add(json.encode(language.styles)) }
     text.add_int(limits.max_styles)
   }
+
+  closes_last = languages.flat_map(language => language.strings.map(rule => rule.closes_last))
+  if closes_last.has(true) { text.add(json.encode(closes_last)) }
 
   crc.crc32(revision, text)
 }

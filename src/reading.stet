@@ -81,7 +81,7 @@ pub spec fn Place.next(self, rules: Rules, text: [u8]) -> Place {
 
   if @is_over_limit {
     @plain_up_to(rules, @at() + 1)
-  } else if @closer(rules, text, @frames.size) is some((index, end)) {
+  } else if @winning_closer(rules, text) is some((index, end)) {
     @after_closer(rules, index, end)
   } else if @is_escaped {
     size = if text.decode_char(@at()) is some((_, size)) { size } else { 1 }
@@ -96,6 +96,22 @@ pub spec fn Place.next(self, rules: Rules, text: [u8]) -> Place {
     @with_nesting(count).plain_up_to(rules, @at() + 1)
   } else {
     @plain_up_to(rules, @at() + 1)
+  }
+}
+
+// Returns the innermost frame that ends here, and where its closer ends. A string that closes last
+// gives way to a frame around it.
+pub spec fn Place.winning_closer(self, rules: Rules, text: [u8]) -> (Int, Int)? {
+  claim if result is some((index, end)) {
+    0 <= index < @frames.size and @closer_end(rules, text, index) == end
+  }
+
+  (index, end) = try @closer(rules, text, @frames.size)
+  region = rules.regions[@frames[index].region]
+  if region.kind == :string and region.closes_last and @closer(rules, text, index) is some(outer) {
+    outer
+  } else {
+    (index, end)
   }
 }
 

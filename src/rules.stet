@@ -30,6 +30,7 @@ pub data Region {
   language: Size,
 
   escape: Delimiter? = none,
+  closes_last: Bool = false,
   nests: Bool = false,
   closes_inner: Bool = false,
   brackets: BracketPair? = none,
@@ -216,6 +217,7 @@ fn Rules.comment(self, rule: CommentRule, owner: Language) -> Region fails Probl
 fn Rules.string(self, rule: StringRule, owner: Language) -> Region fails Problem {
   var region = @new_region(:string, rule.open, rule.close, owner)
   if rule.ends_with_line { region.ends_with_line = true }
+  region.closes_last = rule.closes_last
 
   if rule.escape is some(char) {
     escape = @one_char(char, owner)

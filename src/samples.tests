@@ -102,7 +102,8 @@ pub fn show(line: Str, spans: [Span]) -> Text {
     .join("")
 }
 
-// The samples, where js also has a string between `~`, which holds code in `$(…)`.
+// The samples, where js also has a string between `~`, which holds code in `$(…)` and
+// gives way to a closing fence.
 pub fn with_literals() -> List<Language> {
   code = EmbedRule {
     open: [:text("$(")],
@@ -113,6 +114,12 @@ pub fn with_literals() -> List<Language> {
 
   var changed = copy languages
   changed[2].punctuation = "()"
-  changed[2].strings.push(StringRule { open: [:text("~")], close: [:text("~")], embeds: [code] })
+  changed[2].strings.push(StringRule {
+    open: [:text("~")],
+    close: [:text("~")],
+    embeds: [code],
+    closes_last: true,
+  })
+
   changed
 }

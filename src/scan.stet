@@ -170,7 +170,7 @@ fn Scanner.read_delimiter(edit self, at: Size, edit stack: Stack) {
   prove here.at() == at
   prove here.read_text(@rules, @text) == next.read_text(@rules, @text)
 
-  if @find_closer(at, stack, is_escaped: false) is some(ending) {
+  if @find_winning_closer(at, stack) is some(ending) {
     @paint_up_to(at, stack)
     prove @place(stack, at) == here
     @close(ending, edit stack)
@@ -199,6 +199,24 @@ fn Scanner.read_delimiter(edit self, at: Size, edit stack: Stack) {
 }
 
 spec fn as_pair(ending: Ending?) -> (Int, Int)? { ((try ending).index, (try ending).end) }
+
+// A string that closes last is passed over as it would be after an escape, if another closer is
+// here.
+fn Scanner.find_winning_closer(self, at: Size, stack: Stack) -> Ending? {
+  proved require stack.fits(@rules)
+  proved require @painter.end <= at and not @is_break_escaped
+  require at < @text.size
+  claim if result is some(ending) {
+    may_end(@rules, stack.frames, ending.index) and at < ending.end <= @text.size
+  }
+
+  claim @place(stack, at).winning_closer(@rules, @text) == as_pair(result)
+
+  innermost = try @find_closer(at, stack, is_escaped: false)
+  region = @rules.region(stack.frames[innermost.index].region)
+  if not (region.kind == :string and region.closes_last) { return innermost }
+  @find_closer(at, stack, is_escaped: true) else innermost
+}
 
 fn Scanner.find_closer(self, at: Size, stack: Stack, is_escaped: Bool) -> Ending? {
   proved require stack.fits(@rules)

@@ -133,3 +133,17 @@ test "brackets count toward no limit, and don't hide the closer of an embed arou
   page = "<js>~$(" + "(".repeat(100) + "</js>a"
   expect colored("wiki", page, Limits { max_depth: 3 }).ends_with("((()wiki.delimiter(</js>)a")
 }
+
+test "a string that closes last gives way to its language's closer, and to no other text" {
+  expect colored("wiki", "~~~js\n~\n~~~\na").ends_with("js.string(~\n)wiki.delimiter(~~~)\na")
+  expect colored("wiki", "~~~~js\n~\n~~~\na").ends_with("js.string(~~~)js.text(\n)js.text(a)")
+}
+
+test "any other string's closer wins over its language's" {
+  var changed = with_literals()
+  changed[2].strings[2].closes_last = false
+  rules = Rules.new(changed, Limits {})
+  var stack = Stack.new(0)
+  for line in ["~~~js\n", "~\n"] { _ = scan_line(rules, line, edit stack) }
+  expect show("~~~", scan_line(rules, "~~~", edit stack)) == "js.string(~~~)"
+}

@@ -16,6 +16,7 @@ data Rule {
   ends_with_line: Bool = false,
   nests: Bool = false,
   closes_inner: Bool = false,
+  closes_last: Bool = false,
   brackets: Brackets? = none,
   escape: Char? = none,
   embeds: List<EmbedRule> = [],
@@ -149,7 +150,11 @@ fn Plain.can_end(self, index: Size, is_escaped: Bool) -> Bool {
 }
 
 fn Plain.try_close(edit self, is_escaped: Bool) -> Bool {
-  for index in reverse 0..@open.size {
+  // Of several closers, the first in this order wins.
+  order = List
+    .filled_by(@open.size, index => index)
+    .sorted_by(index => (@open[index].rule.closes_last, -index))
+  for index in order {
     open = copy @open[index]
     if open.rule.close.is_empty() or not @can_end(index, is_escaped) { continue }
     found = @find(open.rule.close, open.owner, open.marker) else continue
@@ -224,8 +229,8 @@ fn of_comment(rule: CommentRule) -> Rule {
 }
 
 fn of_string(rule: StringRule) -> Rule {
-  StringRule { open, close, ends_with_line, escape, embeds } = rule
-  Rule { label: :string, open, close, ends_with_line, escape, embeds }
+  StringRule { open, close, ends_with_line, escape, embeds, closes_last } = rule
+  Rule { label: :string, open, close, ends_with_line, escape, embeds, closes_last }
 }
 
 fn of_embed(rule: EmbedRule) -> Rule {

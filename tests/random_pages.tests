@@ -245,6 +245,7 @@ fn random_string(edit rng: Rng) -> StringRule {
     ends_with_line: rng.chance(0.4),
     escape: if rng.chance(0.7) { rng.choice(['\\', 'é', 'a']) } else { none },
     embeds: List.filled_by(rng.below(2), _ => random_embed(edit rng)),
+    closes_last: rng.chance(0.3),
   }
 }
 
