@@ -50,4 +50,5 @@ None.
 - In the Rust caller, a line with another backtick after its opening run isn't a fence, unless that's over `max_run` bytes past the run and the language's name.
 - In the Rust caller, a tag ends at its first `>`, even in quotes. One that ends in `/>` is ordinary text.
 - In the Rust caller, a comment in a template hides every closer but its own, even that of a tag or a fence around the template.
+- In the Rust caller, a template literal and its `${` each count toward `max_depth`. So 20 literals inside one another, each with its `${` open, put a page over the limit, and then nothing ends their sample.
 - A checkpoint has a checksum and no signature. One that's forged to fit the grammar is accepted, and can only give wrong colors.

@@ -67,6 +67,12 @@ That takes the innermost template for a parameter if its `}}` is on a later line
 
 So the sample gets no colors, and a closing tag in one of its strings ends it. The rest of the page is plain if the tag closes itself on a later line, or if it's only prose that mentions `<script` and has no closing tag. If the line has a `<` or goes on for over `max_run` bytes after the name, the tag is ordinary text, and its sample is read as wiki.
 
+### JavaScript in the caller
+
+In a template literal, an unescaped `${` opens code up to its matching `}`, and those two are delimiters. Braces in that code pair up, stay punctuation and count toward no limit. One in a string or a comment pairs with nothing. A sample ends at its own closing fence or tag whatever is open in it, unless the page is already over the limit.
+
+Regular expressions aren't recognized, and are read as code. So a quote, a backtick or an unpaired brace in one can miscolor the rest of its sample.
+
 ## Describing a language
 
 A `Language` has keywords, punctuation, comments, strings, embeds and styles. src/description.stet explains each field, and so does `cargo doc`. An opener or a closer is a list of pieces:
@@ -146,7 +152,7 @@ The caller has bold, italic, link and bullet in wiki text and templates, heading
 
 ## Size and speed
 
-A checkpoint takes 8 bytes, and about 5 more and the author's marker for each language, string or comment that's open. If the grammar has styles it takes one more, and about 4 for each style that's open. With the default `Limits` and descriptions like the caller's, it stays under 450, and under 400 while no style is open. A page that goes over the limits on depth or markers is labeled `OverLimit` from there on. But a marker or a tag's attributes of more than `max_run`, which is 256 bytes, aren't taken for a delimiter at all, and get no such label.
+A checkpoint takes 8 bytes, and about 5 more and the author's marker for each language, string or comment that's open. If the grammar has styles it takes one more, and about 4 for each style that's open. With the default `Limits` and descriptions like the caller's, it stays under 450, and under 400 while no style is open. A count of open brackets adds up to 4 bytes to its embed in a page of under 4 GiB, so braces left open in 19 nested template literals can take it as far as 500. A page that goes over the limits on depth or markers is labeled `OverLimit` from there on. But a marker or a tag's attributes of more than `max_run`, which is 256 bytes, aren't taken for a delimiter at all, and get no such label.
 
 Called from Rust on one core, 2 MiB of prose took 7 ms, and 2 MiB of dense code took 37 ms. The caller's styles bring prose with a link in each sentence to 12 ms. With the caller's descriptions, the slowest hostile page that we found, two million blank lines inside the largest state, took 3.5 s. Closers that begin with `Run` or `Through` can be about five times slower. If you raise `max_depth`, `max_run` or `max_styles`, a hostile page's time grows in step with them.
 

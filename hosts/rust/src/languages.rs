@@ -1,6 +1,8 @@
 //! The wiki's descriptions of its languages.
 use stet_nestlight::Piece::{LineEnd, LineStart, LookAhead, SameMarker, UpTo, WordEdge};
-use stet_nestlight::{CommentRule, EmbedRule, Language, Piece, Reach, StringRule, StyleRule};
+use stet_nestlight::{
+    Brackets, CommentRule, EmbedRule, Language, Piece, Reach, StringRule, StyleRule,
+};
 
 const LETTERS: &str = "abcdefghijklmnopqrstuvwxyzABCDEFGHIJKLMNOPQRSTUVWXYZ";
 const BLANKS: &str = " \t";
@@ -100,6 +102,15 @@ fn lua() -> Language {
 
 /// As in a browser, `</script>` ends a script even inside a string.
 fn js() -> Language {
+    let code = EmbedRule {
+        brackets: Some(Brackets { open: '{', close: '}' }),
+        ..embed(vec![text("${")], vec![text("}")], "js")
+    };
+
+    // It closes last, or it would take the first backtick of its sample's closing fence.
+    let template_literal =
+        StringRule { ends_with_line: false, embeds: vec![code], closes_last: true, ..quoted("`") };
+
     Language {
         keywords: words("const else false for function if let new null return true var while"),
         word_chars: "$".into(),
@@ -109,11 +120,7 @@ fn js() -> Language {
             comment(vec![text("//")], vec![]),
             comment(vec![text("/*")], vec![text("*/")]),
         ],
-        strings: vec![
-            quoted("\""),
-            quoted("'"),
-            StringRule { ends_with_line: false, ..quoted("`") },
-        ],
+        strings: vec![quoted("\""), quoted("'"), template_literal],
         ends_inside_strings: true,
         ..Language::with_defaults("js".into())
     }

@@ -36,6 +36,19 @@ fn an_edited_page_is_colored_as_a_new_one_would_be() {
 }
 
 #[test]
+fn an_edit_to_the_braces_in_a_template_literal_reaches_the_lines_below() {
+    let grammar = grammar();
+    let text = "```js\n`${f({\na: `${{\n}}`\n})}\n`\n```\nb";
+    for start in 0..text.len() {
+        for (new, removed) in [("", 1), ("{", 0), ("}", 0), ("`", 0), ("${", 0), ("\n", 0)] {
+            let mut page = Page::new(&grammar, text).unwrap();
+            page.edit(&grammar, start..start + removed, new).unwrap();
+            assert_eq!(page.lines(), Page::new(&grammar, page.text()).unwrap().lines());
+        }
+    }
+}
+
+#[test]
 fn an_edit_with_a_bad_range_is_refused() {
     let grammar = grammar();
     let mut page = Page::new(&grammar, "aé\nb").unwrap();

@@ -11,6 +11,9 @@ const SIZE: usize = 2 << 20;
 const MAX_CHECKPOINT: usize = 400;
 const MAX_STYLED_CHECKPOINT: usize = 449;
 
+/// The same, for a page that also leaves braces open in its template literals.
+const MAX_BRACED_CHECKPOINT: usize = 499;
+
 fn check(name: &str, start: &str, repeated: &[u8]) -> usize {
     check_within(MAX_CHECKPOINT, name, start, repeated)
 }
@@ -84,6 +87,21 @@ fn hostile_pages() {
     let tags = "<syntaxhighlight lang=template>".repeat(38);
     let largest = check("the largest state", &format!("{tags}{string}"), b"\n");
     assert_eq!(largest, 8 + 40 * 5 + 128 + 2 + 39 + 1);
+}
+
+#[test]
+fn hostile_template_literals() {
+    check("endless template literals", "<script>", b"`${\n");
+    check("endless braces in one", "<script>`${", b"{\n");
+    let deep = format!("<script>{}", "`${".repeat(19));
+    check("braces, deep down", &deep, b"{}");
+    check("template literals, deep down", &deep, b"``");
+
+    // Each of the 19 counts of open braces takes three more bytes, and each table takes three.
+    let fence = format!("{}{}js\n", "{|\n".repeat(8), "`".repeat(128));
+    let state = fence + &format!("`${{{}", "{".repeat(1 << 16)).repeat(19) + "`";
+    let largest = check_within(MAX_BRACED_CHECKPOINT, "the largest state of braces", &state, b"\n");
+    assert_eq!(largest, 8 + 40 * 5 + 128 + 2 + 39 + 1 + 19 * 3 + 8 * 3);
 }
 
 #[test]
