@@ -448,3 +448,32 @@ fn a_sample_can_be_cut_short_in_a_template_literal() {
         assert!(ends_with_heading(&grammar(), &page), "{page:?}");
     }
 }
+
+#[test]
+fn a_sample_has_the_language_of_its_own_lang() {
+    for attributes in
+        [r#"lang = "lua""#, r#"xml:lang="en" lang="lua""#, "language=\"js\"\tLANG= lua"]
+    {
+        let tag = format!("<syntaxhighlight {attributes}>");
+        let page = format!("{tag}s = \"</syntaxhighlight> {{{{\"</syntaxhighlight>\n== After ==");
+        assert!(
+            shown(&page).starts_with(&format!(
+                "wiki.Delimiter({tag})lua.Text(s )lua.Punctuation(=)lua.Text( )\
+             lua.String(\"</syntaxhighlight> {{{{\")wiki.Delimiter(</syntaxhighlight>)\n"
+            )),
+            "{page:?}"
+        );
+        assert!(ends_with_heading(&grammar(), &page), "{page:?}");
+    }
+}
+
+#[test]
+fn a_sample_takes_no_language_from_another_attribute_or_tag() {
+    let sample = r#"<syntaxhighlight data-lang="js">let</syntaxhighlight>"#;
+    assert_eq!(color_of(sample, "let"), "plain Text");
+
+    let grammar = grammar();
+    let prose = "Use the <syntaxhighlight tag, or <span lang=\"fr\">oui</span>\n== After ==";
+    assert!(colors(&grammar, prose).iter().all(|it| it.0 != Label::Delimiter && it.1 == 0));
+    assert!(ends_with_heading(&grammar, prose));
+}
