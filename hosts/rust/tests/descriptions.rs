@@ -477,3 +477,42 @@ fn a_sample_takes_no_language_from_another_attribute_or_tag() {
     assert!(colors(&grammar, prose).iter().all(|it| it.0 != Label::Delimiter && it.1 == 0));
     assert!(ends_with_heading(&grammar, prose));
 }
+
+/// Returns the language that a tag's attributes choose, by README.md's words.
+fn chosen_language(attributes: &str) -> String {
+    let attributes = attributes.to_ascii_lowercase().replace('\t', " ");
+    let mut after_each_lang = attributes.match_indices(" lang").map(|it| &attributes[it.0 + 5..]);
+    let value = after_each_lang.find_map(|rest| rest.trim_start().strip_prefix('=')).unwrap_or("");
+    let value = value.trim_start().trim_start_matches(['"', '\'']);
+    let name = value.split(|char: char| !char.is_ascii_alphabetic()).next().unwrap();
+    if ["lua", "js"].contains(&name) { name } else { "plain" }.into()
+}
+
+#[test]
+fn any_attributes_choose_the_language_by_their_first_lang() {
+    let (grammar, languages) = (grammar(), languages::all());
+    let parts = [" ", "\t", " lang", "LANG", "=", "=js", "\"", "Lua", "-", "<"];
+    for attributes in joinings(&parts, 5) {
+        let attributes = format!(" {attributes}");
+        for attributes in [attributes.clone() + " lang=lua", attributes] {
+            let page = format!("<syntaxhighlight{attributes}>z");
+            let colors = colors(&grammar, &page);
+            let is_tag = !attributes.contains('<');
+            let expected = if is_tag { chosen_language(&attributes) } else { "wiki".into() };
+            assert_eq!(languages[colors[page.len() - 1].1].name, expected, "{page:?}");
+            assert_eq!(colors[0].0 == Label::Delimiter, is_tag, "{page:?}");
+        }
+    }
+}
+
+/// Each `#` is a gap of blanks.
+#[test]
+fn each_gap_in_a_tag_can_be_as_long_as_max_run() {
+    let grammar = grammar();
+    for attributes in ["#lang=lua", " lang#=lua", " lang=#lua", " lang=lua#"] {
+        let page =
+            |gap| format!("<syntaxhighlight{}>end", attributes.replace('#', &" ".repeat(gap)));
+        assert_eq!(color_of(&page(256), "end"), "lua Keyword", "{attributes}");
+        assert!(is_ordinary_text(&grammar, &page(257)), "{attributes}");
+    }
+}
