@@ -84,6 +84,7 @@ A `Language` has keywords, punctuation, comments, strings, embeds and styles. sr
 | A heredoc | Text `<<`, Marker of letters | LineStart, SameMarker, LineEnd |
 | A fence, as in `~~~~lua` | LineStart, Marker of 3 or more `~`, LanguageName of letters | LineStart, SameMarker, LineEnd |
 | A tag with attributes | Text `<script`, BeforeOrEnd a blank or `>`, Through `>` | Text `</script>` |
+| A tag that names its language, as in `<code lang = lua>` | Text `<code`, Attribute `lang` short of `>`, Run of blanks, LanguageName of letters, Through `>` | Text `</code>` |
 | A tag that doesn't close itself | Text `<b`, BeforeOrEnd a blank or `>`, NotThrough `/>` short of `>`, Through `>` | Text `</b>` |
 | Math, if it ends on its line | Text `$`, LookAhead, Through `$` | Text `$` |
 

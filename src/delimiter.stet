@@ -21,6 +21,9 @@ type Step =
   | not_before(List<u8>)
   | not_through(text: List<u8>, not_past: ByteSet)
   | before_or_end(ByteSet)
+  | attribute(name: List<u8>, not_past: ByteSet)
+
+const blanks = ascii_set(" \t")
 
 pub type Delimiter {
   steps: List<Step> = [],
@@ -112,6 +115,10 @@ fn Delimiter.add(edit self, piece: Piece, shape: Piece) fails Problem {
       @first_bytes.add_all(ByteSet.of_bytes_where(_ => true))
       @needs_text = not text.is_empty()
     }
+    :attribute(_, _) => {
+      @first_bytes.add_all(ByteSet.of_bytes_where(_ => true))
+      @needs_text = true
+    }
     :same_marker | :line_start | :line_end | :word_edge => {}
     :not_before(_) | :not_through(_, _) | :before_or_end(_) => {}
   }
@@ -135,6 +142,7 @@ fn Delimiter.step_for(self, piece: Piece) -> Step fails Problem {
     :not_before(text) => :not_before(one_line(text))
     :not_through(text, not_past) => :not_through(one_line(text), @set_of(not_past))
     :before_or_end(chars) => :before_or_end(@set_of(chars))
+    :attribute(name, not_past) => :attribute(one_line(name), @set_of(not_past))
     // `add` takes a delimiter's first one.
     :look_ahead => fail :misplaced_piece(piece)
   }
@@ -313,6 +321,7 @@ fn Delimiter.step_end(self, step: Step, line: [u8], at: Size, open_marker: [u8])
       return at
     }
     :before_or_end(chars) => if at == line.size or chars.has(line[at]) { return at }
+    :attribute(name, not_past) => return @attribute_end(line, at, reach, name, not_past)
   }
 
   none
@@ -331,6 +340,29 @@ fn Delimiter.through_end(
   for from in at..=reach {
     if @has_text(line, from, text) { return from + text.size }
     if from < line.size and not_past.has(line[from]) { break }
+  }
+
+  none
+}
+
+fn Delimiter.attribute_end(
+  self,
+  line: [u8],
+  at: Size,
+  reach: Size,
+  name: [u8],
+  not_past: ByteSet,
+) -> Size? {
+  require reach <= line.size
+  claim if result is some(end) { at <= end <= line.size }
+
+  for before in at..reach {
+    if not_past.has(line[before]) { break }
+    if blanks.has(line[before]) and @has_text(line, before + 1, name) {
+      after = before + 1 + name.size
+      sign = line[..after + min(@max_run, line.size - after)].skip(after, blanks)
+      if line.get(sign) == '=' { return sign + 1 }
+    }
   }
 
   none

@@ -42,6 +42,20 @@ test "a tag names its language among other attributes" {
   expect opened(tag, each("<code>lang=lua>", "<codex lang=lua>", "<code lang=>", "<code")) is none
 }
 
+test "an attribute is the first with its name that has a blank before it and `=` after it" {
+  lang: List<Piece> = [:text("<"), :attribute("la", ">")]
+  taken = each("< la=", "<\tla \t=", "< xla= la=", "< la la=", "< lan= la=", "<' la=")
+  expect opened(lang, "{taken} la=") == taken
+  expect opened(lang, each("<la=", "< la", "< la-=", "<> la=", "< LA=", "< ")) is none
+  expect opened(lang, "< LA=", ignores_case: true) == "< LA="
+}
+
+test "an attribute can be max_run bytes away, and have as many blanks before its `=`" {
+  lang: List<Piece> = [:text("<"), :attribute("la", "")]
+  expect opened(lang, "<1234567 la        =") == "<1234567 la        ="
+  expect opened(lang, each("<12345678 la=", "< la         =")) is none
+}
+
 test "case matters unless the language ignores it" {
   expect opened(tag, "<CODE LANG=lua>") is none
   expect opened(tag, "<CODE LANG=lua>", ignores_case: true) == "<CODE LANG=lua>"

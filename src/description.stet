@@ -130,8 +130,8 @@ pub data Limits {
   // The total size of the authors' markers that are open at once.
   max_marker_bytes: Size = 128,
 
-  // The most bytes in one run of a delimiter, or that `through` passes over. Text that needs more
-  // isn't a delimiter. `not_through` looks just as far.
+  // The most bytes in one run of a delimiter, or that `through` or `attribute` passes over. Text
+  // that needs more isn't a delimiter. `not_through` looks just as far.
   max_run: Size = 256,
 
   // How many styles can be open at once. An opener beyond that is passed over, and opens nothing.
@@ -169,6 +169,9 @@ pub type Piece =
   | up_to(Text)
   // Just before one of these characters, or at the end of the line. It takes no text.
   | before_or_end(Text)
+  // Like `through`, but for the first `name` that has a blank before it, and any blanks and `=`
+  // after it. It takes those too. A blank is a space or a tab, and quotes hide nothing.
+  | attribute(name: Text, not_past: Text)
 
 // `fingerprint` adds the styles, their limit and `closes_last` itself. Each checkpoint says whether
 // its own page's language allows a byte order mark.

@@ -289,6 +289,13 @@ fn Plain.piece_size(self, piece: Piece, at: Size, ignores_case: Bool, marker: [u
     :before_or_end(chars) => {
       if rest.first_items(1).all(byte => is_among(byte, chars, ignores_case)) { return 0 }
     }
+    :attribute(name, not_past) => for gap in 1..=min(rest.size, @limits.max_run) {
+      if rest[..gap].any(byte => is_among(byte, not_past, ignores_case)) { break }
+      if rest[gap - 1] is not ' ' | '\t' { continue }
+      named = gap + (@piece_size(:text(name), at + gap, ignores_case, marker) else continue)
+      sign = named + (@piece_size(:run(" \t", 0), at + named, ignores_case, marker) else continue)
+      if rest[sign..].starts_with("=") { return sign + 1 }
+    }
     :look_ahead => return 0
   }
 

@@ -177,7 +177,7 @@ const small_parts = [
 ]
 
 fn random_piece(edit rng: Rng) -> Piece {
-  match rng.below(10) {
+  match rng.below(11) {
     0 => :run(pick(edit rng, sets), rng.below(2))
     1 => :through(pick(edit rng, texts), pick(edit rng, sets))
     2 => :line_start
@@ -187,6 +187,7 @@ fn random_piece(edit rng: Rng) -> Piece {
     6 => :not_through(pick(edit rng, texts), pick(edit rng, sets))
     7 => :up_to(pick(edit rng, sets))
     8 => :before_or_end(pick(edit rng, sets))
+    9 => :attribute(pick(edit rng, texts), pick(edit rng, sets))
     else => :text(pick(edit rng, texts))
   }
 }
@@ -449,6 +450,24 @@ test "delimiters of many pieces agree with the plain version" (seed: u64) {
   var rng = random.new(seed)
   parts = ["<<a", "<< 'ab'", "#", ";", " ", "b", "\n", "\n", "\na", "\n ab"]
   check([heredocs], Limits {}, random_page(edit rng, parts), edit rng)
+}
+
+// A random delimiter's attribute seldom matches.
+test "attributes agree with the plain version" (seed: u64) {
+  var rng = random.new(seed)
+  attribute: Piece =
+    :attribute(pick(edit rng, ["a", "a", "a a", " ", ""]), pick(edit rng, [">", " ", ""]))
+  open: List<Piece> = if rng.chance(0.7) { [:text("<"), attribute] } else { [attribute] }
+  tags = Language {
+    name: "tags",
+    ignores_case: rng.chance(0.5),
+    strings: [StringRule { open, close: [:text(">")] }],
+  }
+
+  parts = ["<", "<", ">", " ", " ", "\t", " a", " a", "A", "=", "=", "é", "\n"]
+  for limits in [Limits {}, Limits { max_run: rng.below(5) }] {
+    check([tags], limits, random_page(edit rng, parts), edit rng)
+  }
 }
 
 test "long pages agree with the plain version" (seed: u64) {
