@@ -63,6 +63,8 @@ That takes the innermost template for a parameter if its `}}` is on a later line
 
 **A tag.** `<lua`, `<script` and `<syntaxhighlight` begin one only where a blank, `>` or the line's end comes next, so the placeholder `<script-name>` is ordinary text. A blank is a space or a tab.
 
+**A sample's language** comes from the first `lang` in its `<syntaxhighlight>` tag, in any case, that has a blank before it and `=` after it. Blanks may be on either side of the `=`, and other attributes' quotes hide nothing. The name is the letters that come next, after any quotes. The sample is plain if there's no such `lang`, or no such language. A tag with a `<` before its `>` is ordinary text.
+
 **A tag that goes on to the next line.** Where such a name has no `>` or `<` after it on its line, that much is the delimiter, and everything from there to its closing tag is plain.
 
 So the sample gets no colors, and a closing tag in one of its strings ends it. The rest of the page is plain if the tag closes itself on a later line, or if it's only prose that mentions `<script` and has no closing tag. If the line has a `<` or goes on for over `max_run` bytes after the name, the tag is ordinary text, and its sample is read as wiki.

@@ -25,7 +25,8 @@ fn wiki() -> Language {
         open: vec![
             text("<syntaxhighlight"),
             end_of_name(),
-            through("lang=", ">"),
+            Piece::Attribute { name: "lang".into(), not_past: "<>".into() },
+            run(BLANKS),
             run("\"'"),
             language_name(1),
             not_self_closing(),

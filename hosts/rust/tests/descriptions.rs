@@ -496,11 +496,11 @@ fn any_attributes_choose_the_language_by_their_first_lang() {
         let attributes = format!(" {attributes}");
         for attributes in [attributes.clone() + " lang=lua", attributes] {
             let page = format!("<syntaxhighlight{attributes}>z");
-            let colors = colors(&grammar, &page);
-            let is_tag = !attributes.contains('<');
-            let expected = if is_tag { chosen_language(&attributes) } else { "wiki".into() };
-            assert_eq!(languages[colors[page.len() - 1].1].name, expected, "{page:?}");
-            assert_eq!(colors[0].0 == Label::Delimiter, is_tag, "{page:?}");
+            assert_eq!(is_ordinary_text(&grammar, &page), attributes.contains('<'), "{page:?}");
+            if !attributes.contains('<') {
+                let (_, language) = colors(&grammar, &page)[page.len() - 1];
+                assert_eq!(languages[language].name, chosen_language(&attributes), "{page:?}");
+            }
         }
     }
 }

@@ -67,6 +67,8 @@ fn hostile_pages() {
     check("endless nested comments", "```ini\n", b"/*\n");
     check("tags that never end", "", b"<syntaxhighlight ");
     check("tags that look far ahead", "", &[b"<syntaxhighlight", &[b' '; 300][..]].concat());
+    let near_langs = format!("<syntaxhighlight{}{:300}", " lang".repeat(51), "");
+    check("tags full of near langs", "", near_langs.as_bytes());
     check("tags that go on", "", b"<lua\n</lua>");
     check("fences that look far ahead", "", &[b"\n```", &[b' '; 256][..], b"`"].concat());
     check("one long marker", "<lua>[", b"=");
