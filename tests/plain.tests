@@ -290,7 +290,7 @@ fn Plain.piece_size(self, piece: Piece, at: Size, ignores_case: Bool, marker: [u
       if rest.first_items(1).all(byte => is_among(byte, chars, ignores_case)) { return 0 }
     }
     :attribute(name, not_past) => for gap in 1..=min(rest.size, @limits.max_run) {
-      if rest[..gap].any(byte => is_among(byte, not_past, ignores_case)) { break }
+      if is_among(rest[gap - 1], not_past, ignores_case) { break }
       if rest[gap - 1] is not ' ' | '\t' { continue }
       named = gap + (@piece_size(:text(name), at + gap, ignores_case, marker) else continue)
       sign = named + (@piece_size(:run(" \t", 0), at + named, ignores_case, marker) else continue)
