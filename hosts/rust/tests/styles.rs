@@ -118,6 +118,12 @@ fn a_table_goes_across_lines_and_follows_edits() {
 }
 
 #[test]
+fn a_table_can_be_indented() {
+    assert_eq!(shown("{|\n| a\n |} b\n== After =="), "table«{|\n| a\n |}» b\nheading«== After ==»");
+    assert_eq!(shown(":: {|\n| a\n|} b\n: c {|\nd"), "table«:: {|\n| a\n|}» b\nbullet«:» c {|\nd");
+}
+
+#[test]
 fn settings_have_sections_and_keys() {
     let text =
         "```ini\n[blade] ; x = 1\nmax.hp = 12\ntrue = \"a = b\"\nlore = <<END\nk = v\nEND\n```";
