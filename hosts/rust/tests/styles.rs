@@ -123,6 +123,33 @@ fn a_table_can_be_indented() {
     assert_eq!(shown(":: {|\n| a\n|} b\n: c {|\nd"), "table«:: {|\n| a\n|}» b\nbullet«:» c {|\nd");
 }
 
+/// Returns whether each byte has the named style.
+fn covered(grammar: &Grammar, text: &str, style: &str) -> Vec<bool> {
+    let bit = grammar.style_names().unwrap().iter().position(|name| name == style).unwrap();
+    spans(grammar, text).iter().map(|span| span.styles >> bit & 1 == 1).collect()
+}
+
+#[test]
+fn only_blanks_and_colons_can_come_before_a_table_and_only_blanks_before_its_end() {
+    let grammar = grammar();
+    let parts = ["", " ", "\t", ":", "*", ";", "a", "\u{A0}"];
+    let short = parts.iter().flat_map(|a| parts.map(|b| parts.map(|c| [a, b, c].concat())));
+    let long = [" ", ":"].map(|part| [part.repeat(256), part.repeat(257)]);
+    for indent in short.flatten().chain(long.concat()) {
+        let is_made_of =
+            |chars: &str| indent.len() <= 256 && indent.chars().all(|it| chars.contains(it));
+
+        let page = format!("{indent}{{|\na");
+        let opens = is_made_of(" \t:");
+        assert_eq!(covered(&grammar, &page, "table"), vec![opens; page.len()], "{page:?}");
+        assert!(!(opens && covered(&grammar, &page, "bullet").contains(&true)), "{page:?}");
+
+        let page = format!("{{|\n{indent}|}}a");
+        let expected = [vec![true; page.len() - 1], vec![!is_made_of(" \t")]].concat();
+        assert_eq!(covered(&grammar, &page, "table"), expected, "{page:?}");
+    }
+}
+
 #[test]
 fn settings_have_sections_and_keys() {
     let text =
