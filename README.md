@@ -151,7 +151,7 @@ Rules with exactly the same name share a style, even across languages, and a gra
 6. A `Line` style stops before the first line break in its own embed's code. A break inside a comment, a string or a deeper embed doesn't end it.
 7. `max_styles`, which is 8, bounds the styles open at once. An opener beyond it is passed over whole, and opens nothing. An `Opener` rule always applies. Styles count toward no other limit, and text that's labeled `OverLimit` has none.
 
-The caller has bold, italic, link and bullet in wiki text and templates, heading and table in wiki text, and section and key in settings. Its preview gives a span a class for each, such as `style-bold`.
+The caller has bold, italic, link and bullet in wiki text and templates, heading and table in wiki text, and section and key in settings. Blanks and colons may come before a table's `{|` on its line, and blanks before its `|}`. Table covers those too, and the colons aren't bullet. Its preview gives a span a class for each, such as `style-bold`.
 
 ## Size and speed
 

@@ -47,8 +47,12 @@ fn wiki() -> Language {
     ];
 
     let heading = style("heading", vec![LineStart, text("=")], vec![], Reach::Line);
-    let table =
-        style("table", vec![LineStart, text("{|")], vec![LineStart, text("|}")], Reach::AnyLine);
+    let table = style(
+        "table",
+        vec![LineStart, run(&format!("{BLANKS}:")), text("{|")],
+        vec![LineStart, run(BLANKS), text("|}")],
+        Reach::AnyLine,
+    );
 
     Language {
         ignores_case: true,

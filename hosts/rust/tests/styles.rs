@@ -177,7 +177,7 @@ fn a_template_has_no_headings_or_tables() {
 
 #[test]
 fn headings_tables_and_bullets_have_to_start_a_line() {
-    assert_eq!(shown(" = {| *\n{| |}\n |}\n|}a"), " = {| *\ntable«{| |}\n |}\n|}»a");
+    assert_eq!(shown(" = {| *\n{| |}\nb |}\n|}a"), " = {| *\ntable«{| |}\nb |}\n|}»a");
 }
 
 #[test]
