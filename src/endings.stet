@@ -17,6 +17,15 @@ spec fn has_closer(rules: Rules, frame: Frame, text: [u8], at: Int) -> Bool {
   0 <= at < text.size <= Size.max_items() and close.match_at(text, at, frame.marker) is not none
 }
 
+spec fn has_brackets(rules: Rules, frame: Frame) -> Bool {
+  rules.regions.get(frame.region) is some(region) and region.brackets is not none
+}
+
+// Whether the frame is a string whose closer gives way to another.
+spec fn closes_last(rules: Rules, frame: Frame) -> Bool {
+  is_kind(rules, frame, :string) and rules.regions.get(frame.region)?.closes_last == true
+}
+
 // No closer or line break ends a language from inside a string or a comment, however far inside,
 // unless its description says so.
 pub proof fn held_language_stays(place: Place, rules: Rules, text: [u8], outer: Int, inner: Int) {
@@ -28,7 +37,8 @@ pub proof fn held_language_stays(place: Place, rules: Rules, text: [u8], outer: 
   }
 }
 
-// If its description does say so, its closer ends it there, unless that's the string's closer too.
+// If its description does say so, its closer ends it there, unless that's the closer of a string
+// that doesn't close last. An embed that has brackets is the exception.
 pub proof fn closer_ends_language(
   place: Place,
   rules: Rules,
@@ -41,9 +51,12 @@ pub proof fn closer_ends_language(
   require is_kind(rules, language, :embed)
     and is_kind(rules, string, :string)
     and language.nesting == 0
+    and not has_brackets(rules, language)
   require rules.languages.get(language.language)?.ends_inside_strings == true
   require has_closer(rules, language, text, place.at())
-  require place.is_escaped or not has_closer(rules, string, text, place.at())
+  require place.is_escaped
+    or closes_last(rules, string)
+    or not has_closer(rules, string, text, place.at())
   claim place.next(rules, text).frames == around
 }
 
@@ -77,7 +90,8 @@ spec fn ends_with_line(rules: Rules, frame: Frame) -> Bool {
   rules.regions.get(frame.region)?.ends_with_line == true
 }
 
-// The innermost frame's closer ends one of its inner comments, or if it has none, the frame.
+// The innermost frame's closer ends one of its inner comments, or if it has none, the frame. That's
+// unless a bracket is open in it, or it gives way to another closer.
 pub proof fn own_closer_ends(
   place: Place,
   rules: Rules,
@@ -87,6 +101,8 @@ pub proof fn own_closer_ends(
 ) {
   require place.frames == around + [frame] and not place.is_over_limit and not place.is_escaped
   require has_closer(rules, frame, text, place.at())
+  require if has_brackets(rules, frame) { frame.nesting == 0 }
+  require if closes_last(rules, frame) { place.closer(rules, text, around.size) is none }
   claim place.next(rules, text).frames
     == if frame.nesting == 0 {
       around
@@ -123,9 +139,11 @@ spec fn count_closers(rules: Rules, frame: Frame, text: [u8], at: Int) -> Int {
   count_closers(rules, frame, text, at + 1) + if has_closer(rules, frame, text, at) { 1 } else { 0 }
 }
 
-// Whether the rest of the line has too few of the frame's closers to end it.
+// Whether the rest of the line has too few of the frame's closers to end it. Open brackets call for
+// no more of those.
 spec fn outlasts(rules: Rules, frame: Frame, text: [u8], at: Int) -> Bool {
-  not ends_with_line(rules, frame) and count_closers(rules, frame, text, at) <= frame.nesting
+  spare = if has_brackets(rules, frame) { 0 } else { frame.nesting }
+  not ends_with_line(rules, frame) and count_closers(rules, frame, text, at) <= spare
 }
 
 // Whether the frame at `index` outlasts the line, and so do those around it, unless it holds its
@@ -139,7 +157,7 @@ spec fn Place.is_safe(self, rules: Rules, text: [u8], index: Int) -> Bool {
   }
 }
 
-// Whether the frames up to `index` are still open. Only that one's inner comments may have changed.
+// Whether the frames up to `index` are still open. Only that one's `nesting` may have changed.
 spec fn Place.keeps(self, earlier: Place, index: Int) -> Bool {
   0 <= index < min(@frames.size, earlier.frames.size)
     and @frames[..index] == earlier.frames[..index]
