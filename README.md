@@ -180,6 +180,8 @@ These hold for every grammar and every page, of any size, whether or not it's UT
 **What ends a language, a string or a comment** (src/endings.stet). Once a page is over the limits, nothing more opens or ends. Until then:
 - A language never ends while a string is open inside it, unless it has `ends_inside_strings`. The same goes for comments and `ends_inside_comments`, but that one is on by default.
 - A language that has `ends_inside_strings` does end at its closer in one of its own strings, unless the string's closer is at the same place and it doesn't have `closes_last`. An embed that has `brackets` is the exception.
+- An embed that has `closes_inner` and no `brackets` ends at its closer whatever is open inside it, if the languages allow that as above. Only an inner closer at the same place comes first, and not that of a string with `closes_last`.
+- In an embed's own code, each of its `brackets` adds one to a count or takes one away, unless another delimiter is at the same place. It stays code, and no page can fill the count. While that's above zero, or a string, a comment or another embed is open inside, the embed only ends along with something around it. Nothing in those changes the count.
 - Anything that's open ends only at its own closer, at its line's end if it's that kind, or along with something around it.
 - In a comment that nests, each repeat of its own opener, with the same marker, calls for one more closer, unless a closer is at the same place. Each closer ends one comment, innermost first.
 - Where a language doesn't end inside strings, a string that can span lines stays open through any line that lacks its closer, and so does everything around it.

@@ -60,6 +60,71 @@ pub proof fn closer_ends_language(
   claim place.next(rules, text).frames == around
 }
 
+// A tag or a fence ends at its closer whatever is open inside it, and with any count of brackets,
+// if the languages allow that. Only an inner closer at the same place could come first.
+pub proof fn closer_ends_all_inside(place: Place, rules: Rules, text: [u8], index: Int) {
+  require may_end(rules, place.frames, index) and not place.is_over_limit
+  require is_kind(rules, place.frames[index], :embed)
+    and rules.regions[place.frames[index].region].closes_inner
+    and not has_brackets(rules, place.frames[index])
+    and place.frames[index].nesting == 0
+  require has_closer(rules, place.frames[index], text, place.at())
+  require every inner in index + 1..place.frames.size {
+    closes_last(rules, place.frames[inner])
+      or not has_closer(rules, place.frames[inner], text, place.at())
+  }
+
+  claim place.next(rules, text).frames == place.frames[..index]
+}
+
+// In a string, a comment or another embed, nothing changes the count of an embed that has brackets,
+// and it only ends along with something around it.
+pub proof fn inner_text_pairs_with_nothing(place: Place, rules: Rules, text: [u8], index: Int) {
+  require 0 <= index < place.frames.size - 1 and has_brackets(rules, place.frames[index])
+  require is_kind(rules, place.frames[index], :embed) and place.at() < text.size
+
+  spec after = place.next(rules, text).frames
+  claim after.size < index or after.get(index) == place.frames[index]
+}
+
+// While one of its brackets is open, an embed only ends along with something around it.
+pub proof fn open_bracket_holds_embed(place: Place, rules: Rules, text: [u8], index: Int) {
+  require 0 <= index < place.frames.size and has_brackets(rules, place.frames[index])
+  require is_kind(rules, place.frames[index], :embed) and place.frames[index].nesting > 0
+  claim if place.at() < text.size { place.next(rules, text).frames.size != index }
+  claim place.closer_end(rules, text, index) is none
+}
+
+// In an embed's own code, a closing bracket that has a pair ends nothing, and neither does an
+// opening one put the page over the limit. Both stay code, unless another delimiter is at the same
+// place.
+pub proof fn brackets_pair_up(
+  place: Place,
+  rules: Rules,
+  text: [u8],
+  around: [Frame],
+  frame: Frame,
+  pair: BracketPair,
+) {
+  require place.frames == around + [frame] and not place.is_over_limit and not place.is_escaped
+  require is_kind(rules, frame, :embed)
+    and rules.regions[frame.region].brackets == pair
+    and not rules.regions[frame.region].nests
+  require place.at() < text.size <= Size.max_items() and frame.nesting < Size.max_items()
+  require place.closer(rules, text, around.size) is none
+    and place.longest(rules, text, place.openers(rules)) is none
+
+  spec closes = frame.nesting > 0 and pair.close.match_at(text, place.at()) is not none
+  spec opens = pair.open.match_at(text, place.at()) is not none
+    and (frame.nesting > 0 or not has_closer(rules, frame, text, place.at()))
+  claim if closes or opens {
+    place.next(rules, text) == Place {
+      ..place.labeled(place.at() + 1, :text),
+      frames: around + [Frame { ..frame, nesting: frame.nesting + if closes { -1 } else { 1 } }],
+    }
+  }
+}
+
 // A frame, with all that's inside it, only ends at its own closer, once its inner comments have.
 pub proof fn only_own_closer_ends(place: Place, rules: Rules, text: [u8]) {
   require place.at() < text.size

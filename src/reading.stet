@@ -5,9 +5,9 @@ part endings
 
 import ./byte_set { ByteSet }
 import ./delimiter { Delimiter, Match }
-import ./rules { Region, Rules }
+import ./rules { BracketPair, Region, Rules }
 import ./spans { Color, Label, Span, colors_of, filled }
-import ./stack { Frame, Stack, is_exposed, is_kind }
+import ./stack { Frame, Stack, is_exposed, is_kind, may_end }
 
 // How far a line has been read. There's a color for each byte so far.
 pub spec data Place {
