@@ -217,12 +217,17 @@ pub fn Stack.find_ending(
     }
 
     can_end = match region.kind {
-      :embed if region.brackets is not none => index == @frames.size - 1 and frame.nesting == 0
       :embed => region.closes_inner or not has_embed
       :string | :comment => index == @frames.size - 1 and not is_escaped
     }
 
-    if can_end and end_of(frame, region) is some(end) { return Ending { index, end } }
+    // Brackets are looked at last, since few calls find a closer.
+    if can_end and end_of(frame, region) is some(end) {
+      is_held = region.kind == :embed
+        and region.brackets is not none
+        and (index < @frames.size - 1 or frame.nesting > 0)
+      if not is_held { return Ending { index, end } }
+    }
 
     match region.kind {
       :string => has_string = true
