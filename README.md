@@ -61,13 +61,15 @@ A guess only looks at the rest of its line, for up to `max_run` bytes. A wrong o
 
 That takes the innermost template for a parameter if its `}}` is on a later line, is over `max_run` bytes away, comes after another brace or a `<`, or has another `}` right after it. So it misses `{{{{a|{{b}}}}|c}}` and `{{a|{{{!}}}}`. It also misses three templates that open at once, as in `{{{{{{a}}|b}}|c}}`.
 
-**A tag.** `<lua`, `<script` and `<syntaxhighlight` begin one only where a blank, `>` or the line's end comes next, so the placeholder `<script-name>` is ordinary text. A blank is a space or a tab.
-
-**A sample's language** comes from the first `lang` in its `<syntaxhighlight>` tag, in any case, that has a blank before it and `=` after it. Blanks may be on either side of the `=`, and other attributes' quotes hide nothing. The name is the letters that come next, after any quotes. The sample is plain if there's no such `lang`, or no such language. A tag with a `<` before its `>` is ordinary text.
-
-**A tag that goes on to the next line.** Where such a name has no `>` or `<` after it on its line, that much is the delimiter, and everything from there to its closing tag is plain.
+**A tag that goes on to the next line.** Where a tag that begins with `<lua`, `<script` or `<syntaxhighlight` has no `>` or `<` after it on its line, that much is the delimiter, and everything from there to its closing tag is plain.
 
 So the sample gets no colors, and a closing tag in one of its strings ends it. The rest of the page is plain if the tag closes itself on a later line, or if it's only prose that mentions `<script` and has no closing tag. If the line has a `<` or goes on for over `max_run` bytes after the name, the tag is ordinary text, and its sample is read as wiki.
+
+### Tags in the caller
+
+`<lua`, `<script` and `<syntaxhighlight` begin a tag only where a blank, `>` or the line's end comes next, so the placeholder `<script-name>` is ordinary text. A blank is a space or a tab.
+
+A sample's language comes from the first `lang` in its `<syntaxhighlight>` tag, in any case, that has a blank before it and `=` after it. Blanks may be on either side of the `=`, and other attributes' quotes hide nothing. The name is the letters that come next, after any quotes. The sample is plain if there's no such `lang`, or no such language. A tag with a `<` before its `>` is ordinary text.
 
 ### JavaScript in the caller
 
@@ -155,7 +157,7 @@ The caller has bold, italic, link and bullet in wiki text and templates, heading
 
 ## Size and speed
 
-A checkpoint takes 8 bytes, and about 5 more and the author's marker for each language, string or comment that's open. If the grammar has styles it takes one more, and about 4 for each style that's open. With the default `Limits` and descriptions like the caller's, it stays under 450, and under 400 while no style is open. A count of open brackets adds up to 4 bytes to its embed in a page of under 4 GiB, so braces left open in 19 nested template literals can take it as far as 500. A page that goes over the limits on depth or markers is labeled `OverLimit` from there on. But a marker or a tag's attributes of more than `max_run`, which is 256 bytes, aren't taken for a delimiter at all, and get no such label.
+A checkpoint takes 8 bytes, and about 5 more and the author's marker for each language, string or comment that's open. If the grammar has styles it takes one more, and about 4 for each style that's open. With the default `Limits` and descriptions like the caller's, it stays under 450, and under 400 while no style is open. A count of open brackets adds up to 4 bytes to its embed in a page of under 4 GiB, so braces left open in 19 nested template literals can take it as far as 500. A page that goes over the limits on depth or markers is labeled `OverLimit` from there on. But a marker, a tag's attributes or a table's indent of more than `max_run`, which is 256 bytes, aren't taken for a delimiter at all, and get no such label.
 
 Called from Rust on one core, 2 MiB of prose took 7 ms, and 2 MiB of dense code took 37 ms. The caller's styles bring prose with a link in each sentence to 12 ms. With the caller's descriptions, the slowest hostile page that we found, two million blank lines inside the largest state, took 3.5 s. Closers that begin with `Run` or `Through` can be about five times slower. If you raise `max_depth`, `max_run` or `max_styles`, a hostile page's time grows in step with them.
 
@@ -181,7 +183,7 @@ These hold for every grammar and every page, of any size, whether or not it's UT
 - A language never ends while a string is open inside it, unless it has `ends_inside_strings`. The same goes for comments and `ends_inside_comments`, but that one is on by default.
 - A language that has `ends_inside_strings` does end at its closer in one of its own strings, unless the string's closer is at the same place and it doesn't have `closes_last`. An embed that has `brackets` is the exception.
 - An embed that has `closes_inner` and no `brackets` ends at its closer whatever is open inside it, if the languages allow that as above. Only an inner closer at the same place comes first, and not that of a string with `closes_last`.
-- In an embed's own code, each of its `brackets` adds one to a count or takes one away, unless another delimiter is at the same place. It stays code, and no page can fill the count. While that's above zero, or a string, a comment or another embed is open inside, the embed only ends along with something around it. Nothing in those changes the count.
+- In an embed's own code, each of its `brackets` adds one to a count or takes one away, unless another delimiter is at the same place. It stays code, and doesn't put the page over the limit. While the count is above zero, or a string, a comment or another embed is open inside, the embed only ends along with something around it. Nothing in those changes the count.
 - Anything that's open ends only at its own closer, at its line's end if it's that kind, or along with something around it.
 - In a comment that nests, each repeat of its own opener, with the same marker, calls for one more closer, unless a closer is at the same place. Each closer ends one comment, innermost first.
 - Where a language doesn't end inside strings, a string that can span lines stays open through any line that lacks its closer, and so does everything around it.
@@ -207,6 +209,7 @@ Also tested:
 - Spans don't split a character, and neighbors with the same label, language and styles are joined.
 - Descriptions give each byte the same label and language with their styles as without. Those that have no styles give the checkpoints that they did before there were any.
 - A page whose language doesn't allow a byte order mark has the checkpoints that it did before any could, whatever the other languages allow.
+- The caller's descriptions from before there were `brackets` give the spans and checkpoints that they did.
 - Text that a delimiter only looks at keeps its own colors.
 - A language that ignores case is colored the same in either case.
 - Bad descriptions, and damaged or outdated checkpoints, are refused. A checkpoint works with a grammar that's made again from the same descriptions.

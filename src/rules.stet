@@ -267,7 +267,8 @@ fn Rules.new_region(self, kind: Kind, open: [Piece], close: [Piece], owner: Lang
   }
 }
 
-// A string or a comment can end at its own closer, and anything can end at an embed's.
+// A string or a comment can end at its own closer, and anything can end at an embed's. An embed's
+// brackets go with its closer, since an author can name any language for it.
 fn Rules.stop_at_closers(edit self) {
   proved require @names_only(@languages.size) and @has_all_openers()
   proved require @styles.modes.size == @languages.size
