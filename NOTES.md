@@ -9,21 +9,18 @@ None.
 3. A closing marker inside a string ends the embedded language only when that language's description says it does.
 4. The colors and the styles don't depend on where I cut the page into chunks.
 5. A comment or a block ends at its own closing marker, and not at an inner comment's or one with another author's marker.
-6. No page, however odd, crashes or hangs my server, or makes the checkpoints large.
+6. No page, however odd, crashes or hangs my server, or makes the checkpoints large. Nor does an edit crash it, whatever its range, and a refused one changes nothing.
 7. Text that a delimiter only looks at keeps its own colors.
-8. A description that I wrote before gives the same spans and checkpoints, as fast.
+8. A description that I wrote before, or that uses none of the later settings, such as styles or a byte order mark, gives the spans and checkpoints that it did before those, as fast.
 9. Styles never change any byte's label or language, whatever an author leaves unclosed.
-10. A description without styles gives the same spans and checkpoints as before there were styles, as fast.
-11. Where my page's language allows a byte order mark, putting one in front of a page that doesn't begin with one changes no label, language or style of that page's bytes.
-12. A description that doesn't allow a byte order mark gives the same spans and checkpoints as before it could, as fast.
-13. No edit, whatever its range, crashes my server, and a refused one changes nothing.
+10. Where my page's language allows a byte order mark, putting one in front of a page that doesn't begin with one changes no label, language or style of that page's bytes.
 
 ## Other rules
-- The caller decides how small a checkpoint is, by `Limits`. They have defaults, and can be raised to any size.
+- The caller decides how small a checkpoint is, by `Limits`. They have defaults, and one over 2^56 is refused. Raising any of them costs time.
 - A closing marker can end several languages at once, as a fence does around HTML with an unclosed script. Inside a string, every language around that string which would end has to allow it.
 - A description also says whether a closing marker inside a comment ends the language. By default it does.
 - The description decides whether a longer marker that contains mine closes. Only the exact marker does if `same_marker` has, on both sides, the line's edge or text that can't be part of a marker.
-- A delimiter that needs more than `max_run` is ordinary text. So a Lua string with 129 `=` is labeled as over the limit, but one with 257 isn't a string, and a `</lua>` in it ends Lua.
+- Text that needs more than `max_run` isn't a delimiter there. So a Lua string with 129 `=` is labeled as over the limit, but one with 257 isn't a string, and a `</lua>` in it ends Lua. Where an opener begins with its marker, the last `max_run` bytes of a longer run are taken for one.
 - A line ends with LF or CR LF, and comes out once that arrives, so the highlighter holds one unfinished line. A lone CR is ordinary text.
 - A page doesn't have to be UTF-8. Bytes outside ASCII count as letters, and one that's part of no character counts as a character by itself.
 - A delimiter is within one line, and so is all that it looks at. So a closing tag can't be broken across lines.
@@ -42,9 +39,7 @@ None.
 - The break that ends a one-line comment, string or embed is code of the language around that. So it ends that language's styles that reach to the line's end.
 - `max_styles` counts each opening, in all the embeds together, even of a style that's already on.
 - An opener beyond `max_styles` still wins over a shorter delimiter, or one that's listed later. It gets no style of its own, and the closer that was meant for it ends an earlier opening of its rule.
-- `max_styles` makes no difference to the checkpoints of a grammar that has no styles.
 - Where a page's language allows a byte order mark, its first line's checkpoint is unlike any other line's, even if the page has no mark. Only a mark that's pushed right after that checkpoint is the page's.
-- Allowing the mark, or no longer allowing it, outdates the stored checkpoints of pages in that language. Those of pages in the grammar's other languages stay the same.
 - In the Rust caller, only wiki allows the mark. A page that starts in a template doesn't.
 - In the Rust caller, a fence closes only at exactly as many backticks as opened it, unlike Markdown's. Blanks may follow them.
 - In the Rust caller, a line with another backtick after its opening run isn't a fence, unless that's over `max_run` bytes past the run and the language's name.

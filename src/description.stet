@@ -122,6 +122,7 @@ pub const max_style_names = 32
 
 // These keep checkpoints small and highlighting fast, whatever a page's author writes. From the
 // opener that would go over `max_depth` or `max_marker_bytes`, a page is labeled `over_limit`.
+// None can be over 2^56, and raising any of them lets a hostile page take longer.
 pub data Limits {
   // How many languages, strings and comments can be open at once, inside the page's own language.
   // A comment counts once, however deeply it nests.
@@ -131,7 +132,8 @@ pub data Limits {
   max_marker_bytes: Size = 128,
 
   // The most bytes in one run of a delimiter, or that `through` or `attribute` passes over. Text
-  // that needs more isn't a delimiter. `not_through` looks just as far.
+  // that needs more isn't a delimiter there. But where an opener begins with its marker, the last
+  // `max_run` bytes of a longer run are taken for one. `not_through` looks just as far.
   max_run: Size = 256,
 
   // How many styles can be open at once. An opener beyond that is passed over, and opens nothing.

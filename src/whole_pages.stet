@@ -1,4 +1,4 @@
-// Rules 2, 4 and 11 of NOTES.md, proved of whole pages. These functions make the calls that a host
+// Rules 2, 4 and 10 of NOTES.md, proved of whole pages. These functions make the calls that a host
 // would, and only claims use them.
 
 part of nestlight
