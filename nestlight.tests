@@ -71,3 +71,38 @@ test "a page that's over the limit still is after resuming" {
   resumed = lines_of(Highlighter.resume(grammar(), lines[1].checkpoint), ["a"])
   expect show("a", resumed[0].spans) == "wiki.over_limit(a)"
 }
+
+// Returns the end, the label and the language of each span, in a page that's in the first language.
+fn spans_in(described: [Language], text: Str) -> List<(Size, Label, Size)> {
+  lines_of(Highlighter.new(Grammar.new(described, Limits {}), described[0].name), [text])
+    .flat_map(line => line.spans)
+    .map(span => (span.end, span.label, span.language))
+}
+
+test "an opener that begins with its marker takes the last max_run bytes of a longer run" {
+  ticks = StringRule { open: [:marker("`", 1)], close: [:same_marker], ends_with_line: true }
+  expect spans_in([Language { name: "a", strings: [ticks] }], "`".repeat(300) + "\nb")
+    == [(44, :text, 0), (301, :over_limit, 0), (1, :over_limit, 0)]
+}
+
+test "an open bracket keeps a one-line embed open, and a closing one with no pair is code" {
+  brackets = Brackets { open: '(', close: ')' }
+  outer = Language {
+    name: "a",
+    embeds: [EmbedRule { open: [:text("!")], language: "b", brackets }],
+  }
+
+  expect spans_in([outer, Language { name: "b" }], "!)(\n)x\ny")
+    == [(1, :delimiter, 0), (4, :text, 1), (2, :text, 1), (3, :text, 0), (1, :text, 0)]
+}
+
+test "a comment nests only at its own rule's opener" {
+  comments = ["/*", "/**"].map(open => CommentRule {
+    open: [:text(open)],
+    close: [:text("*/")],
+    nests: true,
+  })
+
+  expect spans_in([Language { name: "a", comments }], "/** /* */x")
+    == [(9, :comment, 0), (10, :text, 0)]
+}

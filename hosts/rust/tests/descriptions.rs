@@ -516,3 +516,51 @@ fn each_gap_in_a_tag_can_be_as_long_as_max_run() {
         assert!(is_ordinary_text(&grammar, &page(257)), "{attributes}");
     }
 }
+
+#[test]
+fn twenty_template_literals_inside_one_another_go_over_the_limit() {
+    let page = |depth| format!("<script>{}</script>a", "`${".repeat(depth));
+    let open = format!("wiki.Delimiter(<script>){}", "js.String(`)js.Delimiter(${)".repeat(19));
+    assert_eq!(shown(&page(19)), format!("{open}wiki.Delimiter(</script>)a"));
+    assert_eq!(shown(&page(20)), format!("{open}js.String(`)js.OverLimit(${{</script>a)"));
+}
+
+#[test]
+fn a_long_marker_opens_a_string_or_goes_over_the_limit_or_is_code() {
+    let bracket = |size| format!("[{}[", "=".repeat(size));
+    for (size, expected) in [
+        (128, format!("lua.String({}</lua>z)", bracket(128))),
+        (129, format!("lua.OverLimit({}</lua>z)", bracket(129))),
+        (257, format!("lua.Punctuation({})wiki.Delimiter(</lua>)z", bracket(257))),
+    ] {
+        let page = format!("<lua>{}</lua>z", bracket(size));
+        assert_eq!(shown(&page), format!("wiki.Delimiter(<lua>){expected}"));
+    }
+}
+
+#[test]
+fn a_tag_ends_at_its_first_closing_bracket_even_in_quotes() {
+    assert_eq!(
+        shown(r#"<lua a=">">end</lua>z"#),
+        r#"wiki.Delimiter(<lua a=">)lua.String(">end</lua>z)"#
+    );
+}
+
+#[test]
+fn a_sign_is_no_part_of_a_number() {
+    assert_eq!(
+        shown("<lua>1e-5 -2.5</lua>"),
+        "wiki.Delimiter(<lua>)lua.Number(1e)lua.Punctuation(-)lua.Number(5)lua.Text( )\
+         lua.Punctuation(-)lua.Number(2.5)wiki.Delimiter(</lua>)"
+    );
+}
+
+#[test]
+fn a_settings_string_outlives_its_line_while_a_template_is_open_in_it() {
+    assert_eq!(
+        shown("```ini\na = \"{{b\"\nc}}\"\n```\nz"),
+        "wiki.Delimiter(```ini)ini.Text(\na )ini.Punctuation(=)ini.Text( )ini.String(\")\
+         ini.Delimiter({{)template.Text(b\"\nc)ini.Delimiter(}})ini.String(\")ini.Text(\n)\
+         wiki.Delimiter(```)\nz"
+    );
+}

@@ -92,6 +92,16 @@ fn a_failure_arrives_as_its_own_type() {
     assert_eq!(error.to_string(), message);
 }
 
+#[test]
+fn a_limit_over_two_to_the_56th_is_refused() {
+    let grammar = |max_depth| {
+        Grammar::new(&languages::all(), &Limits { max_depth, ..Limits::with_defaults() })
+    };
+    assert!(grammar(1 << 56).is_ok());
+    let Err(stet::Error::Call(refusal)) = grammar((1 << 56) + 1) else { panic!("it's refused") };
+    assert_eq!(refusal.kind, stet::ErrorKind::InvalidArgument);
+}
+
 fn previewed(page: &[u8]) -> String {
     let mut program = Command::new(env!("CARGO_BIN_EXE_preview"));
     let mut child = program.stdin(Stdio::piped()).stdout(Stdio::piped()).spawn().unwrap();
