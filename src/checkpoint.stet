@@ -20,7 +20,7 @@ BadCheckpoint is Shown {
 }
 
 // A Stack's fields, as tuples, since a record is written with its fields' names.
-type SavedFrame = (Size, Size, List<u8>, Size)
+type SavedFrame = (Size, Size, [u8], Size)
 type SavedStyle = (Size, Size)
 type StyledStack = (PageCode, List<SavedFrame>, Bool, List<SavedStyle>)
 
@@ -38,7 +38,7 @@ pub fn save(rules: Rules, stack: Stack) -> Checkpoint {
   claim if stack.fits(rules) { load(rules, result) == stack }
 
   page = page_code(rules, stack)
-  frames = stack.frames.map(frame => (frame.region, frame.language, frame.marker, frame.nesting))
+  frames = stack.frames.map(save_frame)
   if rules.styles.all.is_empty() {
     saved: SavedStack = (page, frames, stack.is_over_limit)
     return seal(rules, bytes.encode(saved))
@@ -55,11 +55,24 @@ pub fn load(rules: Rules, checkpoint: Checkpoint) -> Stack fails BadCheckpoint {
   body = unseal(rules, checkpoint) else fail BadCheckpoint {}
   (page, saved, is_over_limit, saved_styles) = decode(rules, body) else fail BadCheckpoint {}
   (page_language, is_mark_allowed) = read_page_code(rules, page) else fail BadCheckpoint {}
-  frames =
-    saved.map(((region, language, marker, nesting)) => Frame { region, language, marker, nesting })
+  frames = saved.map(frame => load_frame(rules, frame))
   styles = saved_styles.map(((rule, depth)) => OpenStyle { rule, depth })
   Stack.restore(rules, page_language, frames, is_over_limit, styles, is_mark_allowed)
     else fail BadCheckpoint {}
+}
+
+// A frame that fits has at most one count that isn't 0, and its region says which.
+fn save_frame(frame: Frame) -> SavedFrame {
+  (frame.region, frame.language, frame.marker, max(frame.inner_comments, frame.open_brackets))
+}
+
+fn load_frame(rules: Rules, saved: SavedFrame) -> Frame {
+  (region, language, marker, count) = saved
+  if rules.regions.get(region) is some(known) and known.brackets is not none {
+    Frame { region, language, marker, open_brackets: count }
+  } else {
+    Frame { region, language, marker, inner_comments: count }
+  }
 }
 
 fn page_code(rules: Rules, stack: Stack) -> PageCode {

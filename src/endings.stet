@@ -17,10 +17,6 @@ spec fn has_closer(rules: Rules, frame: Frame, text: [u8], at: Int) -> Bool {
   0 <= at < text.size <= Size.max_items() and close.match_at(text, at, frame.marker) is not none
 }
 
-spec fn has_brackets(rules: Rules, frame: Frame) -> Bool {
-  rules.regions.get(frame.region) is some(region) and region.brackets is not none
-}
-
 // Whether the frame is a string whose closer gives way to another.
 spec fn closes_last(rules: Rules, frame: Frame) -> Bool {
   is_kind(rules, frame, :string) and rules.regions.get(frame.region)?.closes_last == true
@@ -50,7 +46,7 @@ pub proof fn closer_ends_language(
   require place.frames == around + [language, string] and not place.is_over_limit
   require is_kind(rules, language, :embed)
     and is_kind(rules, string, :string)
-    and language.nesting == 0
+    and language.inner_comments == 0
     and not has_brackets(rules, language)
   require rules.languages.get(language.language)?.ends_inside_strings == true
   require has_closer(rules, language, text, place.at())
@@ -67,7 +63,7 @@ pub proof fn closer_ends_all_inside(place: Place, rules: Rules, text: [u8], inde
   require is_kind(rules, place.frames[index], :embed)
     and rules.regions[place.frames[index].region].closes_inner
     and not has_brackets(rules, place.frames[index])
-    and place.frames[index].nesting == 0
+    and place.frames[index].inner_comments == 0
   require has_closer(rules, place.frames[index], text, place.at())
   require every inner in index + 1..place.frames.size {
     closes_last(rules, place.frames[inner])
@@ -90,7 +86,7 @@ pub proof fn inner_text_pairs_with_nothing(place: Place, rules: Rules, text: [u8
 // While one of its brackets is open, an embed only ends along with something around it.
 pub proof fn open_bracket_holds_embed(place: Place, rules: Rules, text: [u8], index: Int) {
   require 0 <= index < place.frames.size and has_brackets(rules, place.frames[index])
-  require is_kind(rules, place.frames[index], :embed) and place.frames[index].nesting > 0
+  require is_kind(rules, place.frames[index], :embed) and place.frames[index].open_brackets > 0
   claim if place.at() < text.size { place.next(rules, text).frames.size != index }
   claim place.closer_end(rules, text, index) is none
 }
@@ -110,26 +106,32 @@ pub proof fn brackets_pair_up(
   require is_kind(rules, frame, :embed)
     and rules.regions[frame.region].brackets == pair
     and not rules.regions[frame.region].nests
-  require place.at() < text.size <= Size.max_items() and frame.nesting < Size.max_items()
+  require place.at() < text.size <= Size.max_items() and frame.open_brackets < Size.max_items()
   require place.closer(rules, text, around.size) is none
     and place.longest(rules, text, place.openers(rules)) is none
 
-  spec closes = frame.nesting > 0 and pair.close.match_at(text, place.at()) is not none
+  spec closes = frame.open_brackets > 0 and pair.close.match_at(text, place.at()) is not none
   spec opens = pair.open.match_at(text, place.at()) is not none
-    and (frame.nesting > 0 or not has_closer(rules, frame, text, place.at()))
+    and (frame.open_brackets > 0 or not has_closer(rules, frame, text, place.at()))
   claim if closes or opens {
     place.next(rules, text) == Place {
       ..place.labeled(place.at() + 1, :text),
-      frames: around + [Frame { ..frame, nesting: frame.nesting + if closes { -1 } else { 1 } }],
+      frames: around
+        + [Frame { ..frame, open_brackets: frame.open_brackets + if closes { -1 } else { 1 } }],
     }
   }
 }
 
-// A frame, with all that's inside it, only ends at its own closer, once its inner comments have.
+// A frame, with all that's inside it, only ends at its own closer, once its inner comments have
+// ended and its brackets have paired up.
 pub proof fn only_own_closer_ends(place: Place, rules: Rules, text: [u8]) {
   require place.at() < text.size
   claim if place.frames.get(place.next(rules, text).frames.size) is some(ended) {
-    has_closer(rules, ended, text, place.at()) and ended.nesting == 0
+    has_closer(rules, ended, text, place.at())
+      and ended.inner_comments == 0
+      and if is_kind(rules, ended, :embed) and has_brackets(rules, ended) {
+        ended.open_brackets == 0
+      }
   }
 }
 
@@ -166,13 +168,13 @@ pub proof fn own_closer_ends(
 ) {
   require place.frames == around + [frame] and not place.is_over_limit and not place.is_escaped
   require has_closer(rules, frame, text, place.at())
-  require if has_brackets(rules, frame) { frame.nesting == 0 }
+  require if has_brackets(rules, frame) { frame.open_brackets == 0 }
   require if closes_last(rules, frame) { place.closer(rules, text, around.size) is none }
   claim place.next(rules, text).frames
-    == if frame.nesting == 0 {
+    == if frame.inner_comments == 0 {
       around
     } else {
-      around + [Frame { ..frame, nesting: frame.nesting - 1 }]
+      around + [Frame { ..frame, inner_comments: frame.inner_comments - 1 }]
     }
 }
 
@@ -186,13 +188,14 @@ pub proof fn inner_opener_nests(
   frame: Frame,
 ) {
   require place.frames == around + [frame] and not place.is_over_limit and not place.is_escaped
-  require place.at() < text.size <= Size.max_items() and frame.nesting < Size.max_items()
+  require place.at() < text.size <= Size.max_items() and frame.inner_comments < Size.max_items()
   require rules.regions.get(frame.region) is some(region)
     and region.nests
     and region.open.match_at(text, place.at())?.marker == frame.marker
   require place.closer(rules, text, place.frames.size) is none
     and place.escape_end(rules, text) is none
-  claim place.next(rules, text).frames == around + [Frame { ..frame, nesting: frame.nesting + 1 }]
+  claim place.next(rules, text).frames
+    == around + [Frame { ..frame, inner_comments: frame.inner_comments + 1 }]
 }
 
 // Counts the places where the frame's closer could be, from `at` to the end of the text.
@@ -204,11 +207,9 @@ spec fn count_closers(rules: Rules, frame: Frame, text: [u8], at: Int) -> Int {
   count_closers(rules, frame, text, at + 1) + if has_closer(rules, frame, text, at) { 1 } else { 0 }
 }
 
-// Whether the rest of the line has too few of the frame's closers to end it. Open brackets call for
-// no more of those.
+// Whether the rest of the line has too few of the frame's closers to end it.
 spec fn outlasts(rules: Rules, frame: Frame, text: [u8], at: Int) -> Bool {
-  spare = if has_brackets(rules, frame) { 0 } else { frame.nesting }
-  not ends_with_line(rules, frame) and count_closers(rules, frame, text, at) <= spare
+  not ends_with_line(rules, frame) and count_closers(rules, frame, text, at) <= frame.inner_comments
 }
 
 // Whether the frame at `index` outlasts the line, and so do those around it, unless it holds its
@@ -218,15 +219,16 @@ spec fn Place.is_safe(self, rules: Rules, text: [u8], index: Int) -> Bool {
   if not outlasts(rules, frame, text, @at()) { return false }
   if index > 0 and is_held_by(rules, @frames[index - 1], frame) { return true }
   every outer in 0..index {
-    @frames[outer].nesting == 0 and outlasts(rules, @frames[outer], text, @at())
+    @frames[outer].inner_comments == 0 and outlasts(rules, @frames[outer], text, @at())
   }
 }
 
-// Whether the frames up to `index` are still open. Only that one's `nesting` may have changed.
+// Whether the frames up to `index` are still open. Only that one's counts may have changed.
 spec fn Place.keeps(self, earlier: Place, index: Int) -> Bool {
   0 <= index < min(@frames.size, earlier.frames.size)
     and @frames[..index] == earlier.frames[..index]
-    and Frame { ..@frames[index], nesting: 0 } == Frame { ..earlier.frames[index], nesting: 0 }
+    and Frame { ..@frames[index], inner_comments: 0, open_brackets: 0 }
+      == Frame { ..earlier.frames[index], inner_comments: 0, open_brackets: 0 }
 }
 
 // A string, a comment or a block is still open after a line that has too few of its own closers,

@@ -7,7 +7,7 @@ import ./byte_set { ByteSet }
 import ./delimiter { Delimiter, Match }
 import ./rules { BracketPair, Region, Rules }
 import ./spans { Color, Label, Span, colors_of, filled }
-import ./stack { Frame, Stack, is_exposed, is_kind, may_end }
+import ./stack { Frame, Stack, has_brackets, is_exposed, is_kind, may_end }
 
 // How far a line has been read. There's a color for each byte so far.
 pub spec data Place {
@@ -93,7 +93,7 @@ pub spec fn Place.next(self, rules: Rules, text: [u8]) -> Place {
   } else if @longest(rules, text, @openers(rules)) is some((position, opener)) {
     @after_opener(rules, position, opener)
   } else if @brackets_after(rules, text) is some(count) {
-    @with_nesting(count).plain_up_to(rules, @at() + 1)
+    @with_brackets(count).plain_up_to(rules, @at() + 1)
   } else {
     @plain_up_to(rules, @at() + 1)
   }
@@ -149,8 +149,8 @@ pub spec fn Place.after_closer(self, rules: Rules, index: Int, end: Int) -> Plac
   require 0 <= index < @frames.size and @frames[index].region < rules.regions.size
 
   frame = @frames[index]
-  frames = if frame.nesting > 0 {
-    @frames.with_item_at(index, Frame { ..frame, nesting: frame.nesting - 1 })
+  frames = if frame.inner_comments > 0 {
+    @frames.with_item_at(index, Frame { ..frame, inner_comments: frame.inner_comments - 1 })
   } else {
     @frames[..index]
   }
@@ -172,13 +172,19 @@ pub spec fn Place.inner_comment(self, rules: Rules, text: [u8]) -> Int? {
 
 pub spec fn Place.nested(self) -> Place {
   frame = @frames.last() else return self
-  nesting = Size.of(frame.nesting + 1) else return Place { ..self, is_over_limit: true }
-  @with_nesting(nesting)
+  more = Size.of(frame.inner_comments + 1) else return Place { ..self, is_over_limit: true }
+  @with_innermost(Frame { ..frame, inner_comments: more })
 }
 
-pub spec fn Place.with_nesting(self, nesting: Size) -> Place {
+pub spec fn Place.with_brackets(self, count: Size) -> Place {
   frame = @frames.last() else return self
-  Place { ..self, frames: @frames.with_item_at(@frames.size - 1, Frame { ..frame, nesting }) }
+  @with_innermost(Frame { ..frame, open_brackets: count })
+}
+
+spec fn Place.with_innermost(self, frame: Frame) -> Place {
+  require @frames.size > 0
+
+  Place { ..self, frames: @frames.with_item_at(@frames.size - 1, frame) }
 }
 
 // Returns how many brackets are open in the innermost frame after this one, if one of its own is
@@ -186,8 +192,11 @@ pub spec fn Place.with_nesting(self, nesting: Size) -> Place {
 pub spec fn Place.brackets_after(self, rules: Rules, text: [u8]) -> Size? {
   frame = try @frames.last()
   pair = try (try rules.regions.get(frame.region)).brackets
-  if frame.nesting > 0 and @found(pair.close, text, []) is not none { return frame.nesting - 1 }
-  if @found(pair.open, text, []) is not none { Size.of(frame.nesting + 1) } else { none }
+  if frame.open_brackets > 0 and @found(pair.close, text, []) is not none {
+    return frame.open_brackets - 1
+  }
+
+  if @found(pair.open, text, []) is not none { Size.of(frame.open_brackets + 1) } else { none }
 }
 
 pub spec fn Place.openers(self, rules: Rules) -> [Size] {

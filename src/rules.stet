@@ -74,10 +74,13 @@ pub spec fn Rules.has_openers(self, mode: Mode) -> Bool {
   }
 }
 
-// Whether the region stops at its own escape, and at an inner comment. Only a comment has those.
+// Whether the region stops at its own escape, and at an inner comment. Only a comment has those,
+// and it has no brackets.
 spec fn Region.stops_inside(self) -> Bool {
   (if @escape is some(escape) { escape.starts_in(@mode.stops) })
-    and (if @nests { @kind == :comment and @open.starts_in(@mode.stops) })
+    and (if @nests {
+      @kind == :comment and @brackets is none and @open.starts_in(@mode.stops)
+    })
 }
 
 spec fn Region.closes_in(self, stops: ByteSet) -> Bool {

@@ -303,10 +303,12 @@ fn Scanner.find_bracket(self, at: Size, stack: Stack) -> Size? {
 
   frame = try stack.frames.last()
   pair = try @rules.region(frame.region).brackets
-  if frame.nesting > 0 and pair.close.match_at(@text, at) is not none { return frame.nesting - 1 }
+  if frame.open_brackets > 0 and pair.close.match_at(@text, at) is not none {
+    return frame.open_brackets - 1
+  }
 
   // No page is long enough to fill the count, but a forged checkpoint could.
-  if pair.open.match_at(@text, at) is not none { Size.of(frame.nesting + 1) } else { none }
+  if pair.open.match_at(@text, at) is not none { Size.of(frame.open_brackets + 1) } else { none }
 }
 
 // An embed's delimiters belong to the language around it.
@@ -347,10 +349,13 @@ fn Scanner.close(edit self, ending: Ending, edit stack: Stack) {
 
   kind = @rules.region(stack.frames[ending.index].region).kind
   start = @painter.end
+  spec closed = @place(stack, start).after_closer(@rules, ending.index, ending.end)
   stack.close_one_level(@rules, ending.index)
+  prove stack.frames == closed.frames
+  prove stack.language() == closed.language()
   @painter.paint(ending.end, delimiter_label(kind), stack.language())
-  prove @place(stack, ending.end)
-    == (old self).place(old stack, start).after_closer(@rules, ending.index, ending.end)
+  prove @painter.colors() == closed.colors
+  prove @place(stack, ending.end) == closed
 
   @styler.leave_embeds(@rules, start, stack)
 }

@@ -3,9 +3,26 @@
 
 import ./rules { Kind, Mode, Region, Rules }
 
-// One open region. `nesting` counts the comments that are open inside a comment, or the brackets
-// that are open in an embed's code.
-pub data Frame { region: Size, language: Size, marker: List<u8> = [], nesting: Size = 0 }
+// One open region.
+pub data Frame {
+  region: Size,
+  language: Size,
+  marker: List<u8> = [],
+
+  // In a comment, how many more are open inside it. Each needs a closer of its own.
+  inner_comments: Size = 0,
+
+  // In an embed that has brackets, how many of those wait for their pair.
+  open_brackets: Size = 0,
+}
+
+// Whether the frame's region and language exist. Only a region that has brackets counts them, and
+// it counts no comments.
+pub fn Frame.fits(self, rules: Rules) -> Bool {
+  region = rules.regions.get(@region) else return false
+  @language < rules.languages.size
+    and if region.brackets is none { @open_brackets == 0 } else { @inner_comments == 0 }
+}
 
 // One open style. `depth` is how many frames were open when it was, which says what embed it's in.
 pub data OpenStyle { rule: Size, depth: Size }
@@ -55,9 +72,7 @@ pub fn Stack.restore(
 // Nothing can be open before a byte order mark.
 pub fn Stack.fits(self, rules: Rules) -> Bool {
   @page_language < rules.languages.size
-    and @frames.all(
-      frame => frame.region < rules.regions.size and frame.language < rules.languages.size
-    )
+    and @frames.all(frame => frame.fits(rules))
     and @frames.size <= rules.limits.max_depth
     and marker_bytes(@frames) <= rules.limits.max_marker_bytes
     and styles_fit(rules, @styles)
@@ -95,8 +110,7 @@ pub fn Stack.mode(self, rules: Rules) -> read Mode {
 }
 
 pub fn Stack.open(edit self, rules: Rules, take frame: Frame) {
-  proved require frame.region < rules.regions.size and frame.language < rules.languages.size
-  proved require not @is_mark_allowed
+  proved require frame.fits(rules) and not @is_mark_allowed
   claim if (old self).fits(rules) { @fits(rules) }
 
   markers = marker_bytes(@frames) + frame.marker.size
@@ -115,13 +129,15 @@ pub fn Stack.leave_top(edit self) { @is_mark_allowed = false }
 pub fn Stack.nest(edit self) {
   require @frames.size > 0
   claim every rules: Rules {
-    if (old self).fits(rules) { @fits(rules) }
+    if (old self).fits(rules) and not has_brackets(rules, @frames[@frames.size - 1]) {
+      @fits(rules)
+    }
   }
 
   // No page is long enough to fill the count, but a forged checkpoint could.
   edit frame = @frames[@frames.size - 1]
-  if Size.of(frame.nesting + 1) is some(more) {
-    frame.nesting = more
+  if Size.of(frame.inner_comments + 1) is some(more) {
+    frame.inner_comments = more
   } else {
     @is_over_limit = true
   }
@@ -131,14 +147,18 @@ pub fn Stack.nest(edit self) {
 pub fn Stack.set_brackets(edit self, count: Size) {
   require @frames.size > 0
   claim every rules: Rules {
-    if (old self).fits(rules) { @fits(rules) }
+    if (old self).fits(rules) and has_brackets(rules, @frames[@frames.size - 1]) { @fits(rules) }
   }
 
-  @frames[@frames.size - 1].nesting = count
+  @frames[@frames.size - 1].open_brackets = count
 }
 
 pub spec fn is_kind(rules: Rules, frame: Frame, kind: Kind) -> Bool {
   rules.regions.get(frame.region) is some(region) and region.kind == kind
+}
+
+pub spec fn has_brackets(rules: Rules, frame: Frame) -> Bool {
+  rules.regions.get(frame.region) is some(region) and region.brackets is not none
 }
 
 // Whether the language of the frame `outer` lets itself be ended from inside the frame `inner`.
@@ -163,7 +183,7 @@ pub spec fn is_exposed(rules: Rules, frames: [Frame], index: Int, is_escaped: Bo
   frame = frames.get(index) else return false
   region = rules.regions.get(frame.region) else return false
   if region.kind != :embed { return index == frames.size - 1 and not is_escaped }
-  if region.brackets is not none { return index == frames.size - 1 and frame.nesting == 0 }
+  if region.brackets is not none { return index == frames.size - 1 and frame.open_brackets == 0 }
 
   may_end(rules, frames, index)
     and (region.closes_inner
@@ -225,7 +245,7 @@ pub fn Stack.find_ending(
     if can_end and end_of(frame, region) is some(end) {
       is_held = region.kind == :embed
         and region.brackets is not none
-        and (index < @frames.size - 1 or frame.nesting > 0)
+        and (index < @frames.size - 1 or frame.open_brackets > 0)
       if not is_held { return Ending { index, end } }
     }
 
@@ -253,5 +273,9 @@ pub fn Stack.close_one_level(edit self, rules: Rules, index: Size) {
   proved require may_end(rules, @frames, index)
   claim if (old self).fits(rules) { @fits(rules) }
 
-  if @frames[index].nesting > 0 { @frames[index].nesting -= 1 } else { @close(rules, index) }
+  if @frames[index].inner_comments > 0 {
+    @frames[index].inner_comments -= 1
+  } else {
+    @close(rules, index)
+  }
 }
