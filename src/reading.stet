@@ -135,7 +135,7 @@ pub spec fn Place.closer(self, rules: Rules, text: [u8], count: Int) -> (Int, In
 
 // At the end of the text, the line break is the closer.
 pub spec fn Place.closer_end(self, rules: Rules, text: [u8], index: Int) -> Int? {
-  if not is_exposed(rules, @frames, index, @is_escaped) { return none }
+  if not is_exposed(rules, @frames, index, embeds_only: @is_escaped) { return none }
 
   region = rules.regions[@frames[index].region]
   if @at() >= text.size {

@@ -200,8 +200,7 @@ fn Scanner.read_delimiter(edit self, at: Size, edit stack: Stack) {
 
 spec fn as_pair(ending: Ending?) -> (Int, Int)? { ((try ending).index, (try ending).end) }
 
-// A string that closes last is passed over as it would be after an escape, if another closer is
-// here.
+// The innermost closer wins, but that of a string which closes last gives way to an embed's.
 fn Scanner.find_winning_closer(self, at: Size, stack: Stack) -> Ending? {
   proved require stack.fits(@rules)
   proved require @painter.end <= at and not @is_break_escaped
@@ -212,13 +211,13 @@ fn Scanner.find_winning_closer(self, at: Size, stack: Stack) -> Ending? {
 
   claim @place(stack, at).winning_closer(@rules, @text) == as_pair(result)
 
-  innermost = try @find_closer(at, stack, is_escaped: false)
+  innermost = try @find_closer(at, stack, embeds_only: false)
   region = @rules.region(stack.frames[innermost.index].region)
   if not (region.kind == :string and region.closes_last) { return innermost }
-  @find_closer(at, stack, is_escaped: true) else innermost
+  @find_closer(at, stack, embeds_only: true) else innermost
 }
 
-fn Scanner.find_closer(self, at: Size, stack: Stack, is_escaped: Bool) -> Ending? {
+fn Scanner.find_closer(self, at: Size, stack: Stack, embeds_only: Bool) -> Ending? {
   proved require stack.fits(@rules)
   proved require @painter.end <= at
   require at < @text.size
@@ -226,10 +225,12 @@ fn Scanner.find_closer(self, at: Size, stack: Stack, is_escaped: Bool) -> Ending
     may_end(@rules, stack.frames, ending.index) and at < ending.end <= @text.size
   }
 
-  claim Place { ..@place(stack, at), is_escaped }.closer(@rules, @text, stack.frames.size)
-    == as_pair(result)
+  // The reading looks only at embeds after an escape.
+  claim Place { ..@place(stack, at), is_escaped: embeds_only }.closer(
+    @rules, @text, stack.frames.size,
+  ) == as_pair(result)
 
-  stack.find_ending(@rules, is_escaped, (frame, region) => {
+  stack.find_ending(@rules, embeds_only, (frame, region) => {
     (try (try region.close).match_at(@text, at, frame.marker)).end
   })
 }
@@ -240,7 +241,7 @@ fn Scanner.find_line_ending(self, stack: Stack) -> Ending? {
   claim if result is some(ending) { may_end(@rules, stack.frames, ending.index) }
   claim @place(stack, @text.size).closer(@rules, @text, stack.frames.size) == as_pair(result)
 
-  stack.find_ending(@rules, @is_break_escaped, (_, region) => {
+  stack.find_ending(@rules, embeds_only: @is_break_escaped, end_of: (_, region) => {
     if region.ends_with_line { @text.size } else { none }
   })
 }
@@ -395,7 +396,7 @@ fn Scanner.escape(edit self, after: Size, edit stack: Stack) {
 
   if after == @text.size {
     @is_break_escaped = true
-  } else if @find_closer(after, stack, is_escaped: true) is some(ending) {
+  } else if @find_closer(after, stack, embeds_only: true) is some(ending) {
     @close(ending, edit stack)
   } else {
     @painter.paint(char_end(@text, after), :escape, stack.language())

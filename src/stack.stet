@@ -179,10 +179,10 @@ pub spec fn may_end(rules: Rules, frames: [Frame], index: Int) -> Bool {
 }
 
 // Whether the frame at `index` would end if its closer came next.
-pub spec fn is_exposed(rules: Rules, frames: [Frame], index: Int, is_escaped: Bool) -> Bool {
+pub spec fn is_exposed(rules: Rules, frames: [Frame], index: Int, embeds_only: Bool) -> Bool {
   frame = frames.get(index) else return false
   region = rules.regions.get(frame.region) else return false
-  if region.kind != :embed { return index == frames.size - 1 and not is_escaped }
+  if region.kind != :embed { return index == frames.size - 1 and not embeds_only }
   if region.brackets is not none { return index == frames.size - 1 and frame.open_brackets == 0 }
 
   may_end(rules, frames, index)
@@ -190,70 +190,94 @@ pub spec fn is_exposed(rules: Rules, frames: [Frame], index: Int, is_escaped: Bo
       or every inner in index + 1..frames.size { not is_kind(rules, frames[inner], :embed) })
 }
 
-// Returns the innermost frame that can end here, and for which `end_of` finds an end. After an
-// escape, the string can't end by itself.
+// What's open inside a frame, however far inside.
+data Inside { has_string: Bool = false, has_comment: Bool = false, has_embed: Bool = false }
+
+fn Inside.add(edit self, kind: Kind) {
+  match kind {
+    :string => @has_string = true
+    :comment => @has_comment = true
+    :embed => @has_embed = true
+  }
+}
+
+// Whether a frame would end if its closer came next.
+type Exposure =
+  | exposed
+  // It wouldn't, but a frame around it might.
+  | hidden
+  // A string or a comment holds its language open, and so all that's around that too.
+  | held
+
+// It's inline since it's asked of each open frame, wherever a delimiter could be.
+inline fn exposure(
+  rules: Rules,
+  frame: Frame,
+  inside: Inside,
+  is_innermost: Bool,
+  embeds_only: Bool,
+) -> Exposure {
+  proved require frame.fits(rules)
+
+  region = rules.region(frame.region)
+  if region.kind != :embed {
+    return if is_innermost and not embeds_only { :exposed } else { :hidden }
+  }
+
+  if inside.has_string and not rules.language(frame.language).ends_inside_strings { return :held }
+  if inside.has_comment and not rules.language(frame.language).ends_inside_comments { return :held }
+  if inside.has_embed and not region.closes_inner { return :hidden }
+  if region.brackets is none or (is_innermost and frame.open_brackets == 0) {
+    :exposed
+  } else {
+    :hidden
+  }
+}
+
+// Returns the innermost frame that can end here, and for which `end_of` finds an end. With
+// `embeds_only`, a string or a comment can only end along with an embed around it.
 pub fn Stack.find_ending(
   self,
   rules: Rules,
-  is_escaped: Bool,
+  embeds_only: Bool,
   end_of: pure fn(Frame, Region) -> Size?,
 ) -> Ending? {
   proved require @fits(rules)
   claim if result is some(ending) { may_end(rules, @frames, ending.index) }
   claim if result is some(Ending { index, end }) {
-    is_exposed(rules, @frames, index, is_escaped)
+    is_exposed(rules, @frames, index, embeds_only)
       and end_of(@frames[index], rules.regions[@frames[index].region]) == end
   }
 
   claim every index, frame in @frames {
-    if index > (result?.index else -1) and is_exposed(rules, @frames, index, is_escaped) {
+    if index > (result?.index else -1) and is_exposed(rules, @frames, index, embeds_only) {
       end_of(frame, rules.regions[frame.region]) is none
     }
   }
 
-  // Whether each of these is open inside the frame that's being looked at.
-  var has_string = false, has_comment = false, has_embed = false
-
+  var inside = Inside {}
   for index, frame in reverse @frames {
     invariant index == @frames.size or may_end(rules, @frames, index)
-    invariant has_string
+    invariant inside.has_string
       == any inner in index..@frames.size { is_kind(rules, @frames[inner], :string) }
-    invariant has_comment
+    invariant inside.has_comment
       == any inner in index..@frames.size { is_kind(rules, @frames[inner], :comment) }
-    invariant has_embed
+    invariant inside.has_embed
       == any inner in index..@frames.size { is_kind(rules, @frames[inner], :embed) }
     invariant every inner in index..@frames.size {
-      if is_exposed(rules, @frames, inner, is_escaped) {
+      if is_exposed(rules, @frames, inner, embeds_only) {
         end_of(@frames[inner], rules.regions[@frames[inner].region]) is none
       }
     }
 
     region = rules.region(frame.region)
-    if region.kind == :embed {
-      // A language that can't end here keeps all those around it open too.
-      syntax = rules.language(frame.language)
-      if has_string and not syntax.ends_inside_strings { return none }
-      if has_comment and not syntax.ends_inside_comments { return none }
+    match exposure(rules, frame, inside, is_innermost: index == @frames.size - 1, embeds_only) {
+      :exposed => if end_of(frame, region) is some(end) { return Ending { index, end } }
+      :hidden => {}
+      :held => return none
     }
 
-    can_end = match region.kind {
-      :embed => region.closes_inner or not has_embed
-      :string | :comment => index == @frames.size - 1 and not is_escaped
-    }
-
-    // Brackets are looked at last, since few calls find a closer.
-    if can_end and end_of(frame, region) is some(end) {
-      is_held = region.kind == :embed
-        and region.brackets is not none
-        and (index < @frames.size - 1 or frame.open_brackets > 0)
-      if not is_held { return Ending { index, end } }
-    }
-
-    match region.kind {
-      :string => has_string = true
-      :comment => has_comment = true
-      :embed => has_embed = true
-    }
+    inside.add(region.kind)
   }
 
   none
