@@ -1,7 +1,9 @@
-// Saves a stack as a few bytes, and reads it back.
+// Saves a stack as a few bytes, and reads it back. src/checkpoint_format.stet has their layout.
 
-import bytes
-import crc
+import ./description {
+  ByteOrderMark, Saved, SavedFrame, decode_saved, encode_saved, page_code, read_page_code, seal,
+  unseal,
+}
 import ./rules { Rules }
 import ./stack { Frame, OpenStyle, Stack }
 
@@ -19,46 +21,50 @@ BadCheckpoint is Shown {
   }
 }
 
-// A Stack's fields, as tuples, since a record is written with its fields' names.
-type SavedFrame = (Size, Size, [u8], Size)
-type SavedStyle = (Size, Size)
-type StyledStack = (PageCode, List<SavedFrame>, Bool, List<SavedStyle>)
-
-// A grammar with no styles saves what it did before there were any.
-type SavedStack = (PageCode, List<SavedFrame>, Bool)
-
-// The position of the page's language. One that allows a byte order mark has two negative codes
-// instead, an odd one for the first line and an even one for the rest. So the other languages save
-// what they did before there were marks, and no checkpoint outlives a change to that setting.
-type PageCode = Int
-
-const checksum_size = 4
-
 pub fn save(rules: Rules, stack: Stack) -> Checkpoint {
   claim if stack.fits(rules) { load(rules, result) == stack }
 
-  page = page_code(rules, stack)
-  frames = stack.frames.map(save_frame)
-  if rules.styles.all.is_empty() {
-    saved: SavedStack = (page, frames, stack.is_over_limit)
-    return seal(rules, bytes.encode(saved))
-  }
-
-  styles = stack.styles.map(style => (style.rule, style.depth))
-  saved: StyledStack = (page, frames, stack.is_over_limit, styles)
-  seal(rules, bytes.encode(saved))
+  write_saved(rules, Saved {
+    page: page_code(stack.page_language, byte_order_mark(rules, stack)),
+    frames: stack.frames.map(save_frame),
+    is_over_limit: stack.is_over_limit,
+    styles: stack.styles.map(style => (style.rule, style.depth)),
+  })
 }
 
 pub fn load(rules: Rules, checkpoint: Checkpoint) -> Stack fails BadCheckpoint {
   claim if succeeds { result.fits(rules) }
 
-  body = unseal(rules, checkpoint) else fail BadCheckpoint {}
-  (page, saved, is_over_limit, saved_styles) = decode(rules, body) else fail BadCheckpoint {}
-  (page_language, is_mark_allowed) = read_page_code(rules, page) else fail BadCheckpoint {}
-  frames = saved.map(frame => load_frame(rules, frame))
-  styles = saved_styles.map(((rule, depth)) => OpenStyle { rule, depth })
-  Stack.restore(rules, page_language, frames, is_over_limit, styles, is_mark_allowed)
-    else fail BadCheckpoint {}
+  saved = read_saved(rules, checkpoint) else fail BadCheckpoint {}
+  (page_language, saved_byte_order_mark) = read_page_code(saved.page) else fail BadCheckpoint {}
+  stack = Stack.restore(
+    rules,
+    page_language,
+    frames: saved.frames.map(frame => load_frame(rules, frame)),
+    is_over_limit: saved.is_over_limit,
+    styles: saved.styles.map(((rule, depth)) => OpenStyle { rule, depth }),
+    is_mark_allowed: saved_byte_order_mark == :may_come_next,
+  ) else fail BadCheckpoint {}
+
+  if byte_order_mark(rules, stack) != saved_byte_order_mark { fail BadCheckpoint {} }
+  stack
+}
+
+fn write_saved(rules: Rules, take saved: Saved) -> Checkpoint {
+  Checkpoint { bytes: seal(encode_saved(saved, has_styles(rules)), rules.fingerprint) }
+}
+
+fn read_saved(rules: Rules, checkpoint: Checkpoint) -> Saved? {
+  from checkpoint
+
+  decode_saved(try unseal(checkpoint.bytes, rules.fingerprint), has_styles(rules))
+}
+
+fn has_styles(rules: Rules) -> Bool { not rules.styles.all.is_empty() }
+
+fn byte_order_mark(rules: Rules, stack: Stack) -> ByteOrderMark {
+  if not rules.allows_mark(stack.page_language) { return :not_allowed }
+  if stack.is_mark_allowed { :may_come_next } else { :too_late }
 }
 
 // A frame that fits has at most one count that isn't 0, and its region says which.
@@ -73,38 +79,4 @@ fn load_frame(rules: Rules, saved: SavedFrame) -> Frame {
   } else {
     Frame { region, language, marker, inner_comments: count }
   }
-}
-
-fn page_code(rules: Rules, stack: Stack) -> PageCode {
-  if not rules.allows_mark(stack.page_language) { return stack.page_language }
-  -2 * stack.page_language - if stack.is_mark_allowed { 1 } else { 2 }
-}
-
-// Returns the page's language, and whether a byte order mark may come next.
-fn read_page_code(rules: Rules, code: PageCode) -> (Size, Bool)? {
-  language = try Size.of(if code < 0 { (-1 - code) / 2 } else { code })
-  if rules.allows_mark(language) != (code < 0) { return none }
-  (language, code < 0 and code % 2 != 0)
-}
-
-fn decode(rules: Rules, body: [u8]) -> StyledStack? {
-  if not rules.styles.all.is_empty() { return bytes.try_decode<StyledStack>(body) }
-
-  (page, frames, is_over_limit) = try bytes.try_decode<SavedStack>(body)
-  (page, frames, is_over_limit, [])
-}
-
-// The checksum starts from the fingerprint, so it shows both damage and a change of descriptions.
-fn seal(rules: Rules, take body: List<u8>) -> Checkpoint {
-  claim unseal(rules, result) == old body[..]
-
-  body.put_le32(crc.crc32(rules.fingerprint, body))
-  Checkpoint { bytes: body }
-}
-
-fn unseal(rules: Rules, checkpoint: Checkpoint) -> [u8]? {
-  from checkpoint
-
-  body = try checkpoint.bytes.slice(0, checkpoint.bytes.size - checksum_size)
-  if checkpoint.bytes.le32(body.size) == crc.crc32(rules.fingerprint, body) { body } else { none }
 }

@@ -1,4 +1,6 @@
-import ./description { EmbedRule, Language, Limits, Piece, StyleRule }
+import ./description {
+  Brackets, CommentRule, EmbedRule, Language, Limits, Piece, StringRule, StyleRule,
+}
 import ./samples { languages }
 import ./scan { scan_line }
 
@@ -11,7 +13,8 @@ fn checkpoint_after(line: Str) -> Checkpoint {
   save(rules, stack)
 }
 
-fn forged(saved: SavedStack) -> Checkpoint { seal(sample_rules(), bytes.encode(saved)) }
+// Loads a checkpoint that has a good checksum, whatever it holds.
+fn load_forged(rules: Rules, saved: Saved) -> Stack { load(rules, write_saved(rules, saved)) }
 
 test "a checkpoint takes 8 bytes, and 5 and the marker for each open region" {
   expect checkpoint_after("text\n").bytes.size == 8
@@ -43,6 +46,44 @@ test "a checkpoint is refused once the descriptions or the limits have changed" 
   expect load(sample_rules(), saved) succeeds
   expect load(Rules.new(changed, Limits {}), saved) fails BadCheckpoint {}
   expect load(Rules.new(languages, Limits { max_run: 9 }), saved) fails BadCheckpoint {}
+}
+
+test "a checkpoint is refused once any setting has changed" {
+  open: List<Piece> = [:text("<")]
+  comment = CommentRule { open }
+  string = StringRule { open }
+  embed_rule = EmbedRule { open, language: "a" }
+  before = Language { name: "a", comments: [comment], strings: [string], embeds: [embed_rule] }
+  after = each(
+    Language { ..before, keywords: ["a"] },
+    Language { ..before, word_chars: "-" },
+    Language { ..before, punctuation: "-" },
+    Language { ..before, has_numbers: true },
+    Language { ..before, ignores_case: true },
+    Language { ..before, ends_inside_strings: true },
+    Language { ..before, ends_inside_comments: false },
+    Language { ..before, styles: [StyleRule { name: "s", open, reach: :opener }] },
+    Language { ..before, allows_byte_order_mark: true },
+    Language { ..before, comments: [CommentRule { ..comment, close: open }] },
+    Language { ..before, comments: [CommentRule { ..comment, nests: true }] },
+    Language { ..before, strings: [StringRule { ..string, close: open }] },
+    Language { ..before, strings: [StringRule { ..string, ends_with_line: true }] },
+    Language { ..before, strings: [StringRule { ..string, escape: '-' }] },
+    Language { ..before, strings: [StringRule { ..string, embeds: [embed_rule] }] },
+    Language { ..before, strings: [StringRule { ..string, closes_last: true }] },
+    Language { ..before, embeds: [EmbedRule { ..embed_rule, close: open }] },
+    Language { ..before, embeds: [EmbedRule { ..embed_rule, ends_with_line: true }] },
+    Language { ..before, embeds: [EmbedRule { ..embed_rule, closes_inner: true }] },
+    Language {
+      ..before,
+      embeds: [EmbedRule { ..embed_rule, brackets: Brackets { open: '(', close: ')' } }],
+    },
+  )
+
+  rules = Rules.new([before], Limits {})
+  saved = save(rules, Stack.at_top(rules, 0))
+  expect load(rules, saved) succeeds
+  expect load(Rules.new([after], Limits {}), saved) fails BadCheckpoint {}
 }
 
 test "a checkpoint is refused once the styles or their limit have changed" {
@@ -99,23 +140,26 @@ test "descriptions without styles give the checkpoints that they always did" {
 test "a forged checkpoint can't name what isn't there, or go over the limits" {
   rules = sample_rules()
   frame: SavedFrame = (0, 0, [], 0)
-  expect load(rules, forged((0, List.filled(40, frame), false))) succeeds
-  expect load(rules, forged((0, List.filled(41, frame), false))) fails BadCheckpoint {}
-  expect load(
-    rules,
-    forged((0, [(0, 0, List.filled(129, u8('=')), 0)], false)),
-  ) fails BadCheckpoint {}
-  expect load(rules, forged((languages.size, [], false))) fails BadCheckpoint {}
-  expect load(rules, forged((0, [(rules.regions.size, 0, [], 0)], false))) fails BadCheckpoint {}
-  expect load(rules, forged((0, [(0, languages.size, [], 0)], false))) fails BadCheckpoint {}
-  expect load(rules, seal(rules, [])) fails BadCheckpoint {}
+  expect load_forged(rules, Saved { frames: List.filled(40, frame) }) succeeds
+
+  long_marker = List.filled(129, u8('='))
+  bad = each(
+    Saved { frames: List.filled(41, frame) },
+    Saved { frames: [(0, 0, long_marker, 0)] },
+    Saved { page: languages.size },
+    Saved { frames: [(rules.regions.size, 0, [], 0)] },
+    Saved { frames: [(0, languages.size, [], 0)] },
+  )
+
+  expect load_forged(rules, bad) fails BadCheckpoint {}
+  expect load(rules, Checkpoint { bytes: seal([], rules.fingerprint) }) fails BadCheckpoint {}
 }
 
 test "a forged frame that's accepted can't crash or hang a scan" {
   rules = sample_rules()
   for region in 0..rules.regions.size {
     for line in ["/*--[[\n", "*/]]-->\"'</lua></js>\n", "\n", "a\n", "~~~"] {
-      var stack = load(rules, forged((0, [(region, 1, [], 1 << 56)], false)))
+      var stack = load_forged(rules, Saved { frames: [(region, 1, [], 1 << 56)] })
       expect scan_line(rules, line, edit stack).last()?.end == line.size
     }
   }
@@ -169,20 +213,15 @@ test "a style that has ended leaves nothing in a checkpoint" {
   expect styled_checkpoint("(" + over_limit) == styled_checkpoint(over_limit)
 }
 
-fn forged_styles(styles: [SavedStyle]) -> Checkpoint {
-  saved: StyledStack = (0, [], false, copy styles)
-  seal(styled_rules(), bytes.encode(saved))
-}
-
 test "a forged checkpoint can't name a style that isn't there, or have too many" {
   rules = styled_rules()
-  expect load(rules, forged_styles(List.filled(8, (0, 0)))) succeeds
-  expect load(rules, forged_styles(List.filled(9, (0, 0)))) fails BadCheckpoint {}
-  expect load(rules, forged_styles([(1, 0)])) fails BadCheckpoint {}
+  expect load_forged(rules, Saved { styles: List.filled(8, (0, 0)) }) succeeds
+  expect load_forged(rules, Saved { styles: List.filled(9, (0, 0)) }) fails BadCheckpoint {}
+  expect load_forged(rules, Saved { styles: [(1, 0)] }) fails BadCheckpoint {}
 }
 
 test "a forged style that's in no embed is gone after a line" {
-  var stack = load(styled_rules(), forged_styles([(0, 1 << 56), (0, 1)]))
+  var stack = load_forged(styled_rules(), Saved { styles: [(0, 1 << 56), (0, 1)] })
   expect scan_line(styled_rules(), ")\n", edit stack).last()?.end == 2 and stack == Stack.new(0)
 }
 
@@ -234,10 +273,25 @@ test "allowing the mark in another language changes none of a page's checkpoints
 
 test "a forged checkpoint can't allow the mark in another language, or with anything open" {
   rules = rules_with_mark(0)
-  expect load(rules, forged((-1, [], false))) == Stack.at_top(rules, 0)
-  expect load(rules, forged((-1, [(0, 0, [], 0)], false))) fails BadCheckpoint {}
-  expect load(rules, forged((-1, [], true))) fails BadCheckpoint {}
+  expect load_forged(rules, Saved { page: -1 }) == Stack.at_top(rules, 0)
+  expect load_forged(rules, Saved { page: -1, frames: [(0, 0, [], 0)] }) fails BadCheckpoint {}
+  expect load_forged(rules, Saved { page: -1, is_over_limit: true }) fails BadCheckpoint {}
 
   code = each(-3, -4, -1 - 2 * languages.size, Int.min_value(), Int.max_value())
-  expect load(rules, forged((code, [], false))) fails BadCheckpoint {}
+  expect load_forged(rules, Saved { page: code }) fails BadCheckpoint {}
+}
+
+// These bytes came from the build that first had all of these settings.
+test "brackets, closes_last and byte order marks give the checkpoints that they always did" {
+  var described = samples.with_literals()
+  described[0].allows_byte_order_mark = true
+  rules = Rules.new(described, Limits {})
+  var stack = Stack.at_top(rules, 0)
+  expect save(rules, stack).bytes == [99, 32, 96, 0, 4, 82, 250, 121]
+
+  _ = scan_line(rules, "<js>~$(((/*/*\n", edit stack)
+  expect save(rules, stack).bytes == [
+    99, 33, 100, 100, 3, 2, 64, 0, 100, 16, 2, 64, 0, 100, 15, 2, 64, 2, 100, 12, 2, 64, 1, 0, 137,
+    232, 206, 45,
+  ]
 }

@@ -1,5 +1,10 @@
-// What the caller says about each language, and what can be wrong with that.
+// What the caller says about each language, and what can be wrong with that. Before you add,
+// rename or move a field here, read src/checkpoint_format.stet, since stored checkpoints depend on
+// them.
 
+part checkpoint_format
+
+import bytes
 import crc
 import json { Json }
 
@@ -174,37 +179,6 @@ pub type Piece =
   // Like `through`, but for the first `name` that has a blank before it, and any blanks and `=`
   // after it. It takes those too. A blank is a space or a tab, and quotes hide nothing.
   | attribute(name: Text, not_past: Text)
-
-// `fingerprint` adds the styles, their limit and `closes_last` itself. Each checkpoint says whether
-// its own page's language allows a byte order mark.
-Language is Json {
-  skip styles
-  skip allows_byte_order_mark
-}
-
-Limits is Json { skip max_styles }
-StringRule is Json { skip closes_last }
-StyleRule is Json
-
-// Add one whenever the same descriptions would leave something else open after a line. Otherwise a
-// checkpoint that was stored before would resume with colors that starting from the top doesn't
-// give.
-const revision = 1
-
-// A number that changes with the descriptions, their order, the limits or the revision. For
-// descriptions that use nothing new it stays what it was, so that stored checkpoints still open.
-pub fn fingerprint(languages: [Language], limits: Limits) -> u32 {
-  var text = json.encode(languages) + json.encode(limits)
-  if languages.any(language => not language.styles.is_empty()) {
-    for language in languages { text.add(json.encode(language.styles)) }
-    text.add_int(limits.max_styles)
-  }
-
-  closes_last = languages.flat_map(language => language.strings.map(rule => rule.closes_last))
-  if closes_last.has(true) { text.add(json.encode(closes_last)) }
-
-  crc.crc32(revision, text)
-}
 
 // `language` is the name in the description that's wrong.
 pub data BadDescription { language: Text, problem: Problem }
