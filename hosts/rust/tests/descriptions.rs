@@ -1,50 +1,9 @@
 //! Checks the wiki's descriptions, on pages whose colors an author would know.
-use preview::{languages, page::Page};
-use stet_nestlight::{Grammar, Label, Limits};
+mod common;
 
-fn grammar() -> Grammar {
-    Grammar::new(&languages::all(), &Limits::with_defaults()).unwrap()
-}
-
-/// Returns each byte's label and language.
-fn colors(grammar: &Grammar, text: &str) -> Vec<(Label, usize)> {
-    let page = Page::new(grammar, text).unwrap();
-    let spans = page.lines().iter().flat_map(|line| &line.spans);
-    spans.flat_map(|span| vec![(span.label, span.language); span.end - span.start]).collect()
-}
-
-/// Returns the language and the label of the last place where the text has `word`.
-fn color_of(text: &str, word: &str) -> String {
-    let (label, language) = colors(&grammar(), text)[text.rfind(word).unwrap()];
-    format!("{} {label:?}", languages::all()[language].name)
-}
-
-/// Shows each run of one color as language.Label(bytes), apart from the wiki's plain text.
-fn shown(text: &str) -> String {
-    let languages = languages::all();
-    let mut rest = text;
-    let mut shown = String::new();
-    for run in colors(&grammar(), text).chunk_by(|a, b| a == b) {
-        let part;
-        (part, rest) = rest.split_at(run.len());
-        match (languages[run[0].1].name.as_str(), run[0].0) {
-            ("wiki", Label::Text) => shown += part,
-            (name, label) => shown += &format!("{name}.{label:?}({part})"),
-        }
-    }
-    shown
-}
-
-/// Returns every way to join up to `most` of the parts.
-fn joinings(parts: &[&str], most: usize) -> Vec<String> {
-    let mut all = vec![String::new()];
-    if most > 0 {
-        for rest in joinings(parts, most - 1) {
-            all.extend(parts.iter().map(|part| format!("{part}{rest}")));
-        }
-    }
-    all
-}
+use common::{color_of, colors, ends_with_heading, grammar, joinings, show_colors, SAMPLE};
+use preview::languages;
+use stet_nestlight::{Grammar, Label};
 
 #[test]
 fn a_template_can_be_commented_out_inside_another() {
@@ -94,12 +53,11 @@ fn a_tab_can_follow_a_closing_fence() {
 #[test]
 fn tabs_are_colored_as_spaces_would_be() {
     let grammar = grammar();
-    let sample = include_str!("../sample.wiki");
-    for at in (0..=sample.len()).filter(|&at| sample.is_char_boundary(at)) {
-        let page = |blanks| [&sample[..at], blanks, &sample[at..]].concat();
+    for at in (0..=SAMPLE.len()).filter(|&at| SAMPLE.is_char_boundary(at)) {
+        let page = |blanks| [&SAMPLE[..at], blanks, &SAMPLE[at..]].concat();
         for (tabs, spaces) in [("\t", " "), (" \t ", "   ")] {
             let is_same = colors(&grammar, &page(tabs)) == colors(&grammar, &page(spaces));
-            assert!(is_same, "{tabs:?} after {:?}", sample[..at].lines().last());
+            assert!(is_same, "{tabs:?} after {:?}", SAMPLE[..at].lines().last());
         }
     }
 }
@@ -107,12 +65,12 @@ fn tabs_are_colored_as_spaces_would_be() {
 #[test]
 fn an_unclosed_fence_leaves_a_longer_closer_to_the_fence_around_it() {
     assert_eq!(
-        shown("````wiki\n```lua\nend\n````\nafter\n```\nx\n````\nx"),
+        show_colors("````wiki\n```lua\nend\n````\nafter\n```\nx\n````\nx"),
         "wiki.Delimiter(````wiki)\nwiki.Delimiter(```lua)lua.Text(\n)lua.Keyword(end)lua.Text(\n)\
          wiki.Delimiter(````)\nafter\nwiki.Delimiter(```)plain.Text(\nx\n````\nx)"
     );
     assert_eq!(
-        shown("```lua\nend\n````\nend\n```\nend"),
+        show_colors("```lua\nend\n````\nend\n```\nend"),
         "wiki.Delimiter(```lua)lua.Text(\n)lua.Keyword(end)lua.Text(\n````\n)lua.Keyword(end)\
          lua.Text(\n)wiki.Delimiter(```)\nend"
     );
@@ -142,7 +100,7 @@ fn a_block_ends_at_its_own_marker_and_no_other() {
 #[test]
 fn inline_code_at_the_start_of_a_line_is_no_fence() {
     assert_eq!(
-        shown("```x``` is code\n{{a}}"),
+        show_colors("```x``` is code\n{{a}}"),
         "```x``` is code\nwiki.Delimiter({{)template.Text(a)wiki.Delimiter(}})"
     );
 }
@@ -171,9 +129,9 @@ fn a_fence_looks_for_another_backtick_as_far_as_max_run() {
 #[test]
 fn a_tag_that_closes_itself_opens_nothing() {
     let after = " end wiki.Delimiter({{)template.Text(a)wiki.Delimiter(}})";
-    assert_eq!(shown("<lua/> end {{a}}"), format!("<lua/>{after}"));
+    assert_eq!(show_colors("<lua/> end {{a}}"), format!("<lua/>{after}"));
     assert_eq!(
-        shown("<syntaxhighlight lang=\"lua\" /> end {{a}}"),
+        show_colors("<syntaxhighlight lang=\"lua\" /> end {{a}}"),
         format!("<syntaxhighlight langwiki.Punctuation(=)\"lua\" />{after}")
     );
     assert_eq!(color_of("<script src=\"a/b.js\">if</script>", "if"), "js Keyword");
@@ -213,19 +171,19 @@ fn the_longest_tags_can_close_themselves() {
 #[test]
 fn wiki_text_goes_on_after_a_run_of_braces() {
     assert_eq!(
-        shown("{{#if:x|{{{!}} class=a}} after"),
+        show_colors("{{#if:x|{{{!}} class=a}} after"),
         "wiki.Delimiter({{)template.Keyword(#if)template.Punctuation(:)template.Text(x)\
          template.Punctuation(|)template.Text({)template.Delimiter({{)template.Text(!)\
          template.Delimiter(}})template.Text( class)template.Punctuation(=)template.Text(a)\
          wiki.Delimiter(}}) after"
     );
     assert_eq!(
-        shown("{{{{{1}}}|a}} after"),
+        show_colors("{{{{{1}}}|a}} after"),
         "wiki.Delimiter({{)template.Delimiter({{{)template.Number(1)template.Delimiter(}}})\
          template.Punctuation(|)template.Text(a)wiki.Delimiter(}}) after"
     );
     assert_eq!(
-        shown("{{{{1}}}: 2}"),
+        show_colors("{{{{1}}}: 2}"),
         "{wiki.Delimiter({{{)template.Number(1)wiki.Delimiter(}}}): 2}"
     );
 
@@ -239,17 +197,17 @@ fn wiki_text_goes_on_after_a_run_of_braces() {
 #[test]
 fn a_run_of_braces_can_begin_with_a_parameter() {
     assert_eq!(
-        shown("{{{{{a}}|b}}} after"),
+        show_colors("{{{{{a}}|b}}} after"),
         "wiki.Delimiter({{{)template.Delimiter({{)template.Text(a)template.Delimiter(}})\
          template.Punctuation(|)template.Text(b)wiki.Delimiter(}}}) after"
     );
     assert_eq!(
-        shown("{{{1|<!--}}-->}}} after"),
+        show_colors("{{{1|<!--}}-->}}} after"),
         "wiki.Delimiter({{{)template.Number(1)template.Punctuation(|)template.Comment(<!--}}-->)\
          wiki.Delimiter(}}}) after"
     );
     assert_eq!(
-        shown("{{{{{{1}}}}}} after"),
+        show_colors("{{{{{{1}}}}}} after"),
         "wiki.Delimiter({{{)template.Delimiter({{{)template.Number(1)template.Delimiter(}}})\
          wiki.Delimiter(}}}) after"
     );
@@ -332,7 +290,7 @@ fn a_run_of_braces_looks_for_its_closer_as_far_as_max_run() {
 #[test]
 fn a_tag_that_goes_on_to_the_next_line_opens_a_plain_block() {
     assert_eq!(
-        shown("<syntaxhighlight\n  lang=\"lua\">\ns = \"{{\"\n</syntaxhighlight>\nafter"),
+        show_colors("<syntaxhighlight\n  lang=\"lua\">\ns = \"{{\"\n</syntaxhighlight>\nafter"),
         "wiki.Delimiter(<syntaxhighlight)plain.Text(\n  lang=\"lua\">\ns = \"{{\"\n)\
          wiki.Delimiter(</syntaxhighlight>)\nafter"
     );
@@ -376,22 +334,15 @@ fn only_a_tag_that_is_seen_to_reach_the_end_of_its_line_goes_on() {
     }
 }
 
-/// Whether the page's last line is a heading in wiki text, and has no other style.
-fn ends_with_heading(grammar: &Grammar, text: &str) -> bool {
-    let page = Page::new(grammar, text).unwrap();
-    let heading = Page::new(grammar, "== After ==").unwrap();
-    page.lines().last().unwrap().spans == heading.lines()[0].spans
-}
-
 #[test]
 fn a_placeholder_opens_no_block() {
     let line = "Save <script-name>.js, <lua@example.org> or <lua-x\n";
-    assert_eq!(shown(line), line);
+    assert_eq!(show_colors(line), line);
     assert!(ends_with_heading(&grammar(), &format!("{line}== After ==")));
 
     assert_eq!(color_of("<LUA\tid=a>end</lua>", "end"), "lua Keyword");
     assert_eq!(
-        shown("<lua\n>end</lua>"),
+        show_colors("<lua\n>end</lua>"),
         "wiki.Delimiter(<lua)plain.Text(\n>end)wiki.Delimiter(</lua>)"
     );
 }
@@ -415,7 +366,7 @@ fn a_template_literal_can_hold_another() {
     let page = "```js\nconst html = `\n  ${names.map(n => `<li>${n}'s blade</li>`).join(\"\")}\n\
                 `;\n```\n== After ==";
     assert!(ends_with_heading(&grammar(), page));
-    assert!(shown(page).contains(
+    assert!(show_colors(page).contains(
         "js.String(`\n  )js.Delimiter(${)js.Text(names)js.Punctuation(.)js.Text(map)\
          js.Punctuation(()js.Text(n )js.Punctuation(=>)js.Text( )js.String(`<li>)\
          js.Delimiter(${)js.Text(n)js.Delimiter(})js.String('s blade</li>`)js.Punctuation().)\
@@ -427,7 +378,7 @@ fn a_template_literal_can_hold_another() {
 #[test]
 fn braces_pair_up_in_the_code_of_a_template_literal() {
     assert_eq!(
-        shown(r#"<script>`a ${f({b: "}"}, /*}*/ 1)} \${c}`; let d</script>"#),
+        show_colors(r#"<script>`a ${f({b: "}"}, /*}*/ 1)} \${c}`; let d</script>"#),
         "wiki.Delimiter(<script>)js.String(`a )js.Delimiter(${)js.Text(f)js.Punctuation(({)\
          js.Text(b)js.Punctuation(:)js.Text( )js.String(\"}\")js.Punctuation(},)js.Text( )\
          js.Comment(/*}*/)js.Text( )js.Number(1)js.Punctuation())js.Delimiter(})js.String( )\
@@ -444,7 +395,7 @@ fn a_sample_can_be_cut_short_in_a_template_literal() {
         ("<script>`${ { \"", "</script>"),
     ] {
         let page = format!("{sample}{closer}\n== After ==");
-        assert!(shown(&page).contains(&format!("wiki.Delimiter({closer})\n")), "{page:?}");
+        assert!(show_colors(&page).contains(&format!("wiki.Delimiter({closer})\n")), "{page:?}");
         assert!(ends_with_heading(&grammar(), &page), "{page:?}");
     }
 }
@@ -457,7 +408,7 @@ fn a_sample_has_the_language_of_its_own_lang() {
         let tag = format!("<syntaxhighlight {attributes}>");
         let page = format!("{tag}s = \"</syntaxhighlight> {{{{\"</syntaxhighlight>\n== After ==");
         assert!(
-            shown(&page).starts_with(&format!(
+            show_colors(&page).starts_with(&format!(
                 "wiki.Delimiter({tag})lua.Text(s )lua.Punctuation(=)lua.Text( )\
              lua.String(\"</syntaxhighlight> {{{{\")wiki.Delimiter(</syntaxhighlight>)\n"
             )),
@@ -521,8 +472,8 @@ fn each_gap_in_a_tag_can_be_as_long_as_max_run() {
 fn twenty_template_literals_inside_one_another_go_over_the_limit() {
     let page = |depth| format!("<script>{}</script>a", "`${".repeat(depth));
     let open = format!("wiki.Delimiter(<script>){}", "js.String(`)js.Delimiter(${)".repeat(19));
-    assert_eq!(shown(&page(19)), format!("{open}wiki.Delimiter(</script>)a"));
-    assert_eq!(shown(&page(20)), format!("{open}js.String(`)js.OverLimit(${{</script>a)"));
+    assert_eq!(show_colors(&page(19)), format!("{open}wiki.Delimiter(</script>)a"));
+    assert_eq!(show_colors(&page(20)), format!("{open}js.String(`)js.OverLimit(${{</script>a)"));
 }
 
 #[test]
@@ -534,14 +485,14 @@ fn a_long_marker_opens_a_string_or_goes_over_the_limit_or_is_code() {
         (257, format!("lua.Punctuation({})wiki.Delimiter(</lua>)z", bracket(257))),
     ] {
         let page = format!("<lua>{}</lua>z", bracket(size));
-        assert_eq!(shown(&page), format!("wiki.Delimiter(<lua>){expected}"));
+        assert_eq!(show_colors(&page), format!("wiki.Delimiter(<lua>){expected}"));
     }
 }
 
 #[test]
 fn a_tag_ends_at_its_first_closing_bracket_even_in_quotes() {
     assert_eq!(
-        shown(r#"<lua a=">">end</lua>z"#),
+        show_colors(r#"<lua a=">">end</lua>z"#),
         r#"wiki.Delimiter(<lua a=">)lua.String(">end</lua>z)"#
     );
 }
@@ -549,7 +500,7 @@ fn a_tag_ends_at_its_first_closing_bracket_even_in_quotes() {
 #[test]
 fn a_sign_is_no_part_of_a_number() {
     assert_eq!(
-        shown("<lua>1e-5 -2.5</lua>"),
+        show_colors("<lua>1e-5 -2.5</lua>"),
         "wiki.Delimiter(<lua>)lua.Number(1e)lua.Punctuation(-)lua.Number(5)lua.Text( )\
          lua.Punctuation(-)lua.Number(2.5)wiki.Delimiter(</lua>)"
     );
@@ -558,7 +509,7 @@ fn a_sign_is_no_part_of_a_number() {
 #[test]
 fn a_settings_string_outlives_its_line_while_a_template_is_open_in_it() {
     assert_eq!(
-        shown("```ini\na = \"{{b\"\nc}}\"\n```\nz"),
+        show_colors("```ini\na = \"{{b\"\nc}}\"\n```\nz"),
         "wiki.Delimiter(```ini)ini.Text(\na )ini.Punctuation(=)ini.Text( )ini.String(\")\
          ini.Delimiter({{)template.Text(b\"\nc)ini.Delimiter(}})ini.String(\")ini.Text(\n)\
          wiki.Delimiter(```)\nz"

@@ -1,11 +1,8 @@
-use preview::{languages, page::Page};
-use stet_nestlight::{Grammar, Limits};
+//! Edits a `Page`, which colors again only the lines that it has to.
+mod common;
 
-const SAMPLE: &str = include_str!("../sample.wiki");
-
-fn grammar() -> Grammar {
-    Grammar::new(&languages::all(), &Limits::with_defaults()).unwrap()
-}
+use common::{assert_same_as_new, check_edit, grammar, SAMPLE};
+use preview::page::Page;
 
 #[test]
 fn an_edit_colors_only_the_lines_that_it_can_change() {
@@ -28,9 +25,7 @@ fn an_edited_page_is_colored_as_a_new_one_would_be() {
     for start in (0..=SAMPLE.len()).filter(|&at| SAMPLE.is_char_boundary(at)) {
         for (new, removed) in typed.iter().flat_map(|new| [(new, 0), (new, 1), (new, 45)]) {
             let removed: usize = SAMPLE[start..].chars().take(removed).map(char::len_utf8).sum();
-            let mut page = Page::new(&grammar, SAMPLE).unwrap();
-            page.edit(&grammar, start..start + removed, new).unwrap();
-            assert_eq!(page.lines(), Page::new(&grammar, page.text()).unwrap().lines());
+            check_edit(&grammar, SAMPLE, start..start + removed, new);
         }
     }
 }
@@ -41,9 +36,7 @@ fn an_edit_to_the_braces_in_a_template_literal_reaches_the_lines_below() {
     let text = "```js\n`${f({\na: `${{\n}}`\n})}\n`\n```\nb";
     for start in 0..text.len() {
         for (new, removed) in [("", 1), ("{", 0), ("}", 0), ("`", 0), ("${", 0), ("\n", 0)] {
-            let mut page = Page::new(&grammar, text).unwrap();
-            page.edit(&grammar, start..start + removed, new).unwrap();
-            assert_eq!(page.lines(), Page::new(&grammar, page.text()).unwrap().lines());
+            check_edit(&grammar, text, start..start + removed, new);
         }
     }
 }
@@ -64,8 +57,7 @@ fn an_edit_with_a_bad_range_is_refused() {
 
     page.edit(&grammar, 5..5, "c").unwrap();
     page.edit(&grammar, 1..3, "e").unwrap();
-    assert_eq!(page.text(), "ae\nbc");
-    assert_eq!(page.lines(), Page::new(&grammar, "ae\nbc").unwrap().lines());
+    assert_same_as_new(&grammar, &page, "ae\nbc");
 }
 
 /// A browser can send any two numbers.
@@ -88,8 +80,7 @@ fn every_edit_gives_the_edited_page_or_changes_nothing() {
                 } else {
                     text.into()
                 };
-                assert_eq!(page.text(), expected);
-                assert_eq!(page.lines(), Page::new(&grammar, &expected).unwrap().lines());
+                assert_same_as_new(&grammar, &page, &expected);
             }
         }
     }

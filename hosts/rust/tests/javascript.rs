@@ -1,7 +1,8 @@
 //! Checks JavaScript samples on random programs, whose labels are known from how they're written.
-use preview::{languages, page::Page};
+mod common;
+
+use common::{colors, grammar};
 use stet_nestlight::Label::{self, Comment, Delimiter, Escape, Keyword, Number, Punctuation, Text};
-use stet_nestlight::{Grammar, Limits};
 
 const WIKI: usize = 0;
 const JS: usize = 3;
@@ -106,17 +107,6 @@ impl Program {
     fn text(&self) -> String {
         self.tokens.iter().map(|(text, _)| *text).collect()
     }
-}
-
-fn grammar() -> Grammar {
-    Grammar::new(&languages::all(), &Limits::with_defaults()).unwrap()
-}
-
-/// Returns each byte's label and language.
-fn colors(grammar: &Grammar, text: &str) -> Vec<(Label, usize)> {
-    let page = Page::new(grammar, text).unwrap();
-    let spans = page.lines().iter().flat_map(|line| &line.spans);
-    spans.flat_map(|span| vec![(span.label, span.language); span.end - span.start]).collect()
 }
 
 #[test]

@@ -1,8 +1,10 @@
 //! Pages of 2 MiB, ordinary and hostile. Work that grew with the square of that would take hours.
 //! To see the speeds, pass `--nocapture`.
-use preview::languages;
+mod common;
+
+use common::{grammar, SAMPLE};
 use std::time::{Duration, Instant};
-use stet_nestlight::{Grammar, Highlighter, Limits, Line};
+use stet_nestlight::{Highlighter, Line};
 
 const SIZE: usize = 2 << 20;
 
@@ -21,8 +23,7 @@ fn check(name: &str, start: &str, repeated: &[u8]) -> usize {
 /// Returns the size of the largest checkpoint.
 fn check_within(max_checkpoint: usize, name: &str, start: &str, repeated: &[u8]) -> usize {
     let page = [start.as_bytes(), &repeated.repeat(SIZE / repeated.len())].concat();
-    let grammar = Grammar::new(&languages::all(), &Limits::with_defaults()).unwrap();
-    let mut highlighter = Highlighter::new(&grammar, "wiki").unwrap();
+    let mut highlighter = Highlighter::new(&grammar(), "wiki").unwrap();
 
     let (mut covered, mut largest) = (0, 0);
     let mut count = |line: Line| {
@@ -50,7 +51,7 @@ fn check_within(max_checkpoint: usize, name: &str, start: &str, repeated: &[u8])
 
 #[test]
 fn ordinary_pages() {
-    check("the sample", "", include_bytes!("../sample.wiki"));
+    check("the sample", "", SAMPLE.as_bytes());
     let sentence = "The [[Frost Blade]] drops from the second boss, and slows what it hits. ";
     check("prose", "", (sentence.repeat(4) + "\n\n").as_bytes());
 }

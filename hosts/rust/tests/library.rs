@@ -1,14 +1,11 @@
 //! Calls the library as a preview server would.
+mod common;
+
+use common::{grammar, SAMPLE};
 use preview::{html, languages};
 use std::io::Write;
 use std::process::{Command, Stdio};
 use stet_nestlight::{stet, BadCheckpoint, Checkpoint, Grammar, Highlighter, Label, Limits, Line};
-
-const SAMPLE: &str = include_str!("../sample.wiki");
-
-fn grammar() -> Grammar {
-    Grammar::new(&languages::all(), &Limits::with_defaults()).unwrap()
-}
 
 fn lines(mut highlighter: Highlighter, page: &str, chunk_size: usize) -> Vec<Line> {
     let mut lines = Vec::new();
@@ -94,11 +91,11 @@ fn a_failure_arrives_as_its_own_type() {
 
 #[test]
 fn a_limit_over_two_to_the_56th_is_refused() {
-    let grammar = |max_depth| {
+    let with_depth = |max_depth| {
         Grammar::new(&languages::all(), &Limits { max_depth, ..Limits::with_defaults() })
     };
-    assert!(grammar(1 << 56).is_ok());
-    let Err(stet::Error::Call(refusal)) = grammar((1 << 56) + 1) else { panic!("it's refused") };
+    assert!(with_depth(1 << 56).is_ok());
+    let Err(stet::Error::Call(refusal)) = with_depth((1 << 56) + 1) else { panic!("it's refused") };
     assert_eq!(refusal.kind, stet::ErrorKind::InvalidArgument);
 }
 

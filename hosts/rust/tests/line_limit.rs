@@ -1,12 +1,10 @@
 //! A `Page` keeps a checkpoint for each line, so it has at most 200,000 of them.
-use preview::{languages, page::Page};
+mod common;
+
+use common::grammar;
+use preview::page::Page;
 use std::alloc::{GlobalAlloc, Layout, System};
 use std::cell::Cell;
-use stet_nestlight::{Grammar, Limits};
-
-fn grammar() -> Grammar {
-    Grammar::new(&languages::all(), &Limits::with_defaults()).unwrap()
-}
 
 #[test]
 fn a_page_of_too_many_lines_is_refused() {

@@ -1,48 +1,29 @@
 //! Checks the wiki's styles, on pages whose look an author would know.
-use preview::{languages, page::Page};
-use stet_nestlight::{
-    Grammar, Highlighter, Label, Language, Limits, Piece, Reach, Span, StyleRule,
+mod common;
+
+use common::{
+    assert_same_as_new, colors, grammar, grammar_of, span_of_each_byte, spans, styles_of,
 };
-
-fn grammar_of(languages: &[Language]) -> Grammar {
-    Grammar::new(languages, &Limits::with_defaults()).unwrap()
-}
-
-fn grammar() -> Grammar {
-    grammar_of(&languages::all())
-}
+use preview::{languages, page::Page};
+use stet_nestlight::{Grammar, Highlighter, Label, Language, Limits, Piece, Reach, StyleRule};
 
 fn unstyled_grammar() -> Grammar {
     let unstyled = |language| Language { styles: vec![], ..language };
     grammar_of(&languages::all().into_iter().map(unstyled).collect::<Vec<_>>())
 }
 
-/// Returns the span that each byte is in.
-fn span_of_each_byte(page: &Page) -> Vec<Span> {
-    let spans = page.lines().iter().flat_map(|line| &line.spans);
-    spans.flat_map(|span| vec![*span; span.end - span.start]).collect()
-}
-
-fn spans(grammar: &Grammar, text: &str) -> Vec<Span> {
-    span_of_each_byte(&Page::new(grammar, text).unwrap())
-}
-
 /// Shows each run of the same styles as name+name«bytes», and checks that they change no color.
-fn shown(text: &str) -> String {
+fn show_styles(text: &str) -> String {
     let grammar = grammar();
-    let styled = spans(&grammar, text);
-    let colors =
-        |spans: &[Span]| spans.iter().map(|it| (it.label, it.language)).collect::<Vec<_>>();
-    assert!(colors(&styled) == colors(&spans(&unstyled_grammar(), text)), "{text:?}");
+    assert!(colors(&grammar, text) == colors(&unstyled_grammar(), text), "{text:?}");
 
     let names = grammar.style_names().unwrap();
     let mut rest = text;
     let mut shown = String::new();
-    for run in styled.chunk_by(|a, b| a.styles == b.styles) {
+    for run in spans(&grammar, text).chunk_by(|a, b| a.styles == b.styles) {
         let part;
         (part, rest) = rest.split_at(run.len());
-        let bits = (0..32).filter(|bit| run[0].styles >> bit & 1 == 1);
-        match bits.map(|bit| names[bit].as_str()).collect::<Vec<_>>().join("+").as_str() {
+        match styles_of(&run[0], &names).join("+").as_str() {
             "" => shown += part,
             styles => shown += &format!("{styles}«{part}»"),
         }
@@ -53,7 +34,7 @@ fn shown(text: &str) -> String {
 #[test]
 fn a_heading_can_hold_a_link() {
     assert_eq!(
-        shown("== The [[Frost Blade|blade]] ==\n** a * b"),
+        show_styles("== The [[Frost Blade|blade]] ==\n** a * b"),
         "heading«== The »link+heading«[[Frost Blade|blade]]»heading« ==»\nbullet«**» a * b"
     );
 }
@@ -61,7 +42,7 @@ fn a_heading_can_hold_a_link() {
 #[test]
 fn bold_and_italic_overlap() {
     assert_eq!(
-        shown("'''''a''' b'' c ''d '''e'' f''' g"),
+        show_styles("'''''a''' b'' c ''d '''e'' f''' g"),
         "bold«'''»bold+italic«''a'''»italic« b''» c italic«''d »bold+italic«'''e''»bold« f'''» g"
     );
 }
@@ -69,19 +50,19 @@ fn bold_and_italic_overlap() {
 #[test]
 fn links_nest_up_to_the_limit() {
     assert_eq!(
-        shown("[[File:a.png|see [[b]] here]] x [[c\nd]]"),
+        show_styles("[[File:a.png|see [[b]] here]] x [[c\nd]]"),
         "link«[[File:a.png|see [[b]] here]]» x link«[[c»\nd]]"
     );
 
     let page = format!("{}a{}", "[[".repeat(9), "]]".repeat(9));
-    assert_eq!(shown(&page), format!("link«{}a{}»]]", "[[".repeat(9), "]]".repeat(8)));
+    assert_eq!(show_styles(&page), format!("link«{}a{}»]]", "[[".repeat(9), "]]".repeat(8)));
     assert!(spans(&grammar(), &page).iter().all(|span| span.label != Label::OverLimit));
 }
 
 #[test]
 fn bold_goes_on_through_a_template_and_a_comment() {
     let text = "'''a {{t|'''b\nc}} <!-- ''' --> d''' e";
-    assert_eq!(shown(text), "bold«'''a {{t|'''b\nc}} <!-- ''' --> d'''» e");
+    assert_eq!(show_styles(text), "bold«'''a {{t|'''b\nc}} <!-- ''' --> d'''» e");
 
     let grammar = grammar();
     let page = Page::new(&grammar, text).unwrap();
@@ -93,12 +74,12 @@ fn bold_goes_on_through_a_template_and_a_comment() {
 #[test]
 fn a_style_ends_with_its_template_or_at_the_limit_on_depth() {
     assert_eq!(
-        shown("{{t|''a}} b <nowiki>[[c]]</nowiki>"),
+        show_styles("{{t|''a}} b <nowiki>[[c]]</nowiki>"),
         "{{t|italic«''a»}} b <nowiki>[[c]]</nowiki>"
     );
 
     let page = format!("''{}", "{{a".repeat(41));
-    assert_eq!(shown(&page), format!("italic«''{}»{{{{a", "{{a".repeat(40)));
+    assert_eq!(show_styles(&page), format!("italic«''{}»{{{{a", "{{a".repeat(40)));
     let over_limit = spans(&grammar(), &page).iter().position(|it| it.label == Label::OverLimit);
     assert_eq!(over_limit, Some(page.len() - 3));
 }
@@ -106,12 +87,12 @@ fn a_style_ends_with_its_template_or_at_the_limit_on_depth() {
 #[test]
 fn a_table_goes_across_lines_and_follows_edits() {
     let text = "{|\n| ''a\n{{t\n|}}\n|} b";
-    assert_eq!(shown(text), "table«{|\n| »italic+table«''a»table«\n{{t\n|}}\n|}» b");
+    assert_eq!(show_styles(text), "table«{|\n| »italic+table«''a»table«\n{{t\n|}}\n|}» b");
 
     let grammar = grammar();
     let mut page = Page::new(&grammar, text).unwrap();
     assert_eq!(page.edit(&grammar, 5..7, "").unwrap(), 1..2);
-    assert_eq!(page.lines(), Page::new(&grammar, "{|\n| a\n{{t\n|}}\n|} b").unwrap().lines());
+    assert_same_as_new(&grammar, &page, "{|\n| a\n{{t\n|}}\n|} b");
 
     assert_eq!(page.edit(&grammar, 0..1, "").unwrap(), 0..5);
     assert!(span_of_each_byte(&page).iter().all(|span| span.styles == 0));
@@ -119,8 +100,14 @@ fn a_table_goes_across_lines_and_follows_edits() {
 
 #[test]
 fn a_table_can_be_indented() {
-    assert_eq!(shown("{|\n| a\n |} b\n== After =="), "table«{|\n| a\n |}» b\nheading«== After ==»");
-    assert_eq!(shown(":: {|\n| a\n|} b\n: c {|\nd"), "table«:: {|\n| a\n|}» b\nbullet«:» c {|\nd");
+    assert_eq!(
+        show_styles("{|\n| a\n |} b\n== After =="),
+        "table«{|\n| a\n |}» b\nheading«== After ==»"
+    );
+    assert_eq!(
+        show_styles(":: {|\n| a\n|} b\n: c {|\nd"),
+        "table«:: {|\n| a\n|}» b\nbullet«:» c {|\nd"
+    );
 }
 
 /// Returns whether each byte has the named style.
@@ -155,14 +142,14 @@ fn settings_have_sections_and_keys() {
     let text =
         "```ini\n[blade] ; x = 1\nmax.hp = 12\ntrue = \"a = b\"\nlore = <<END\nk = v\nEND\n```";
     assert_eq!(
-        shown(text),
+        show_styles(text),
         "```ini\nsection«[blade]» ; x = 1\nkey«max.hp» = 12\nkey«true» = \"a = b\"\n\
          key«lore» = <<END\nk = v\nEND\n```"
     );
     assert_eq!(spans(&grammar(), text)[text.find("true").unwrap()].label, Label::Keyword);
 
     assert_eq!(
-        shown("```ini\n \tA_9.-\t =b=c\nd=\n =\né = 1\na b = 1\nalone\n [a]\n[b\nc]"),
+        show_styles("```ini\n \tA_9.-\t =b=c\nd=\n =\né = 1\na b = 1\nalone\n [a]\n[b\nc]"),
         "```ini\nkey« \tA_9.-»\t =b=c\nkey«d»=\n =\né = 1\na b = 1\nalone\n [a]\nsection«[b»\nc]"
     );
 }
@@ -170,14 +157,14 @@ fn settings_have_sections_and_keys() {
 #[test]
 fn a_template_has_no_headings_or_tables() {
     assert_eq!(
-        shown("{{a\n= b\n{|\n*#:; '''c''' [[d]]\n}}"),
+        show_styles("{{a\n= b\n{|\n*#:; '''c''' [[d]]\n}}"),
         "{{a\n= b\n{|\nbullet«*#:;» bold«'''c'''» link«[[d]]»\n}}"
     );
 }
 
 #[test]
 fn headings_tables_and_bullets_have_to_start_a_line() {
-    assert_eq!(shown(" = {| *\n{| |}\nb |}\n|}a"), " = {| *\ntable«{| |}\nb |}\n|}»a");
+    assert_eq!(show_styles(" = {| *\n{| |}\nb |}\n|}a"), " = {| *\ntable«{| |}\nb |}\n|}»a");
 }
 
 #[test]

@@ -1,12 +1,11 @@
 //! Descriptions that were written for an earlier version keep their spans and checkpoints.
+#[path = "../common/mod.rs"]
+mod common;
 mod languages;
 
+use common::grammar_of;
 use preview::page::Page;
-use stet_nestlight::{Checkpoint, Grammar, Highlighter, Language, Limits};
-
-fn grammar_of(languages: &[Language]) -> Grammar {
-    Grammar::new(languages, &Limits::with_defaults()).unwrap()
-}
+use stet_nestlight::{Checkpoint, Highlighter, Language};
 
 /// The bytes came from the last build that had no styles, and no byte order marks either.
 #[test]
