@@ -1,7 +1,8 @@
-//! Checks JavaScript samples on random programs, whose labels are known from how they're written.
+//! Checks JavaScript samples, on random programs whose labels are known from how they're written,
+//! and then on pages that are written by hand.
 mod common;
 
-use common::{colors, grammar};
+use common::{colors, ends_with_heading, grammar, show_colors};
 use stet_nestlight::Label::{self, Comment, Delimiter, Escape, Keyword, Number, Punctuation, Text};
 
 const WIKI: usize = 0;
@@ -157,4 +158,51 @@ fn braces_count_toward_no_limit() {
     let page = format!("<script>`${{{}\n{}}}`", "{".repeat(70_000), "}".repeat(70_000));
     let colors = colors(&grammar(), &page);
     assert!(colors.ends_with(&[(Punctuation, JS), (Delimiter, JS), (Label::String, JS)]));
+}
+
+#[test]
+fn a_template_literal_can_hold_another() {
+    let page = "```js\nconst html = `\n  ${names.map(n => `<li>${n}'s blade</li>`).join(\"\")}\n\
+                `;\n```\n== After ==";
+    assert!(ends_with_heading(&grammar(), page));
+    assert!(show_colors(page).contains(
+        "js.String(`\n  )js.Delimiter(${)js.Text(names)js.Punctuation(.)js.Text(map)\
+         js.Punctuation(()js.Text(n )js.Punctuation(=>)js.Text( )js.String(`<li>)\
+         js.Delimiter(${)js.Text(n)js.Delimiter(})js.String('s blade</li>`)js.Punctuation().)\
+         js.Text(join)js.Punctuation(()js.String(\"\")js.Punctuation())js.Delimiter(})\
+         js.String(\n`)js.Punctuation(;)js.Text(\n)wiki.Delimiter(```)\n"
+    ));
+}
+
+#[test]
+fn braces_pair_up_in_the_code_of_a_template_literal() {
+    assert_eq!(
+        show_colors(r#"<script>`a ${f({b: "}"}, /*}*/ 1)} \${c}`; let d</script>"#),
+        "wiki.Delimiter(<script>)js.String(`a )js.Delimiter(${)js.Text(f)js.Punctuation(({)\
+         js.Text(b)js.Punctuation(:)js.Text( )js.String(\"}\")js.Punctuation(},)js.Text( )\
+         js.Comment(/*}*/)js.Text( )js.Number(1)js.Punctuation())js.Delimiter(})js.String( )\
+         js.Escape(\\$)js.String({c}`)js.Punctuation(;)js.Text( )js.Keyword(let)js.Text( d)\
+         wiki.Delimiter(</script>)"
+    );
+}
+
+#[test]
+fn a_sample_can_be_cut_short_in_a_template_literal() {
+    for (sample, closer) in [
+        ("```js\nlet a = `cut\n", "```"),
+        ("```js\n`${ `${\n", "```"),
+        ("<script>`${ { \"", "</script>"),
+    ] {
+        let page = format!("{sample}{closer}\n== After ==");
+        assert!(show_colors(&page).contains(&format!("wiki.Delimiter({closer})\n")), "{page:?}");
+        assert!(ends_with_heading(&grammar(), &page), "{page:?}");
+    }
+}
+
+#[test]
+fn twenty_template_literals_inside_one_another_go_over_the_limit() {
+    let page = |depth| format!("<script>{}</script>a", "`${".repeat(depth));
+    let open = format!("wiki.Delimiter(<script>){}", "js.String(`)js.Delimiter(${)".repeat(19));
+    assert_eq!(show_colors(&page(19)), format!("{open}wiki.Delimiter(</script>)a"));
+    assert_eq!(show_colors(&page(20)), format!("{open}js.String(`)js.OverLimit(${{</script>a)"));
 }
