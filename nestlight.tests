@@ -1,17 +1,11 @@
 import ./src/samples { languages, show }
+import ./tests/coloring { lines_of, spans_of, start_page }
 
 const page = "é <lua>--[=[\r\n]]\n\n]=]\"é\\\r\n</lua>\" 1.5\n</lua>\n~~~js\n<<a\n~~~\n" + `{{b}}`
 
 fn grammar() -> Grammar { Grammar.new(languages, Limits {}) }
 
-fn lines_of(take highlighter: Highlighter, chunks: [[u8]]) -> List<Line> {
-  var lines = List<Line>()
-  for chunk in chunks { lines.append(highlighter.push(chunk)) }
-  lines.push(highlighter.finish())
-  lines
-}
-
-fn from_top(chunks: [[u8]]) -> List<Line> { lines_of(Highlighter.new(grammar(), "wiki"), chunks) }
+fn from_top(chunks: [[u8]]) -> List<Line> { lines_of(start_page(languages), chunks) }
 
 test "a line comes out as soon as its line break goes in" {
   var highlighter = Highlighter.new(grammar(), "Lua")
@@ -74,8 +68,7 @@ test "a page that's over the limit still is after resuming" {
 
 // Returns the end, the label and the language of each span, in a page that's in the first language.
 fn spans_in(described: [Language], text: Str) -> List<(Size, Label, Size)> {
-  lines_of(Highlighter.new(Grammar.new(described, Limits {}), described[0].name), [text])
-    .flat_map(line => line.spans)
+  spans_of(lines_of(start_page(described), [text]))
     .map(span => (span.end, span.label, span.language))
 }
 

@@ -1,8 +1,9 @@
 // Pages that begin with a byte order mark. In a page here, ◊ stands for one.
 
 import nestlight {
-  CommentRule, EmbedRule, Grammar, Highlighter, Label, Language, Limits, Line, Piece, StyleRule,
+  CommentRule, EmbedRule, Grammar, Highlighter, Label, Language, Limits, Piece, StyleRule,
 }
+import ./coloring { lines_of, spans_of, start_page }
 
 const mark = "\u{FEFF}"
 
@@ -14,21 +15,9 @@ const notes = Language {
   allows_byte_order_mark: true,
 }
 
-fn highlighter(languages: [Language], limits: Limits = Limits {}) -> Highlighter {
-  Highlighter.new(Grammar.new(languages, limits), languages[0].name)
-}
-
-fn lines_of(take start: Highlighter, chunks: [[u8]]) -> List<Line> {
-  var lines = List<Line>()
-  for chunk in chunks { lines.append(start.push(chunk)) }
-  lines.push(start.finish())
-  lines
-}
-
 // Returns the end and the label of each span, in a page that's in the first of the languages.
 fn labels(languages: [Language], page: Str, limits: Limits = Limits {}) -> List<(Size, Label)> {
-  lines_of(highlighter(languages, limits), [page.replace("◊", mark)])
-    .flat_map(line => line.spans)
+  spans_of(lines_of(start_page(languages, limits), [page.replace("◊", mark)]))
     .map(span => (span.end, span.label))
 }
 
@@ -54,7 +43,7 @@ test "a second mark, and one on a later line, are read as any other text is" {
 
 test "a part of a mark is a letter" {
   part = mark.bytes[..each(1, 2)]
-  [line] = lines_of(highlighter([notes]), [part, "12"]) else panic("there's one line")
+  [line] = lines_of(start_page([notes]), [part, "12"]) else panic("there's one line")
   expect line.spans.map(span => (span.end, span.label)) == [(part.size + 2, :text)]
 }
 
@@ -70,7 +59,7 @@ test "the mark joins only text that has no style" {
   expect labels([starred], "◊") == [(3, :text)]
   expect labels([starred], "◊a\r\n") == [(6, :text)]
 
-  [line] = lines_of(highlighter([starred]), [mark, "*a"]) else panic("there's one line")
+  [line] = lines_of(start_page([starred]), [mark, "*a"]) else panic("there's one line")
   expect line.spans.map(span => (span.end, span.styles)) == [(3, 0), (5, 1)]
 }
 
@@ -80,9 +69,9 @@ test "the mark is text even if the page goes over the limit right after it" {
 
 test "a page can be cut inside its mark, and resumed at any line" {
   page = "{mark}1\n{mark}1".bytes
-  whole = lines_of(highlighter([notes]), [page])
+  whole = lines_of(start_page([notes]), [page])
   cut = each(0..=page.size)
-  expect lines_of(highlighter([notes]), [page[..cut], page[cut..]]) == whole
+  expect lines_of(start_page([notes]), [page[..cut], page[cut..]]) == whole
 
   grammar = Grammar.new([notes], Limits {})
   expect lines_of(Highlighter.resume(grammar, whole[0].checkpoint), [page]) == whole

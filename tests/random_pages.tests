@@ -1,11 +1,12 @@
 // Compares the library with the plain highlighter, on random pages and random descriptions.
 
 import nestlight {
-  Brackets, CommentRule, EmbedRule, Grammar, Highlighter, Language, Limits, Line, Piece, Reach,
+  Brackets, CommentRule, EmbedRule, Grammar, Highlighter, Language, Limits, Piece, Reach,
   StringRule, StyleRule,
 }
 import random { Rng }
 import /src/samples
+import ./coloring { each_byte, in_chunks, start_page }
 import ./plain { Color }
 
 // Checks that each line is covered and has a small checkpoint, that the colors and styles are the
@@ -59,14 +60,6 @@ fn is_inside_char(page: [u8], at: Size) -> Bool {
   [1, 2, 3].any(
     back => back <= at and page.decode_char(at - back) is some((_, size)) and size > back
   )
-}
-
-fn in_chunks(take highlighter: Highlighter, page: [u8], edit rng: Rng) -> List<Line> {
-  var lines = List<Line>()
-  size = rng.between(1, if rng.chance(0.5) { 40 } else { page.size + 1 })
-  for chunk in page.chunks(size) { lines.append(highlighter.push(chunk)) }
-  lines.push(highlighter.finish())
-  lines
 }
 
 fn pick(edit rng: Rng, choices: [Str]) -> Text { copy choices[rng.below(choices.size)] }
@@ -331,13 +324,6 @@ test "long pages with styles agree with the plain version" (seed: u64) {
   check(languages, Limits {}, long_page(edit rng, sample_parts), edit rng)
 }
 
-fn colors_of(languages: [Language], page: [u8], edit rng: Rng) -> List<Color> {
-  highlighter = Highlighter.new(Grammar.new(languages, Limits {}), languages[0].name)
-  in_chunks(highlighter, page, edit rng)
-    .flat_map(line => line.spans)
-    .flat_map(span => List.filled(span.end - span.start, (span.label, span.language)))
-}
-
 // This doesn't use the plain version.
 test "styles change no byte's label or language" (seed: u64) {
   var rng = random.new(seed)
@@ -348,7 +334,9 @@ test "styles change no byte's label or language" (seed: u64) {
   ] {
     styled = with_random_styles(edit rng, languages, parts)
     page = random_page(edit rng, parts)
-    expect colors_of(styled, page, edit rng) == colors_of(languages, page, edit rng)
+    with_styles = each_byte(in_chunks(start_page(styled), page, edit rng))
+    without = each_byte(in_chunks(start_page(languages), page, edit rng))
+    expect with_styles.map(((color, _)) => color) == without.map(((color, _)) => color)
   }
 }
 
@@ -380,8 +368,8 @@ test "text that a delimiter only looks at keeps its own colors" (seed: u64) {
     }
   }
 
-  before = Highlighter.new(Grammar.new(languages, Limits {}), names[0])
-  after = Highlighter.new(Grammar.new(looking, Limits {}), names[0])
+  before = start_page(languages)
+  after = start_page(looking)
   for _ in 0..4 {
     page = random_page(edit rng, small_parts)
     expect in_chunks(after, page, edit rng).map(line => line.spans)
@@ -397,7 +385,7 @@ fn swap_case(page: [u8]) -> List<u8> {
 test "if every language ignores case, swapping a page's case changes no span" (seed: u64) {
   var rng = random.new(seed)
   languages = names.map(name => Language { ..random_language(edit rng, name), ignores_case: true })
-  highlighter = Highlighter.new(Grammar.new(languages, Limits {}), names[0])
+  highlighter = start_page(languages)
   for _ in 0..4 {
     page = random_page(edit rng, small_parts)
     lines = in_chunks(highlighter, page, edit rng)
@@ -557,19 +545,6 @@ test "pages with byte order marks agree with the plain version" (seed: u64) {
   }
 }
 
-fn lines_in(languages: [Language], page: [u8], edit rng: Rng) -> List<Line> {
-  in_chunks(Highlighter.new(Grammar.new(languages, Limits {}), languages[0].name), page, edit rng)
-}
-
-// Returns each byte's label, language and styles.
-fn looks_of(lines: [Line]) -> List<(Color, u32)> {
-  lines
-    .flat_map(line => line.spans)
-    .flat_map(
-      span => List.filled(span.end - span.start, ((span.label, span.language), span.styles))
-    )
-}
-
 // This doesn't use the plain version.
 test "a byte order mark changes no label, language or style of the page behind it" (seed: u64) {
   var rng = random.new(seed)
@@ -577,14 +552,14 @@ test "a byte order mark changes no label, language or style of the page behind i
     on = languages.map(language => Language { ..language, allows_byte_order_mark: true })
     off = languages.map(language => Language { ..language, allows_byte_order_mark: false })
     page = random_page(edit rng, parts)
-    marked = looks_of(lines_in(on, mark + page, edit rng))
-    expect marked[mark.size..] == looks_of(lines_in(off, page, edit rng))
+    marked = each_byte(in_chunks(start_page(on), mark + page, edit rng))
+    expect marked[mark.size..] == each_byte(in_chunks(start_page(off), page, edit rng))
     if not page.starts_with(mark) {
-      expect marked[mark.size..] == looks_of(lines_in(on, page, edit rng))
+      expect marked[mark.size..] == each_byte(in_chunks(start_page(on), page, edit rng))
     }
 
     // Nor do the other languages' settings change a span or a checkpoint.
-    expect lines_in(off[..1] + on[1..], mark + page, edit rng)
-      == lines_in(off, mark + page, edit rng)
+    expect in_chunks(start_page(off[..1] + on[1..]), mark + page, edit rng)
+      == in_chunks(start_page(off), mark + page, edit rng)
   }
 }
