@@ -1,34 +1,53 @@
 import ./description {
   Brackets, CommentRule, EmbedRule, Language, Limits, Piece, StringRule, StyleRule,
 }
-import ./samples { languages }
+import ./samples { code_in_literal, js_literal, languages, position, top, with_literals }
 import ./scan { scan_line }
 
 fn sample_rules() -> Rules { Rules.new(languages, Limits {}) }
 
-fn checkpoint_after(line: Str) -> Checkpoint {
-  rules = sample_rules()
-  var stack = Stack.new(0)
-  _ = scan_line(rules, line, edit stack)
-  save(rules, stack)
+// The samples, where wiki has one style.
+fn styled_rules() -> Rules {
+  var styled = copy languages
+  styled[position("wiki")].styles = [
+    StyleRule { name: "a", open: [:text("(")], close: [:text(")")], reach: :any_line },
+  ]
+  Rules.new(styled, Limits {})
 }
+
+// The samples, where only the named one allows a byte order mark.
+fn rules_with_mark(name: Str) -> Rules {
+  var changed = copy languages
+  changed[position(name)].allows_byte_order_mark = true
+  Rules.new(changed, Limits {})
+}
+
+// Returns the state after the first line of a page that's in the named language.
+fn stack_after(line: Str, rules: Rules, name: Str = "wiki") -> Stack {
+  var stack = top(rules, name)
+  _ = scan_line(rules, line, edit stack)
+  stack
+}
+
+fn checkpoint_after(line: Str, rules: Rules) -> Checkpoint { save(rules, stack_after(line, rules)) }
 
 // Loads a checkpoint that has a good checksum, whatever it holds.
 fn load_forged(rules: Rules, saved: Saved) -> Stack { load(rules, write_saved(rules, saved)) }
 
 test "a checkpoint takes 8 bytes, and 5 and the marker for each open region" {
-  expect checkpoint_after("text\n").bytes.size == 8
-  expect checkpoint_after("<lua>[==[\n").bytes.size == 8 + 5 + 5 + 2
+  expect checkpoint_after("text\n", sample_rules()).bytes.size == 8
+  expect checkpoint_after("<lua>[==[\n", sample_rules()).bytes.size == 8 + 5 + 5 + 2
 }
 
 test "nesting a comment hardly adds to a checkpoint" {
-  expect checkpoint_after("<js>" + "/* ".repeat(10_000) + "\n").bytes.size == 8 + 5 + 5 + 2
+  expect checkpoint_after("<js>" + "/* ".repeat(10_000) + "\n", sample_rules()).bytes.size
+    == 8 + 5 + 5 + 2
 }
 
 test "a checkpoint with a changed or a missing byte is refused" {
   rules = sample_rules()
   largest = `{{`.repeat(38) + "<lua>[" + "=".repeat(128) + "[\n"
-  good = checkpoint_after(each("<lua>[==[\n", largest[..]))
+  good = checkpoint_after(each("<lua>[==[\n", largest[..]), rules)
   for at in 0..good.bytes.size {
     var changed = copy good
     changed.bytes[at] ^= 1
@@ -38,7 +57,7 @@ test "a checkpoint with a changed or a missing byte is refused" {
 }
 
 test "a checkpoint is refused once the descriptions or the limits have changed" {
-  saved = checkpoint_after("<lua>\n")
+  saved = checkpoint_after("<lua>\n", sample_rules())
   var changed = copy languages
   edit language = changed[each(0..languages.size)]
   language.ends_inside_strings = not language.ends_inside_strings
@@ -88,18 +107,20 @@ test "a checkpoint is refused once any setting has changed" {
 
 test "a checkpoint is refused once the styles or their limit have changed" {
   bold = StyleRule { name: "bold", open: [:text("*")], close: [:text("*")], reach: :line }
+  wiki = position("wiki")
   var before = copy languages
-  before[0].styles = [bold]
-  saved = save(Rules.new(before, Limits {}), Stack.new(0))
+  before[wiki].styles = [bold]
+  rules = Rules.new(before, Limits {})
+  saved = save(rules, top(rules))
   expect load(Rules.new(before, Limits {}), saved) succeeds
   expect load(Rules.new(before, Limits { max_styles: 9 }), saved) fails BadCheckpoint {}
 
   var after = copy before
   match each(0..4) {
-    0 => after[0].styles.clear()
-    1 => after[0].styles[0].reach = :any_line
-    2 => after[0].styles[0].close.clear()
-    else => after[1].styles = replace(edit after[0].styles, [])
+    0 => after[wiki].styles.clear()
+    1 => after[wiki].styles = [StyleRule { ..bold, reach: :any_line }]
+    2 => after[wiki].styles = [StyleRule { ..bold, close: [] }]
+    else => after[position("lua")].styles = replace(edit after[wiki].styles, [])
   }
 
   expect load(Rules.new(after, Limits {}), saved) fails BadCheckpoint {}
@@ -130,9 +151,7 @@ test "descriptions without styles give the checkpoints that they always did" {
   )
 
   rules = Rules.new(languages, limits)
-  var stack = Stack.new(0)
-  _ = scan_line(rules, `{{<lua>--[=[--[=[` + "\n", edit stack)
-
+  stack = stack_after(`{{<lua>--[=[--[=[` + "\n", rules)
   stored = Checkpoint { bytes: concat([body, checksum]) }
   expect save(rules, stack) == stored and load(rules, stored) == stack
 }
@@ -159,16 +178,15 @@ test "a forged frame that's accepted can't crash or hang a scan" {
   rules = sample_rules()
   for region in 0..rules.regions.size {
     for line in ["/*--[[\n", "*/]]-->\"'</lua></js>\n", "\n", "a\n", "~~~"] {
-      var stack = load_forged(rules, Saved { frames: [(region, 1, [], 1 << 56)] })
+      var stack = load_forged(rules, Saved { frames: [(region, position("lua"), [], 1 << 56)] })
       expect scan_line(rules, line, edit stack).last()?.end == line.size
     }
   }
 }
 
 test "open brackets hardly add to a checkpoint, and a forged count of them can't crash a scan" {
-  rules = Rules.new(samples.with_literals(), Limits {})
-  var stack = Stack.new(2)
-  _ = scan_line(rules, "~$(" + "(".repeat(10_000) + "\n", edit stack)
+  rules = Rules.new(with_literals(), Limits {})
+  var stack = stack_after("~$(" + "(".repeat(10_000) + "\n", rules, "js")
   expect save(rules, stack).bytes.size == 8 + 5 + 5 + 2
 
   stack.set_brackets(1 << 56)
@@ -176,41 +194,37 @@ test "open brackets hardly add to a checkpoint, and a forged count of them can't
 }
 
 test "a checkpoint is refused once an embed's brackets or a string's closes_last have changed" {
-  var changed = samples.with_literals()
-  saved = save(Rules.new(changed, Limits {}), Stack.new(0))
+  rules = Rules.new(with_literals(), Limits {})
+  saved = save(rules, top(rules))
+
+  var changed = with_literals()
   match each(0..3) {
-    0 => changed[2].strings[2].embeds[0].brackets = none
-    1 => changed[2].strings[2].closes_last = false
-    else => changed[1].strings[0].closes_last = true
+    0 => changed = with_literals(StringRule {
+      ..js_literal,
+      embeds: [EmbedRule { ..code_in_literal, brackets: none }],
+    })
+    1 => changed = with_literals(StringRule { ..js_literal, closes_last: false })
+    else => {
+      edit strings = changed[position("lua")].strings
+      strings[each(0..strings.size)].closes_last = true
+    }
   }
 
   expect load(Rules.new(changed, Limits {}), saved) fails BadCheckpoint {}
 }
 
-fn styled_rules() -> Rules {
-  var styled = copy languages
-  styled[0].styles = [
-    StyleRule { name: "a", open: [:text("(")], close: [:text(")")], reach: :any_line },
-  ]
-  Rules.new(styled, Limits {})
-}
-
-fn styled_checkpoint(line: Str) -> Checkpoint {
-  var stack = Stack.new(0)
-  _ = scan_line(styled_rules(), line, edit stack)
-  save(styled_rules(), stack)
-}
-
 test "styles add a byte to a checkpoint, and 3 for each that's open" {
-  expect styled_checkpoint("()\n").bytes.size == 9
-  expect styled_checkpoint("(".repeat(100) + "\n").bytes.size == 9 + 8 * 3
+  expect checkpoint_after("()\n", styled_rules()).bytes.size == 9
+  expect checkpoint_after("(".repeat(100) + "\n", styled_rules()).bytes.size == 9 + 8 * 3
 }
 
 test "a style that has ended leaves nothing in a checkpoint" {
-  expect styled_checkpoint(`(){{(}}` + "\n") == styled_checkpoint("\n")
+  expect checkpoint_after(`(){{(}}` + "\n", styled_rules())
+    == checkpoint_after("\n", styled_rules())
 
   over_limit = `{{`.repeat(41) + "\n"
-  expect styled_checkpoint("(" + over_limit) == styled_checkpoint(over_limit)
+  expect checkpoint_after("(" + over_limit, styled_rules())
+    == checkpoint_after(over_limit, styled_rules())
 }
 
 test "a forged checkpoint can't name a style that isn't there, or have too many" {
@@ -222,58 +236,51 @@ test "a forged checkpoint can't name a style that isn't there, or have too many"
 
 test "a forged style that's in no embed is gone after a line" {
   var stack = load_forged(styled_rules(), Saved { styles: [(0, 1 << 56), (0, 1)] })
-  expect scan_line(styled_rules(), ")\n", edit stack).last()?.end == 2 and stack == Stack.new(0)
+  expect scan_line(styled_rules(), ")\n", edit stack).last()?.end == 2
+    and stack == top(styled_rules())
 }
 
 // These bytes came from the last build that knew nothing of byte order marks.
 test "descriptions with styles give the checkpoints that they always did" {
-  expect save(styled_rules(), Stack.new(1)).bytes == [100, 1, 96, 0, 96, 68, 178, 208, 231]
+  expect save(styled_rules(), top(styled_rules(), "lua")).bytes
+    == [100, 1, 96, 0, 96, 68, 178, 208, 231]
 
   frames: List<u8> = [100, 0, 99, 100, 1, 0, 64, 0, 100, 2, 1, 64, 0, 100, 9, 1, 65, 61, 0]
   rest: List<u8> = [0, 97, 98, 0, 1, 245, 29, 131, 16]
-  expect styled_checkpoint(`{{(<lua>[=[` + "\n").bytes == frames + rest
-}
-
-// Only the language at `position` allows a byte order mark.
-fn rules_with_mark(position: Size) -> Rules {
-  var changed = copy languages
-  changed[position].allows_byte_order_mark = true
-  Rules.new(changed, Limits {})
+  expect checkpoint_after(`{{(<lua>[=[` + "\n", styled_rules()).bytes == frames + rest
 }
 
 test "a checkpoint says whether a byte order mark may come next, and is no larger" {
-  language = each(0..languages.size)
-  rules = rules_with_mark(language)
-  var stack = Stack.at_top(rules, language)
+  name = each(languages).name
+  rules = rules_with_mark(name)
+  var stack = top(rules, name)
   first = save(rules, stack)
   expect load(rules, first) == stack and stack.is_mark_allowed
 
+  // After that, the state is as it would be if the language didn't allow one.
   _ = scan_line(rules, "\n", edit stack)
   second = save(rules, stack)
-  expect load(rules, second) == stack and stack == Stack.new(language)
+  expect load(rules, second) == stack and stack == top(sample_rules(), name)
   expect first.bytes.size == 8 and second.bytes.size == 8
 }
 
 test "a checkpoint is refused once its page's language allows the mark, or no longer does" {
-  language = each(0..languages.size)
-  (off, on) = (sample_rules(), rules_with_mark(language))
-  expect load(on, save(off, Stack.at_top(off, language))) fails BadCheckpoint {}
-  expect load(off, save(on, Stack.at_top(on, language))) fails BadCheckpoint {}
-  expect load(off, save(on, Stack.new(language))) fails BadCheckpoint {}
+  name = each(languages).name
+  (off, on) = (sample_rules(), rules_with_mark(name))
+  expect load(on, save(off, top(off, name))) fails BadCheckpoint {}
+  expect load(off, save(on, top(on, name))) fails BadCheckpoint {}
+  expect load(off, save(on, stack_after("\n", on, name))) fails BadCheckpoint {}
 }
 
 test "allowing the mark in another language changes none of a page's checkpoints" {
-  rules = rules_with_mark(1)
-  var stack = Stack.at_top(rules, 0)
-  expect save(rules, stack) == checkpoint_after("\n")
-
-  _ = scan_line(rules, "<lua>[=[\n", edit stack)
-  expect save(rules, stack) == checkpoint_after("<lua>[=[\n")
+  rules = rules_with_mark("lua")
+  expect save(rules, top(rules)) == checkpoint_after("\n", sample_rules())
+  expect checkpoint_after("<lua>[=[\n", rules) == checkpoint_after("<lua>[=[\n", sample_rules())
 }
 
 test "a forged checkpoint can't allow the mark in another language, or with anything open" {
-  rules = rules_with_mark(0)
-  expect load_forged(rules, Saved { page: -1 }) == Stack.at_top(rules, 0)
+  rules = rules_with_mark("wiki")
+  expect load_forged(rules, Saved { page: -1 }) == top(rules)
   expect load_forged(rules, Saved { page: -1, frames: [(0, 0, [], 0)] }) fails BadCheckpoint {}
   expect load_forged(rules, Saved { page: -1, is_over_limit: true }) fails BadCheckpoint {}
 
@@ -283,14 +290,11 @@ test "a forged checkpoint can't allow the mark in another language, or with anyt
 
 // These bytes came from the build that first had all of these settings.
 test "brackets, closes_last and byte order marks give the checkpoints that they always did" {
-  var described = samples.with_literals()
-  described[0].allows_byte_order_mark = true
+  var described = with_literals()
+  described[position("wiki")].allows_byte_order_mark = true
   rules = Rules.new(described, Limits {})
-  var stack = Stack.at_top(rules, 0)
-  expect save(rules, stack).bytes == [99, 32, 96, 0, 4, 82, 250, 121]
-
-  _ = scan_line(rules, "<js>~$(((/*/*\n", edit stack)
-  expect save(rules, stack).bytes == [
+  expect save(rules, top(rules)).bytes == [99, 32, 96, 0, 4, 82, 250, 121]
+  expect checkpoint_after("<js>~$(((/*/*\n", rules).bytes == [
     99, 33, 100, 100, 3, 2, 64, 0, 100, 16, 2, 64, 0, 100, 15, 2, 64, 2, 100, 12, 2, 64, 1, 0, 137,
     232, 206, 45,
   ]

@@ -1,7 +1,9 @@
 // Descriptions that the tests share, and a way to write spans as text.
 
 import ./description { Brackets, CommentRule, EmbedRule, Language, Piece, StringRule }
+import ./rules { Rules }
 import ./spans { Span }
+import ./stack { Stack }
 
 const letters = "abcdefghijklmnopqrstuvwxyz"
 const quote: List<Piece> = [:text("\"")]
@@ -87,6 +89,13 @@ const ini = Language {
 
 pub const languages: List<Language> = [wiki, lua, js, ini, Language { name: "plain" }]
 
+pub fn position(name: Str) -> Size {
+  languages.find_where(language => language.name == name) else panic("no such sample")
+}
+
+// The state at the top of a page that's in the named sample.
+pub fn top(rules: Rules, name: Str = "wiki") -> Stack { Stack.at_top(rules, position(name)) }
+
 // Shows each span as language.label(bytes), apart from the wiki's plain text.
 pub fn show(line: Str, spans: [Span]) -> Text {
   spans
@@ -102,24 +111,24 @@ pub fn show(line: Str, spans: [Span]) -> Text {
     .join("")
 }
 
-// The samples, where js also has a string between `~`, which holds code in `$(…)` and
-// gives way to a closing fence.
-pub fn with_literals() -> List<Language> {
-  code = EmbedRule {
-    open: [:text("$(")],
-    close: [:text(")")],
-    language: "js",
-    brackets: Brackets { open: '(', close: ')' },
-  }
+pub const code_in_literal = EmbedRule {
+  open: [:text("$(")],
+  close: [:text(")")],
+  language: "js",
+  brackets: Brackets { open: '(', close: ')' },
+}
 
+// A string between `~`, which holds code in `$(…)` and gives way to a closing fence.
+pub const js_literal = StringRule {
+  open: [:text("~")],
+  close: [:text("~")],
+  embeds: [code_in_literal],
+  closes_last: true,
+}
+
+// The samples, where js also has the `literal`.
+pub fn with_literals(literal: StringRule = js_literal) -> List<Language> {
   var changed = copy languages
-  changed[2].punctuation = "()"
-  changed[2].strings.push(StringRule {
-    open: [:text("~")],
-    close: [:text("~")],
-    embeds: [code],
-    closes_last: true,
-  })
-
+  changed[position("js")] = Language { ..js, punctuation: "()", strings: js.strings + [literal] }
   changed
 }

@@ -1,9 +1,9 @@
-import ./description { Limits }
-import ./samples { show, with_literals }
+import ./description { Limits, StringRule }
+import ./samples { js_literal, show, top, with_literals }
 
 fn colored(language: Str, page: Str, limits: Limits = Limits {}) -> Text {
   rules = Rules.new(with_literals(), limits)
-  var stack = Stack.new(rules.find_language(language) else panic("no such sample"))
+  var stack = top(rules, language)
   var shown = ""
   for line in page.split_inclusive('\n') {
     shown.add(show(line, scan_line(rules, line, edit stack)))
@@ -19,9 +19,9 @@ test "a string hides keywords, comments and its escaped quote" {
 
 test "an escape protects one character, and not the stray bytes after it" {
   // In Windows-1252, 0x85 is an ellipsis.
-  var stack = Stack.new(1)
-  spans =
-    scan_line(Rules.new(samples.languages, Limits {}), ['"', '\\', 'n', 0x85, '"'], edit stack)
+  rules = Rules.new(samples.languages, Limits {})
+  var stack = top(rules, "lua")
+  spans = scan_line(rules, ['"', '\\', 'n', 0x85, '"'], edit stack)
   expect spans.map(span => (span.end, span.label)) == [(1, :string), (3, :escape), (5, :string)]
 }
 
@@ -140,10 +140,8 @@ test "a string that closes last gives way to its language's closer, and to no ot
 }
 
 test "any other string's closer wins over its language's" {
-  var changed = with_literals()
-  changed[2].strings[2].closes_last = false
-  rules = Rules.new(changed, Limits {})
-  var stack = Stack.new(0)
+  rules = Rules.new(with_literals(StringRule { ..js_literal, closes_last: false }), Limits {})
+  var stack = top(rules)
   for line in ["~~~js\n", "~\n"] { _ = scan_line(rules, line, edit stack) }
   expect show("~~~", scan_line(rules, "~~~", edit stack)) == "js.string(~~~)"
 }

@@ -48,9 +48,7 @@ pub type Stack {
 // The frame at `index` ends with the text up to `end`.
 pub data Ending { index: Size, end: Size }
 
-// The state below a page's first line, when nothing is open.
-pub fn Stack.new(page_language: Size) -> Stack { Stack { page_language } }
-
+// The state at the start of a page's first line.
 pub fn Stack.at_top(rules: Rules, page_language: Size) -> Stack {
   Stack { page_language, is_mark_allowed: rules.allows_mark(page_language) }
 }

@@ -18,7 +18,7 @@ fn across(name: Str, open: Str, close: Str) -> StyleRule {
 // resumed from its checkpoint.
 fn styled(styles: [StyleRule], page: Str, limits: Limits = Limits {}) -> Text {
   rules = Rules.new(samples.languages.map(language => Language { ..language, styles }), limits)
-  var stack = Stack.new(0), shown = "", current: StyleSet = 0
+  var stack = samples.top(rules), shown = "", current: StyleSet = 0
   for line in page.split_inclusive('\n') {
     stack = checkpoint.load(rules, checkpoint.save(rules, stack))
     for span in scan_line(rules, line, edit stack) {
