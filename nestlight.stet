@@ -9,7 +9,7 @@ part src/whole_pages
 
 import ./src/checkpoint
 import ./src/description
-import ./src/reading { is_reading, keeps_safe_frames, starts_with_mark }
+import ./src/reading { is_reading, keeps_safe_frames, starts_with_bom }
 import ./src/rules { Rules }
 import ./src/scan { scan_line }
 import ./src/spans

@@ -1,8 +1,7 @@
 // Saves a stack as a few bytes, and reads it back. src/checkpoint_format.stet has their layout.
 
 import ./description {
-  ByteOrderMark, Saved, SavedFrame, decode_saved, encode_saved, page_code, read_page_code, seal,
-  unseal,
+  BomState, Saved, SavedFrame, decode_saved, encode_saved, page_code, read_page_code, seal, unseal,
 }
 import ./rules { Rules }
 import ./stack { Frame, OpenStyle, Stack }
@@ -25,7 +24,7 @@ pub fn save(rules: Rules, stack: Stack) -> Checkpoint {
   claim if stack.fits(rules) { load(rules, result) == stack }
 
   write_saved(rules, Saved {
-    page: page_code(stack.page_language, byte_order_mark(rules, stack)),
+    page: page_code(stack.page_language, bom_state(rules, stack)),
     frames: stack.frames.map(save_frame),
     is_over_limit: stack.is_over_limit,
     styles: stack.styles.map(style => (style.rule, style.depth)),
@@ -36,17 +35,17 @@ pub fn load(rules: Rules, checkpoint: Checkpoint) -> Stack fails BadCheckpoint {
   claim if succeeds { result.fits(rules) }
 
   saved = read_saved(rules, checkpoint) else fail BadCheckpoint {}
-  (page_language, saved_byte_order_mark) = read_page_code(saved.page) else fail BadCheckpoint {}
+  (page_language, saved_bom) = read_page_code(saved.page) else fail BadCheckpoint {}
   stack = Stack.restore(
     rules,
     page_language,
     frames: saved.frames.map(frame => load_frame(rules, frame)),
     is_over_limit: saved.is_over_limit,
     styles: saved.styles.map(((rule, depth)) => OpenStyle { rule, depth }),
-    is_mark_allowed: saved_byte_order_mark == :may_come_next,
+    is_bom_allowed: saved_bom == :may_come_next,
   ) else fail BadCheckpoint {}
 
-  if byte_order_mark(rules, stack) != saved_byte_order_mark { fail BadCheckpoint {} }
+  if bom_state(rules, stack) != saved_bom { fail BadCheckpoint {} }
   stack
 }
 
@@ -62,9 +61,9 @@ fn read_saved(rules: Rules, checkpoint: Checkpoint) -> Saved? {
 
 fn has_styles(rules: Rules) -> Bool { not rules.styles.all.is_empty() }
 
-fn byte_order_mark(rules: Rules, stack: Stack) -> ByteOrderMark {
-  if not rules.allows_mark(stack.page_language) { return :not_allowed }
-  if stack.is_mark_allowed { :may_come_next } else { :too_late }
+fn bom_state(rules: Rules, stack: Stack) -> BomState {
+  if not rules.allows_bom(stack.page_language) { return :not_allowed }
+  if stack.is_bom_allowed { :may_come_next } else { :too_late }
 }
 
 // A frame that fits has at most one count that isn't 0, and its region says which.

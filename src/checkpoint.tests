@@ -16,7 +16,7 @@ fn styled_rules() -> Rules {
 }
 
 // The samples, where only the named one allows a byte order mark.
-fn rules_with_mark(name: Str) -> Rules {
+fn rules_with_bom(name: Str) -> Rules {
   var changed = copy languages
   changed[position(name)].allows_byte_order_mark = true
   Rules.new(changed, Limits {})
@@ -252,10 +252,10 @@ test "descriptions with styles give the checkpoints that they always did" {
 
 test "a checkpoint says whether a byte order mark may come next, and is no larger" {
   name = each(languages).name
-  rules = rules_with_mark(name)
+  rules = rules_with_bom(name)
   var stack = top(rules, name)
   first = save(rules, stack)
-  expect load(rules, first) == stack and stack.is_mark_allowed
+  expect load(rules, first) == stack and stack.is_bom_allowed
 
   // After that, the state is as it would be if the language didn't allow one.
   _ = scan_line(rules, "\n", edit stack)
@@ -266,20 +266,20 @@ test "a checkpoint says whether a byte order mark may come next, and is no large
 
 test "a checkpoint is refused once its page's language allows the mark, or no longer does" {
   name = each(languages).name
-  (off, on) = (sample_rules(), rules_with_mark(name))
+  (off, on) = (sample_rules(), rules_with_bom(name))
   expect load(on, save(off, top(off, name))) fails BadCheckpoint {}
   expect load(off, save(on, top(on, name))) fails BadCheckpoint {}
   expect load(off, save(on, stack_after("\n", on, name))) fails BadCheckpoint {}
 }
 
 test "allowing the mark in another language changes none of a page's checkpoints" {
-  rules = rules_with_mark("lua")
+  rules = rules_with_bom("lua")
   expect save(rules, top(rules)) == checkpoint_after("\n", sample_rules())
   expect checkpoint_after("<lua>[=[\n", rules) == checkpoint_after("<lua>[=[\n", sample_rules())
 }
 
 test "a forged checkpoint can't allow the mark in another language, or with anything open" {
-  rules = rules_with_mark("wiki")
+  rules = rules_with_bom("wiki")
   expect load_forged(rules, Saved { page: -1 }) == top(rules)
   expect load_forged(rules, Saved { page: -1, frames: [(0, 0, [], 0)] }) fails BadCheckpoint {}
   expect load_forged(rules, Saved { page: -1, is_over_limit: true }) fails BadCheckpoint {}

@@ -36,10 +36,11 @@ pub type SavedFrame = (Size, Size, [u8], Size)
 // An open style's rule and depth.
 pub type SavedStyle = (Size, Size)
 
-// The position of the page's language, and its `ByteOrderMark`, as one number.
+// The position of the page's language, and its `BomState`, as one number.
 pub type PageCode = Int
 
-pub type ByteOrderMark =
+// Whether a line may begin with a byte order mark.
+pub type BomState =
   // The page's language doesn't allow one.
   | not_allowed
   // It does, and this is the first line.
@@ -47,13 +48,13 @@ pub type ByteOrderMark =
   // It does, and this is a later line.
   | too_late
 
-pub table page_code(language: Size, byte_order_mark: ByteOrderMark) -> PageCode {
+pub table page_code(language: Size, bom_state: BomState) -> PageCode {
   _ | :not_allowed   => language
   _ | :may_come_next => -2 * language - 1
   _ | :too_late      => -2 * language - 2
 }
 
-pub fn read_page_code(code: PageCode) -> (Size, ByteOrderMark)? {
+pub fn read_page_code(code: PageCode) -> (Size, BomState)? {
   if code >= 0 { return (try Size.of(code), :not_allowed) }
   (try Size.of((-1 - code) / 2), if code % 2 != 0 { :may_come_next } else { :too_late })
 }

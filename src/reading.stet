@@ -26,16 +26,16 @@ pub spec fn is_reading(
   spans: [Span],
   after: Stack,
 ) -> Bool {
-  skipped = if before.is_mark_allowed and starts_with_mark(line) { 3 } else { 0 }
-  mark = filled([], skipped, Color { label: :text, language: before.page_language })
+  skipped = if before.is_bom_allowed and starts_with_bom(line) { 3 } else { 0 }
+  bom = filled([], skipped, Color { label: :text, language: before.page_language })
   end = start_of(before).read_line(rules, line[skipped..])
   end == Place { ..start_of(after), is_escaped: end.is_escaped, colors: end.colors }
-    and colors_of(spans) == mark + end.colors
-    and not after.is_mark_allowed
+    and colors_of(spans) == bom + end.colors
+    and not after.is_bom_allowed
 }
 
 // Whether the text begins with a byte order mark.
-pub spec fn starts_with_mark(text: [u8]) -> Bool {
+pub spec fn starts_with_bom(text: [u8]) -> Bool {
   text.size >= 3 and text[0] == 0xEF and text[1] == 0xBB and text[2] == 0xBF
 }
 

@@ -119,7 +119,7 @@ pub spec fn Rules.is_complete(self) -> Bool {
 }
 
 pub fn Rules.new(languages: [Language], limits: Limits) -> Rules fails BadDescription {
-  // What `stack.may_end` and `allows_mark` read is what the descriptions say.
+  // What `stack.may_end` and `allows_bom` read is what the descriptions say.
   claim if succeeds {
     result.languages.size == languages.size and every i in 0..languages.size {
       result.languages[i].ends_inside_strings == languages[i].ends_inside_strings
@@ -165,7 +165,7 @@ pub fn Rules.language(self, position: Size) -> read Syntax {
 }
 
 // Whether there's such a language, and its pages may begin with a byte order mark.
-pub fn Rules.allows_mark(self, position: Size) -> Bool {
+pub fn Rules.allows_bom(self, position: Size) -> Bool {
   @languages.get(position)?.allows_byte_order_mark == true
 }
 

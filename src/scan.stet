@@ -10,7 +10,8 @@ import ./spans { Label, Painter, Span, covers, is_plain_over_limit, with_styles,
 import ./stack { Ending, Frame, Stack, may_end, styles_fit }
 import ./styling { Styler }
 
-const byte_order_mark: [u8] = [0xEF, 0xBB, 0xBF]
+// A byte order mark. Names shorten that to `bom`, so that it isn't taken for an author's marker.
+const bom: [u8] = [0xEF, 0xBB, 0xBF]
 
 // `text` is the line without its line break.
 type Scanner {
@@ -35,18 +36,18 @@ pub fn scan_line(rules: Rules, line: [u8], edit stack: Stack) -> List<Span> {
   claim never panics
   claim terminates
 
-  has_mark = stack.is_mark_allowed and line.starts_with(byte_order_mark)
+  has_bom = stack.is_bom_allowed and line.starts_with(bom)
   stack.leave_top()
-  if not has_mark { return scan_whole(rules, line, edit stack) }
+  if not has_bom { return scan_whole(rules, line, edit stack) }
 
-  // The scan never gets the mark, so nothing in it can take the mark or see it.
-  rest = scan_whole(rules, line[byte_order_mark.size..], edit stack)
-  with_text_before(rest, byte_order_mark.size, stack.page_language)
+  // The scan never gets the byte order mark, so no delimiter can take it or see it.
+  rest = scan_whole(rules, line[bom.size..], edit stack)
+  with_text_before(rest, bom.size, stack.page_language)
 }
 
 // The same, for a line or the rest of one in which no byte order mark is special.
 fn scan_whole(rules: Rules, line: [u8], edit stack: Stack) -> List<Span> {
-  proved require rules.is_complete() and stack.fits(rules) and not stack.is_mark_allowed
+  proved require rules.is_complete() and stack.fits(rules) and not stack.is_bom_allowed
   claim covers(result, line.size) and is_plain_over_limit(result)
   claim is_reading(rules, old stack, line, result, stack)
   claim stack.fits(rules)
@@ -105,7 +106,7 @@ spec fn Scanner.read_from(self, stack: Stack, at: Int) -> Place {
 
 fn Scanner.scan(edit self, edit stack: Stack) {
   proved require @rules.is_complete() and stack.fits(@rules)
-  proved require not @is_break_escaped and not stack.is_mark_allowed
+  proved require not @is_break_escaped and not stack.is_bom_allowed
   require @painter.end == 0
   claim @place(stack, @text.size) == start_of(old stack).read_text(@rules, @text)
   claim stack.is_over_limit or @painter.end == @text.size
@@ -158,7 +159,7 @@ fn Scanner.paint_up_to(edit self, end: Size, stack: Stack) {
 // it.
 fn Scanner.read_delimiter(edit self, at: Size, edit stack: Stack) {
   proved require @rules.is_complete() and stack.fits(@rules)
-  proved require not stack.is_over_limit and not @is_break_escaped and not stack.is_mark_allowed
+  proved require not stack.is_over_limit and not @is_break_escaped and not stack.is_bom_allowed
   require @painter.end <= at < @text.size
   claim @read_from(stack, max(at + 1, @painter.end)) == (old self).read_from(old stack, at)
   claim if @is_break_escaped { @painter.end == @text.size }
@@ -315,7 +316,7 @@ fn Scanner.find_bracket(self, at: Size, stack: Stack) -> Size? {
 // An embed's delimiters belong to the language around it.
 fn Scanner.open(edit self, position: Size, found: Match, edit stack: Stack) {
   proved require @rules.is_complete() and position < @rules.regions.size
-  proved require stack.fits(@rules) and not stack.is_over_limit and not stack.is_mark_allowed
+  proved require stack.fits(@rules) and not stack.is_over_limit and not stack.is_bom_allowed
   require @painter.end < found.end
   claim @painter.end == if stack.is_over_limit { old @painter.end } else { found.end }
   claim @place(stack, max(old @painter.end + 1, @painter.end))

@@ -40,7 +40,7 @@ pub type Stack {
   pub readonly styles: List<OpenStyle> = [],
 
   // Whether the next line is the first of a page whose language allows a byte order mark.
-  pub readonly is_mark_allowed: Bool = false,
+  pub readonly is_bom_allowed: Bool = false,
 }
   // Only these two remove a frame, and their callers have to prove that it may end.
   claim every method except [close, close_one_level] { @frames.size >= old @frames.size }
@@ -50,7 +50,7 @@ pub data Ending { index: Size, end: Size }
 
 // The state at the start of a page's first line.
 pub fn Stack.at_top(rules: Rules, page_language: Size) -> Stack {
-  Stack { page_language, is_mark_allowed: rules.allows_mark(page_language) }
+  Stack { page_language, is_bom_allowed: rules.allows_bom(page_language) }
 }
 
 // Rebuilds a stack from outside data, or returns none if that doesn't fit the rules.
@@ -60,9 +60,9 @@ pub fn Stack.restore(
   take frames: List<Frame>,
   is_over_limit: Bool,
   take styles: List<OpenStyle>,
-  is_mark_allowed: Bool,
+  is_bom_allowed: Bool,
 ) -> Stack? {
-  stack = Stack { page_language, frames, is_over_limit, styles, is_mark_allowed }
+  stack = Stack { page_language, frames, is_over_limit, styles, is_bom_allowed }
   if stack.fits(rules) { stack } else { none }
 }
 
@@ -74,7 +74,7 @@ pub fn Stack.fits(self, rules: Rules) -> Bool {
     and @frames.size <= rules.limits.max_depth
     and marker_bytes(@frames) <= rules.limits.max_marker_bytes
     and styles_fit(rules, @styles)
-    and (not @is_mark_allowed or (rules.allows_mark(@page_language) and @has_nothing_open()))
+    and (not @is_bom_allowed or (rules.allows_bom(@page_language) and @has_nothing_open()))
 }
 
 fn Stack.has_nothing_open(self) -> Bool {
@@ -108,7 +108,7 @@ pub fn Stack.mode(self, rules: Rules) -> read Mode {
 }
 
 pub fn Stack.open(edit self, rules: Rules, take frame: Frame) {
-  proved require frame.fits(rules) and not @is_mark_allowed
+  proved require frame.fits(rules) and not @is_bom_allowed
   claim if (old self).fits(rules) { @fits(rules) }
 
   markers = marker_bytes(@frames) + frame.marker.size
@@ -121,7 +121,8 @@ pub fn Stack.open(edit self, rules: Rules, take frame: Frame) {
 
 pub fn Stack.set_styles(edit self, take styles: List<OpenStyle>) { @styles = styles }
 
-pub fn Stack.leave_top(edit self) { @is_mark_allowed = false }
+// Notes that the first line has begun, so no byte order mark can come any more.
+pub fn Stack.leave_top(edit self) { @is_bom_allowed = false }
 
 // Counts one more comment inside the innermost frame.
 pub fn Stack.nest(edit self) {

@@ -67,40 +67,40 @@ fn resuming_changes_nothing(
 
 // Where the page's language allows a byte order mark, one in front of the page changes nothing
 // behind it.
-fn mark_changes_nothing(
+fn bom_changes_nothing(
   grammar: Grammar,
   language: Str,
   page: [List<u8>],
-  marked_page: [List<u8>],
+  page_with_bom: [List<u8>],
 ) -> ProofOnly<Bool> {
-  proved require gains_mark(joined(page), joined(marked_page))
+  proved require gains_bom(joined(page), joined(page_with_bom))
   claim if succeeds { result }
 
   top = Highlighter.new(grammar, language)
   lines = all_lines(top, page)
-  marked = all_lines(top, marked_page)
+  with_bom = all_lines(top, page_with_bom)
 
   spec position = top.stack.page_language
   spec is_allowed = grammar.rules.languages[position].allows_byte_order_mark
   proof if is_allowed {
-    page_ignores_mark(grammar.rules, top.stack, lines, marked, joined(page), joined(marked_page))
+    page_ignores_bom(grammar.rules, top.stack, lines, with_bom, joined(page), joined(page_with_bom))
   }
 
-  proof_only(if is_allowed { differ_by_mark(lines, marked, position) })
+  proof_only(if is_allowed { differ_by_bom(lines, with_bom, position) })
 }
 
-// Whether `marked` is a byte order mark and then `text`, which doesn't begin with one.
-spec fn gains_mark(text: [u8], marked: [u8]) -> Bool {
-  starts_with_mark(marked) and marked[3..] == text and not starts_with_mark(text)
+// Whether `with_bom` is a byte order mark and then `text`, which doesn't begin with one.
+spec fn gains_bom(text: [u8], with_bom: [u8]) -> Bool {
+  starts_with_bom(with_bom) and with_bom[3..] == text and not starts_with_bom(text)
 }
 
-// Whether `marked` has three bytes of text with no style, and then every label, language and style
-// that `lines` has.
-spec fn differ_by_mark(lines: [Line], marked: [Line], language: Size) -> Bool {
-  mark = spans.filled([], 3, spans.Color { label: :text, language })
-  0 < lines.size == marked.size
-    and spans.looks_of(marked[0].spans) == mark + spans.looks_of(lines[0].spans)
-    and marked[1..] == lines[1..]
+// Whether `with_bom` has three bytes of text with no style, and then every label, language and
+// style that `lines` has.
+spec fn differ_by_bom(lines: [Line], with_bom: [Line], language: Size) -> Bool {
+  bom = spans.filled([], 3, spans.Color { label: :text, language })
+  0 < lines.size == with_bom.size
+    and spans.looks_of(with_bom[0].spans) == bom + spans.looks_of(lines[0].spans)
+    and with_bom[1..] == lines[1..]
 }
 
 fn all_lines(start: Highlighter, chunks: [List<u8>]) -> List<Line> {
@@ -243,73 +243,73 @@ proof fn page_has_one_coloring(rules: Rules, start: Stack, a: [Line], b: [Line],
   replay_has_one_coloring(rules, start, a[..a.size - 1], b[..b.size - 1], text[..cut])
 }
 
-proof fn line_ignores_mark(rules: Rules, top: Stack, a: Line, b: Line, text: [u8], marked: [u8]) {
-  require top.is_mark_allowed and gains_mark(text, marked)
+proof fn line_ignores_bom(rules: Rules, top: Stack, a: Line, b: Line, text: [u8], with_bom: [u8]) {
+  require top.is_bom_allowed and gains_bom(text, with_bom)
   require replay_line(rules, top, a, text) is not none
-  require replay_line(rules, top, b, marked) is not none
-  claim replay_line(rules, top, a, text) == replay_line(rules, top, b, marked)
-  claim differ_by_mark([a], [b], top.page_language)
+  require replay_line(rules, top, b, with_bom) is not none
+  claim replay_line(rules, top, a, text) == replay_line(rules, top, b, with_bom)
+  claim differ_by_bom([a], [b], top.page_language)
 }
 
-proof fn replay_ignores_mark(
+proof fn replay_ignores_bom(
   rules: Rules,
   top: Stack,
   a: [Line],
   b: [Line],
   text: [u8],
-  marked: [u8],
+  with_bom: [u8],
 ) {
-  require top.is_mark_allowed and gains_mark(text, marked)
-  require replay(rules, top, a, text) is not none and replay(rules, top, b, marked) is not none
+  require top.is_bom_allowed and gains_bom(text, with_bom)
+  require replay(rules, top, a, text) is not none and replay(rules, top, b, with_bom) is not none
   decreases a.size
-  claim replay(rules, top, a, text) == replay(rules, top, b, marked)
-  claim differ_by_mark(a, b, top.page_language)
+  claim replay(rules, top, a, text) == replay(rules, top, b, with_bom)
+  claim differ_by_bom(a, b, top.page_language)
 
   (x, y) = (a[a.size - 1], b[b.size - 1])
-  (cut, marked_cut) = (text.size - x.size, marked.size - y.size)
+  (cut, cut_with_bom) = (text.size - x.size, with_bom.size - y.size)
   replay_ends_at_break(rules, top, a[..a.size - 1], text[..cut])
-  replay_ends_at_break(rules, top, b[..b.size - 1], marked[..marked_cut])
+  replay_ends_at_break(rules, top, b[..b.size - 1], with_bom[..cut_with_bom])
   if a.size == 1 {
-    line_ignores_mark(rules, top, x, y, text, marked)
+    line_ignores_bom(rules, top, x, y, text, with_bom)
   } else {
     // Both last lines start after the same line break.
-    prove marked_cut == cut + 3
-    replay_ignores_mark(
+    prove cut_with_bom == cut + 3
+    replay_ignores_bom(
       rules,
       top,
       a[..a.size - 1],
       b[..b.size - 1],
       text[..cut],
-      marked[..marked_cut],
+      with_bom[..cut_with_bom],
     )
   }
 }
 
-proof fn page_ignores_mark(
+proof fn page_ignores_bom(
   rules: Rules,
   top: Stack,
   a: [Line],
   b: [Line],
   text: [u8],
-  marked: [u8],
+  with_bom: [u8],
 ) {
-  require top.is_mark_allowed and gains_mark(text, marked)
-  require is_page(rules, top, a, text) and is_page(rules, top, b, marked)
-  claim differ_by_mark(a, b, top.page_language)
+  require top.is_bom_allowed and gains_bom(text, with_bom)
+  require is_page(rules, top, a, text) and is_page(rules, top, b, with_bom)
+  claim differ_by_bom(a, b, top.page_language)
 
   (x, y) = (a[a.size - 1], b[b.size - 1])
-  (cut, marked_cut) = (text.size - x.size, marked.size - y.size)
-  replay_ends_at_break(rules, top, b[..b.size - 1], marked[..marked_cut])
+  (cut, cut_with_bom) = (text.size - x.size, with_bom.size - y.size)
+  replay_ends_at_break(rules, top, b[..b.size - 1], with_bom[..cut_with_bom])
   if a.size == 1 {
-    line_ignores_mark(rules, top, x, y, text, marked)
+    line_ignores_bom(rules, top, x, y, text, with_bom)
   } else {
-    replay_ignores_mark(
+    replay_ignores_bom(
       rules,
       top,
       a[..a.size - 1],
       b[..b.size - 1],
       text[..cut],
-      marked[..marked_cut],
+      with_bom[..cut_with_bom],
     )
   }
 }

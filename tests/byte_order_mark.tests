@@ -5,19 +5,19 @@ import nestlight {
 }
 import ./coloring { lines_of, spans_of, start_page }
 
-const mark = "\u{FEFF}"
+const bom = "\u{FEFF}"
 
 // Its comments open with the mark.
 const notes = Language {
   name: "notes",
   has_numbers: true,
-  comments: [CommentRule { open: [:text(mark)] }],
+  comments: [CommentRule { open: [:text(bom)] }],
   allows_byte_order_mark: true,
 }
 
 // Returns the end and the label of each span, in a page that's in the first of the languages.
 fn labels(languages: [Language], page: Str, limits: Limits = Limits {}) -> List<(Size, Label)> {
-  spans_of(lines_of(start_page(languages, limits), [page.replace("◊", mark)]))
+  spans_of(lines_of(start_page(languages, limits), [page.replace("◊", bom)]))
     .map(span => (span.end, span.label))
 }
 
@@ -42,7 +42,7 @@ test "a second mark, and one on a later line, are read as any other text is" {
 }
 
 test "a part of a mark is a letter" {
-  part = mark.bytes[..each(1, 2)]
+  part = bom.bytes[..each(1, 2)]
   [line] = lines_of(start_page([notes]), [part, "12"]) else panic("there's one line")
   expect line.spans.map(span => (span.end, span.label)) == [(part.size + 2, :text)]
 }
@@ -59,7 +59,7 @@ test "the mark joins only text that has no style" {
   expect labels([starred], "◊") == [(3, :text)]
   expect labels([starred], "◊a\r\n") == [(6, :text)]
 
-  [line] = lines_of(start_page([starred]), [mark, "*a"]) else panic("there's one line")
+  [line] = lines_of(start_page([starred]), [bom, "*a"]) else panic("there's one line")
   expect line.spans.map(span => (span.end, span.styles)) == [(3, 0), (5, 1)]
 }
 
@@ -68,7 +68,7 @@ test "the mark is text even if the page goes over the limit right after it" {
 }
 
 test "a page can be cut inside its mark, and resumed at any line" {
-  page = "{mark}1\n{mark}1".bytes
+  page = "{bom}1\n{bom}1".bytes
   whole = lines_of(start_page([notes]), [page])
   cut = each(0..=page.size)
   expect lines_of(start_page([notes]), [page[..cut], page[cut..]]) == whole

@@ -53,7 +53,7 @@ pub const small_parts = [
   "<", ">", "a", "A", "b", "B", "=", "\\", "é", "€", "😀", "1", ".", " ", "\n", "\r\n",
 ]
 
-pub const mark = "\u{FEFF}"
+pub const bom = "\u{FEFF}"
 
 pub fn random_page(edit rng: Rng, parts: [Str]) -> Text {
   List.filled_by(rng.below(80), _ => pick(edit rng, parts)).join("")
@@ -231,26 +231,26 @@ pub fn with_random_styles(edit rng: Rng, languages: [Language], parts: [Str]) ->
 }
 
 // Adds rules that would take a byte order mark or see one, if they could.
-fn with_rules_for_marks(edit rng: Rng, language: Language) -> Language {
+fn with_rules_for_boms(edit rng: Rng, language: Language) -> Language {
   var changed = Language { ..language, allows_byte_order_mark: rng.chance(0.7) }
-  open = random_pieces(edit rng, :text(mark))
+  open = random_pieces(edit rng, :text(bom))
   match rng.below(4) {
-    0 => changed.comments.push(CommentRule { open: [:text(mark)] })
-    1 => changed.strings.push(StringRule { open, close: [:text(mark)] })
+    0 => changed.comments.push(CommentRule { open: [:text(bom)] })
+    1 => changed.strings.push(StringRule { open, close: [:text(bom)] })
     2 => changed.embeds.push(EmbedRule { open, language: language.name })
-    else => changed.keywords.push(mark)
+    else => changed.keywords.push(bom)
   }
 
   changed
 }
 
 // Returns random descriptions and the samples, each with the parts of its pages.
-pub fn grammars_for_marks(edit rng: Rng) -> List<(List<Language>, List<Str>)> {
+pub fn grammars_for_boms(edit rng: Rng) -> List<(List<Language>, List<Str>)> {
   [(random_languages(edit rng), small_parts[..]), (samples.languages, sample_parts[..])].map(
     ((languages, parts)) => {
-      marked_parts = parts + [mark, mark, "\n\u{FEFF}"]
-      marked = languages.map(language => with_rules_for_marks(edit rng, language))
-      (with_random_styles(edit rng, marked, marked_parts), marked_parts)
+      parts_with_bom = parts + [bom, bom, "\n\u{FEFF}"]
+      with_bom = languages.map(language => with_rules_for_boms(edit rng, language))
+      (with_random_styles(edit rng, with_bom, parts_with_bom), parts_with_bom)
     }
   )
 }

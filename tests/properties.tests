@@ -6,7 +6,7 @@ import random
 import /src/samples
 import ./coloring { each_byte, in_chunks, start_page }
 import ./generators {
-  grammars_for_marks, mark, random_languages, random_page, sample_parts, small_parts,
+  grammars_for_boms, bom, random_languages, random_page, sample_parts, small_parts,
   with_random_styles,
 }
 
@@ -81,18 +81,18 @@ test "if every language ignores case, swapping a page's case changes no span" (s
 
 test "a byte order mark changes no label, language or style of the page behind it" (seed: u64) {
   var rng = random.new(seed)
-  for (languages, parts) in grammars_for_marks(edit rng) {
+  for (languages, parts) in grammars_for_boms(edit rng) {
     on = languages.map(language => Language { ..language, allows_byte_order_mark: true })
     off = languages.map(language => Language { ..language, allows_byte_order_mark: false })
     page = random_page(edit rng, parts)
-    marked = each_byte(in_chunks(start_page(on), mark + page, edit rng))
-    expect marked[mark.size..] == each_byte(in_chunks(start_page(off), page, edit rng))
-    if not page.starts_with(mark) {
-      expect marked[mark.size..] == each_byte(in_chunks(start_page(on), page, edit rng))
+    with_bom = each_byte(in_chunks(start_page(on), bom + page, edit rng))
+    expect with_bom[bom.size..] == each_byte(in_chunks(start_page(off), page, edit rng))
+    if not page.starts_with(bom) {
+      expect with_bom[bom.size..] == each_byte(in_chunks(start_page(on), page, edit rng))
     }
 
     // Nor do the other languages' settings change a span or a checkpoint.
-    expect in_chunks(start_page(off[..1] + on[1..]), mark + page, edit rng)
-      == in_chunks(start_page(off), mark + page, edit rng)
+    expect in_chunks(start_page(off[..1] + on[1..]), bom + page, edit rng)
+      == in_chunks(start_page(off), bom + page, edit rng)
   }
 }

@@ -7,7 +7,7 @@ import random { Rng }
 import /src/samples
 import ./coloring { in_chunks }
 import ./generators {
-  damaged, grammars_for_marks, long_page, mark, pick, random_languages, random_page, sample_parts,
+  damaged, grammars_for_boms, long_page, bom, pick, random_languages, random_page, sample_parts,
   small_parts, with_random_styles,
 }
 import ./plain { Color }
@@ -224,11 +224,11 @@ test "styles that share their delimiters agree with the plain version" (seed: u6
 test "pages with byte order marks agree with the plain version" (seed: u64) {
   set_time_limit(120s)
   var rng = random.new(seed)
-  for (languages, parts) in grammars_for_marks(edit rng) {
+  for (languages, parts) in grammars_for_boms(edit rng) {
     tight = Limits { max_depth: rng.below(3), max_run: rng.below(4), max_styles: rng.below(3) }
     check(languages, Limits {}, random_page(edit rng, parts), edit rng)
-    check(languages, Limits {}, mark + random_page(edit rng, parts), edit rng)
-    check(languages, tight, mark + random_page(edit rng, parts), edit rng)
-    check(languages, Limits {}, damaged(edit rng, mark + random_page(edit rng, parts)), edit rng)
+    check(languages, Limits {}, bom + random_page(edit rng, parts), edit rng)
+    check(languages, tight, bom + random_page(edit rng, parts), edit rng)
+    check(languages, Limits {}, damaged(edit rng, bom + random_page(edit rng, parts)), edit rng)
   }
 }

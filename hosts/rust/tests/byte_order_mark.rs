@@ -5,10 +5,10 @@ use common::{check_edit, grammar, styles_of};
 use preview::{languages, page::Page};
 use stet_nestlight::{Grammar, Highlighter};
 
-const MARK: &str = "\u{FEFF}";
+const BOM: &str = "\u{FEFF}";
 
 fn page(grammar: &Grammar, text: &str) -> Page {
-    Page::new(grammar, &text.replace('◊', MARK)).unwrap()
+    Page::new(grammar, &text.replace('◊', BOM)).unwrap()
 }
 
 /// Shows each line's spans, as their range, language, label and styles.
@@ -104,11 +104,11 @@ fn only_wiki_allows_the_mark() {
 fn an_edited_page_is_colored_as_a_new_one_would_be() {
     let grammar = grammar();
     for text in ["◊```lua\nif\n```\n= a", "\n◊= a\n◊{|\nb", "◊◊{|\n◊\n"] {
-        let text = text.replace('◊', MARK);
+        let text = text.replace('◊', BOM);
         let edges: Vec<_> = (0..=text.len()).filter(|&at| text.is_char_boundary(at)).collect();
         for (i, &start) in edges.iter().enumerate() {
             for &end in &edges[i..] {
-                for new in ["", "\n", "a", MARK, "\n\u{FEFF}"] {
+                for new in ["", "\n", "a", BOM, "\n\u{FEFF}"] {
                     check_edit(&grammar, &text, start..end, new);
                 }
             }
