@@ -6,7 +6,7 @@ part endings
 import ./byte_set { ByteSet }
 import ./delimiter { Delimiter, Match }
 import ./rules { BracketPair, Region, Rules }
-import ./spans { Color, Label, Span, colors_of, filled }
+import ./spans { Color, Label, Span, coarse_colors_of, filled }
 import ./stack { Frame, Stack, has_brackets, is_exposed, is_kind, may_end }
 
 // How far a line has been read. There's a color for each byte so far.
@@ -30,7 +30,7 @@ pub spec fn is_reading(
   bom = filled([], skipped, Color { label: :text, language: before.page_language })
   end = start_of(before).read_line(rules, line[skipped..])
   end == Place { ..start_of(after), is_escaped: end.is_escaped, colors: end.colors }
-    and colors_of(spans) == bom + end.colors
+    and coarse_colors_of(spans) == bom + end.colors
     and not after.is_bom_allowed
 }
 

@@ -88,7 +88,7 @@ spec fn Region.closes_in(self, stops: ByteSet) -> Bool {
 }
 
 // Whether the stops have every embed's closer, and the brackets that decide where that counts.
-spec fn Rules.embeds_close_in(self, stops: ByteSet) -> Bool {
+spec fn Rules.has_embed_stops(self, stops: ByteSet) -> Bool {
   every region in @regions {
     (if region.kind == :embed { region.closes_in(stops) })
       and (if region.brackets is some(pair) {
@@ -97,10 +97,10 @@ spec fn Rules.embeds_close_in(self, stops: ByteSet) -> Bool {
   }
 }
 
-spec fn Rules.has_all_closers(self) -> Bool {
-  (every syntax in @languages { @embeds_close_in(syntax.mode.stops) })
+spec fn Rules.has_all_closers_and_brackets(self) -> Bool {
+  (every syntax in @languages { @has_embed_stops(syntax.mode.stops) })
     and (every region in @regions {
-      @embeds_close_in(region.mode.stops) and region.closes_in(region.mode.stops)
+      @has_embed_stops(region.mode.stops) and region.closes_in(region.mode.stops)
     })
 }
 
@@ -114,7 +114,7 @@ spec fn Rules.has_all_openers(self) -> Bool {
 pub spec fn Rules.is_complete(self) -> Bool {
   @names_only(@languages.size)
     and @has_all_openers()
-    and @has_all_closers()
+    and @has_all_closers_and_brackets()
     and @styles.modes.size == @languages.size
 }
 
@@ -152,7 +152,7 @@ pub fn Rules.new(languages: [Language], limits: Limits) -> Rules fails BadDescri
     }
   }
 
-  rules.stop_at_closers()
+  rules.stop_at_closers_and_brackets()
   rules
 }
 
@@ -272,18 +272,19 @@ fn Rules.new_region(self, kind: Kind, open: [Piece], close: [Piece], owner: Lang
 
 // A string or a comment can end at its own closer, and anything can end at an embed's. An embed's
 // brackets go with its closer, since an author can name any language for it.
-fn Rules.stop_at_closers(edit self) {
+fn Rules.stop_at_closers_and_brackets(edit self) {
   proved require @names_only(@languages.size) and @has_all_openers()
   proved require @styles.modes.size == @languages.size
   claim @is_complete()
 
-  embed_closers = @embed_closers()
-  for edit syntax in @languages { syntax.mode.stops.add_all(embed_closers) }
-  for edit region in @regions { region.stop_at_closers(embed_closers) }
+  embed_stops = @embed_stops()
+  for edit syntax in @languages { syntax.mode.stops.add_all(embed_stops) }
+  for edit region in @regions { region.stop_at_closers_and_brackets(embed_stops) }
 }
 
-fn Rules.embed_closers(self) -> ByteSet {
-  claim @embeds_close_in(result)
+// Returns the bytes where any embed's closer or brackets can begin.
+fn Rules.embed_stops(self) -> ByteSet {
+  claim @has_embed_stops(result)
 
   var starts = ByteSet.new()
   for region in @regions {
@@ -297,11 +298,11 @@ fn Rules.embed_closers(self) -> ByteSet {
   starts
 }
 
-fn Region.stop_at_closers(edit self, embed_closers: ByteSet) {
+fn Region.stop_at_closers_and_brackets(edit self, embed_stops: ByteSet) {
   claim self == Region { ..old self, mode: Mode { ..old @mode, stops: @mode.stops } }
-  claim @mode.stops.has_all(old @mode.stops) and @mode.stops.has_all(embed_closers)
+  claim @mode.stops.has_all(old @mode.stops) and @mode.stops.has_all(embed_stops)
   claim @closes_in(@mode.stops)
 
-  @mode.stops.add_all(embed_closers)
+  @mode.stops.add_all(embed_stops)
   if @close is some(close) { close.add_starts_to(edit @mode.stops) }
 }

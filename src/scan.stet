@@ -96,7 +96,12 @@ table delimiter_label(kind: Kind) -> Label {
 
 // The reading's place when the scan is at `at`. Plain text is painted later, at the next delimiter.
 spec fn Scanner.place(self, stack: Stack, at: Int) -> Place {
-  painted = Place { ..start_of(stack), is_escaped: @is_break_escaped, colors: @painter.colors() }
+  painted = Place {
+    ..start_of(stack),
+    is_escaped: @is_break_escaped,
+    colors: @painter.coarse_colors(),
+  }
+
   painted.plain_up_to(@rules, at)
 }
 
@@ -143,7 +148,9 @@ fn Scanner.paint_up_to(edit self, end: Size, stack: Stack) {
   proved require stack.fits(@rules)
   require @painter.end <= end <= @text.size
   claim @painter.end == end
-  claim if not stack.is_over_limit { @painter.colors() == (old self).place(stack, end).colors }
+  claim if not stack.is_over_limit {
+    @painter.coarse_colors() == (old self).place(stack, end).colors
+  }
 
   language = stack.language()
   if stack.literal(@rules) is some(region) {
@@ -356,7 +363,7 @@ fn Scanner.close(edit self, ending: Ending, edit stack: Stack) {
   prove stack.frames == closed.frames
   prove stack.language() == closed.language()
   @painter.paint(ending.end, delimiter_label(kind), stack.language())
-  prove @painter.colors() == closed.colors
+  prove @painter.coarse_colors() == closed.colors
   prove @place(stack, ending.end) == closed
 
   @styler.leave_embeds(@rules, start, stack)

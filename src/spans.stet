@@ -33,34 +33,38 @@ pub spec fn covers(spans: [Span], size: Int) -> Bool {
 
 spec fn end_of(spans: [Span]) -> Int { spans.last()?.end else 0 }
 
-// A byte's label and language. Only `looks_of` gives it styles.
+// A byte's label and language. Only `styled_colors_of` gives it styles.
 pub spec data Color { label: Label, language: Int, styles: StyleSet = 0 }
 
 // Keywords, numbers and punctuation count as text.
-spec fn color_of(label: Label, language: Int) -> Color {
+spec fn coarse_color(label: Label, language: Int) -> Color {
   Color { label: if label is :keyword | :number | :punctuation { :text } else { label }, language }
 }
 
-// Returns the color of each byte that the spans cover.
-pub spec fn colors_of(spans: [Span]) -> [Color] {
+// Returns the color of each byte that the spans cover, with all code as text.
+pub spec fn coarse_colors_of(spans: [Span]) -> [Color] {
   last = spans.last() else return []
-  filled(colors_of(spans[..spans.size - 1]), last.end, color_of(last.label, last.language))
+  filled(
+    coarse_colors_of(spans[..spans.size - 1]),
+    last.end,
+    coarse_color(last.label, last.language),
+  )
 }
 
 // The same, but keywords, numbers and punctuation keep their labels.
-pub spec fn labels_of(spans: [Span]) -> [Color] {
+pub spec fn exact_colors_of(spans: [Span]) -> [Color] {
   last = spans.last() else return []
-  filled(labels_of(spans[..spans.size - 1]), last.end, Color {
+  filled(exact_colors_of(spans[..spans.size - 1]), last.end, Color {
     label: last.label,
     language: last.language,
   })
 }
 
 // The same, with each byte's styles too.
-pub spec fn looks_of(spans: [Span]) -> [Color] {
+pub spec fn styled_colors_of(spans: [Span]) -> [Color] {
   last = spans.last() else return []
   Span { end, label, language, styles, .. } = last
-  filled(looks_of(spans[..spans.size - 1]), end, Color { label, language, styles })
+  filled(styled_colors_of(spans[..spans.size - 1]), end, Color { label, language, styles })
 }
 
 // Whether no text that's over the limit has a style.
@@ -93,11 +97,11 @@ proof fn filling_moves_along(before: [Color], colors: [Color], size: Int, color:
 
 // Labels a line from left to right. `end` is how far it has got.
 pub type Painter { spans: List<Span> = [], pub readonly end: Size = 0 }
-  claim covers(@spans, @end) and colors_of(@spans).size == @end
-  claim looks_of(@spans).size == @end
-  claim labels_of(@spans).size == @end and is_plain_over_limit(@spans)
+  claim covers(@spans, @end) and coarse_colors_of(@spans).size == @end
+  claim styled_colors_of(@spans).size == @end
+  claim exact_colors_of(@spans).size == @end and is_plain_over_limit(@spans)
 
-pub spec fn Painter.colors(self) -> [Color] { colors_of(@spans) }
+pub spec fn Painter.coarse_colors(self) -> [Color] { coarse_colors_of(@spans) }
 
 pub fn Painter.new() -> Painter { Painter {} }
 
@@ -106,9 +110,11 @@ pub fn Painter.paint(edit self, end: Size, label: Label, language: Size, styles:
   require end >= @end
   proved require label != :over_limit or styles == 0
   claim @end == end
-  claim @colors() == filled((old self).colors(), end, color_of(label, language))
-  claim labels_of(@spans) == filled(labels_of(old @spans), end, Color { label, language })
-  claim looks_of(@spans) == filled(looks_of(old @spans), end, Color { label, language, styles })
+  claim @coarse_colors() == filled((old self).coarse_colors(), end, coarse_color(label, language))
+  claim exact_colors_of(@spans)
+    == filled(exact_colors_of(old @spans), end, Color { label, language })
+  claim styled_colors_of(@spans)
+    == filled(styled_colors_of(old @spans), end, Color { label, language, styles })
 
   if end == @end { return }
   if @spans.last() is some(last)
@@ -124,7 +130,7 @@ pub fn Painter.paint(edit self, end: Size, label: Label, language: Size, styles:
 }
 
 pub fn Painter.finish(take self) -> List<Span> {
-  claim covers(result, old @end) and colors_of(result) == (old self).colors()
+  claim covers(result, old @end) and coarse_colors_of(result) == (old self).coarse_colors()
   claim is_plain_over_limit(result)
 
   @spans
@@ -138,22 +144,23 @@ pub fn with_text_before(spans: [Span], size: Size, language: Size) -> List<Span>
 
   // Every byte that's moved keeps its label, its language and its styles.
   spec text = filled([], size, Color { label: :text, language })
-  claim looks_of(result) == text + looks_of(spans) and colors_of(result) == text + colors_of(spans)
+  claim styled_colors_of(result) == text + styled_colors_of(spans)
+    and coarse_colors_of(result) == text + coarse_colors_of(spans)
 
   var painter = Painter.new()
   painter.paint(size, :text, language)
   for count, span in spans {
     invariant painter.end == size + end_of(spans[..count])
-    invariant looks_of(painter.spans) == text + looks_of(spans[..count])
-    invariant painter.colors() == text + colors_of(spans[..count])
+    invariant styled_colors_of(painter.spans) == text + styled_colors_of(spans[..count])
+    invariant painter.coarse_colors() == text + coarse_colors_of(spans[..count])
 
-    spec look = Color { label: span.label, language: span.language, styles: span.styles }
-    proof filling_moves_along(text, looks_of(spans[..count]), span.end, look)
+    spec styled = Color { label: span.label, language: span.language, styles: span.styles }
+    proof filling_moves_along(text, styled_colors_of(spans[..count]), span.end, styled)
     proof filling_moves_along(
       text,
-      colors_of(spans[..count]),
+      coarse_colors_of(spans[..count]),
       span.end,
-      color_of(span.label, span.language),
+      coarse_color(span.label, span.language),
     )
     painter.paint(size + span.end, span.label, span.language, span.styles)
   }
@@ -171,7 +178,8 @@ pub fn with_styles(take spans: List<Span>, changes: [StyleChange]) -> List<Span>
   claim covers(result, end_of(old spans)) and is_plain_over_limit(result)
 
   // Whatever the changes are, every byte keeps its label and its language.
-  claim labels_of(result) == labels_of(old spans) and colors_of(result) == colors_of(old spans)
+  claim exact_colors_of(result) == exact_colors_of(old spans)
+    and coarse_colors_of(result) == coarse_colors_of(old spans)
 
   if changes.is_empty() { return spans }
 
@@ -180,17 +188,21 @@ pub fn with_styles(take spans: List<Span>, changes: [StyleChange]) -> List<Span>
     invariant painter.end == end_of(spans[..count])
 
     // The spans so far have been painted again with the labels that they had.
-    invariant labels_of(painter.spans) == labels_of(spans[..count])
+    invariant exact_colors_of(painter.spans) == exact_colors_of(spans[..count])
 
     while painter.end < span.end {
       decreases span.end - painter.end + changes.size - next
-      invariant labels_of(painter.spans) == filled(labels_of(spans[..count]), painter.end, Color {
-        label: span.label,
-        language: span.language,
-      })
+      invariant exact_colors_of(painter.spans)
+        == filled(exact_colors_of(spans[..count]), painter.end, Color {
+          label: span.label,
+          language: span.language,
+        })
 
-      invariant painter.colors()
-        == filled(colors_of(spans[..count]), painter.end, color_of(span.label, span.language))
+      invariant painter.coarse_colors() == filled(
+        coarse_colors_of(spans[..count]),
+        painter.end,
+        coarse_color(span.label, span.language),
+      )
 
       if changes.get(next) is some(change) and change.at <= painter.end {
         styles = change.styles

@@ -99,7 +99,7 @@ spec fn gains_bom(text: [u8], with_bom: [u8]) -> Bool {
 spec fn differ_by_bom(lines: [Line], with_bom: [Line], language: Size) -> Bool {
   bom = spans.filled([], 3, spans.Color { label: :text, language })
   0 < lines.size == with_bom.size
-    and spans.looks_of(with_bom[0].spans) == bom + spans.looks_of(lines[0].spans)
+    and spans.styled_colors_of(with_bom[0].spans) == bom + spans.styled_colors_of(lines[0].spans)
     and with_bom[1..] == lines[1..]
 }
 

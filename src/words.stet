@@ -57,13 +57,13 @@ fn Vocabulary.is_keyword(self, word: [u8]) -> Bool {
 pub fn Vocabulary.paint(self, code: [u8], language: Size, edit painter: Painter) {
   require painter.end <= code.size
   claim painter.end == code.size
-  claim painter.colors()
-    == filled((old painter).colors(), code.size, Color { label: :text, language })
+  claim painter.coarse_colors()
+    == filled((old painter).coarse_colors(), code.size, Color { label: :text, language })
 
   var at = painter.end
   while at < code.size {
-    invariant painter.colors()
-      == filled((old painter).colors(), painter.end, Color { label: :text, language })
+    invariant painter.coarse_colors()
+      == filled((old painter).coarse_colors(), painter.end, Color { label: :text, language })
 
     (end, label) = @token(code, at)
 
