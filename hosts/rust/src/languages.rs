@@ -7,66 +7,27 @@ use stet_nestlight::{
 const LETTERS: &str = "abcdefghijklmnopqrstuvwxyzABCDEFGHIJKLMNOPQRSTUVWXYZ";
 const BLANKS: &str = " \t";
 
-/// A span's `language` is a position in this list.
+/// A span's `language` is a position in this list. A change to these descriptions, even to the
+/// order of their rules, outdates stored checkpoints.
 pub fn all() -> Vec<Language> {
     vec![wiki(), template(), lua(), js(), ini(), Language::with_defaults("plain".into())]
 }
 
 fn wiki() -> Language {
-    let fence = EmbedRule {
-        closes_inner: true,
-        ..embed(
-            vec![LineStart, marker("`", 3), language_name(0), not_through("`", "")],
-            vec![LineStart, SameMarker, run(BLANKS), LineEnd],
-            "plain",
-        )
-    };
-    let sample = EmbedRule {
-        open: vec![
-            text("<syntaxhighlight"),
-            end_of_name(),
-            Piece::Attribute { name: "lang".into(), not_past: "<>".into() },
-            run(BLANKS),
-            run("\"'"),
-            language_name(1),
-            not_self_closing(),
-            through(">", "<"),
-        ],
-        ..tag("syntaxhighlight", "plain")
-    };
-    let blocks = vec![
-        fence,
-        sample,
-        tag("syntaxhighlight", "plain"),
-        tag("lua", "lua"),
-        tag("script", "js"),
-        broken_tag("syntaxhighlight"),
-        broken_tag("lua"),
-        broken_tag("script"),
-        EmbedRule { open: vec![text("<nowiki>")], ..tag("nowiki", "plain") },
-    ];
-
-    let heading = style("heading", vec![LineStart, text("=")], vec![], Reach::Line);
-    let table = style(
-        "table",
-        vec![LineStart, run(&format!("{BLANKS}:")), text("{|")],
-        vec![LineStart, run(BLANKS), text("|}")],
-        Reach::AnyLine,
-    );
-
     Language {
         ignores_case: true,
         keywords: words("__TOC__ __NOTOC__"),
         punctuation: "=*#[]|".into(),
         comments: vec![comment(vec![text("<!--")], vec![text("-->")])],
-        embeds: [braces(), blocks].concat(),
-        styles: [markup(), vec![heading, table]].concat(),
+        embeds: [braces(), vec![fence()], tags()].concat(),
+        styles: [markup(), headings_and_tables()].concat(),
         allows_byte_order_mark: true,
         ..Language::with_defaults("wiki".into())
     }
 }
 
-/// A comment in a template can hold `}}`, as it does when another template is commented out.
+/// The language inside a template or a parameter. A comment in it can hold `}}`, as it does when
+/// another template is commented out.
 fn template() -> Language {
     Language {
         name: "template".into(),
@@ -138,6 +99,8 @@ fn ini() -> Language {
         ..StringRule::with_defaults(vec![text("<<"), marker(LETTERS, 1), LineEnd])
     };
 
+    let template_in_string = embed(vec![text("{{")], vec![text("}}")], "template");
+
     let name = some_of(&format!("{LETTERS}0123456789_.-"));
     let key = vec![LineStart, run(BLANKS), name, LookAhead, run(BLANKS), text("=")];
 
@@ -149,7 +112,7 @@ fn ini() -> Language {
             comment(vec![text(";")], vec![]),
             CommentRule { nests: true, ..comment(vec![text("/*")], vec![text("*/")]) },
         ],
-        strings: vec![StringRule { embeds: vec![templates()], ..quoted("\"") }, heredoc],
+        strings: vec![StringRule { embeds: vec![template_in_string], ..quoted("\"") }, heredoc],
         embeds: vec![embed(vec![WordEdge, text("lua:")], vec![], "lua")],
         styles: vec![
             style("section", vec![LineStart, text("[")], vec![text("]")], Reach::Line),
@@ -170,8 +133,14 @@ fn markup() -> Vec<StyleRule> {
     ]
 }
 
-fn templates() -> EmbedRule {
-    embed(vec![text("{{")], vec![text("}}")], "template")
+/// The styles that only wiki text has.
+fn headings_and_tables() -> Vec<StyleRule> {
+    let table_open = vec![LineStart, run(&format!("{BLANKS}:")), text("{|")];
+    let table_close = vec![LineStart, run(BLANKS), text("|}")];
+    vec![
+        style("heading", vec![LineStart, text("=")], vec![], Reach::Line),
+        style("table", table_open, table_close, Reach::AnyLine),
+    ]
 }
 
 /// Splits a run of opening braces as README.md says. Each rule takes the first of the braces that
@@ -180,39 +149,84 @@ fn braces() -> Vec<EmbedRule> {
     let rule = |open, ahead: &[Piece], close| {
         embed([&[text(open), LookAhead], ahead].concat(), vec![text(close)], "template")
     };
-    let template = |ahead: &[Piece]| rule("{{", ahead, "}}");
-    let parameter = |ahead: &[Piece]| rule("{{{", ahead, "}}}");
+    let opens_template = |ahead: &[Piece]| rule("{{", ahead, "}}");
+    let opens_parameter = |ahead: &[Piece]| rule("{{{", ahead, "}}}");
 
     // Two more braces, after which the next brace or `<` begins exactly two closing ones.
     let inner_template = [text("{{"), through("}}", "{}<"), not_before("}")];
 
     vec![
         // Two braces are left.
-        template(&[not_before("{")]),
+        opens_template(&[not_before("{")]),
         // Three are, and fewer or more than two closing ones come next.
-        parameter(&[not_before("{"), not_through("}}", "{}<")]),
-        parameter(&[through("}}}", "{}<")]),
+        opens_parameter(&[not_before("{"), not_through("}}", "{}<")]),
+        opens_parameter(&[through("}}}", "{}<")]),
         // Four or five are, and the last two open a template.
-        template(&inner_template),
-        parameter(&inner_template),
+        opens_template(&inner_template),
+        opens_parameter(&inner_template),
         // Five or more are, and the next three open a parameter.
-        template(&[text("{{{")]),
-        parameter(&[text("{{{")]),
+        opens_template(&[text("{{{")]),
+        opens_parameter(&[text("{{{")]),
     ]
 }
 
+fn fence() -> EmbedRule {
+    let open = vec![LineStart, marker("`", 3), language_name(0), not_through("`", "")];
+    let close = vec![LineStart, SameMarker, run(BLANKS), LineEnd];
+    EmbedRule { closes_inner: true, ..embed(open, close, "plain") }
+}
+
+fn tags() -> Vec<EmbedRule> {
+    // Each tag that can have attributes, and the language inside it unless it names one.
+    let sample = "syntaxhighlight";
+    let languages = [(sample, "plain"), ("lua", "lua"), ("script", "js")];
+
+    // This has to come first. The sample's plain rule matches the same text, and of two openers that
+    // are as long the first wins.
+    let mut rules = vec![tag_with_lang(sample)];
+    rules.extend(languages.map(|(name, language)| tag(name, language)));
+    rules.extend(languages.map(|(name, _)| broken_tag(name)));
+    rules.push(bare_tag("nowiki"));
+    rules
+}
+
+/// A tag whose attributes, if it has any, end on its line.
 fn tag(name: &str, language: &str) -> EmbedRule {
     let open =
         vec![text(&format!("<{name}")), end_of_name(), not_self_closing(), through(">", "<")];
-    let close = vec![text(&format!("</{name}")), run(BLANKS), text(">")];
-    EmbedRule { closes_inner: true, ..embed(open, close, language) }
+    up_to_closing_tag(open, name, language)
+}
+
+/// A tag whose `lang` names its language. It's plain if there's no such language.
+fn tag_with_lang(name: &str) -> EmbedRule {
+    let open = vec![
+        text(&format!("<{name}")),
+        end_of_name(),
+        Piece::Attribute { name: "lang".into(), not_past: "<>".into() },
+        run(BLANKS),
+        run("\"'"),
+        language_name(1),
+        not_self_closing(),
+        through(">", "<"),
+    ];
+    up_to_closing_tag(open, name, "plain")
 }
 
 /// A tag that goes on to the next line. It's plain, since the rest of the tag would be read as code.
 fn broken_tag(name: &str) -> EmbedRule {
     let open =
         vec![text(&format!("<{name}")), end_of_name(), LookAhead, UpTo("<>".into()), LineEnd];
-    EmbedRule { open, ..tag(name, "plain") }
+    up_to_closing_tag(open, name, "plain")
+}
+
+/// A tag of plain text, which can't have attributes or blanks.
+fn bare_tag(name: &str) -> EmbedRule {
+    up_to_closing_tag(vec![text(&format!("<{name}>"))], name, "plain")
+}
+
+fn up_to_closing_tag(open: Vec<Piece>, name: &str, language: &str) -> EmbedRule {
+    let close = vec![text(&format!("</{name}")), run(BLANKS), text(">")];
+    EmbedRule { closes_inner: true, ..embed(open, close, language) }
 }
 
 /// After anything else the name is ordinary text, as in the placeholder `<script-name>`.
