@@ -16,14 +16,7 @@ None.
 10. Where my page's language allows a byte order mark, putting one in front of a page that doesn't begin with one changes no label, language or style of that page's bytes.
 
 ## Other rules
-- The caller decides how small a checkpoint is, by `Limits`. They have defaults, and one over 2^56 is refused. Raising any of them costs time.
-- A closing marker can end several languages at once, as a fence does around HTML with an unclosed script. Inside a string, every language around that string which would end has to allow it.
-- A description also says whether a closing marker inside a comment ends the language. By default it does.
-- The description decides whether a longer marker that contains mine closes. Only the exact marker does if `same_marker` has, on both sides, the line's edge or text that can't be part of a marker.
-- Text that needs more than `max_run` isn't a delimiter there. So a Lua string with 129 `=` is labeled as over the limit, but one with 257 isn't a string, and a `</lua>` in it ends Lua. Where an opener begins with its marker, the last `max_run` bytes of a longer run are taken for one.
-- A line ends with LF or CR LF, and comes out once that arrives, so the highlighter holds one unfinished line. A lone CR is ordinary text.
-- A page doesn't have to be UTF-8. Bytes outside ASCII count as letters, and one that's part of no character counts as a character by itself.
-- A delimiter is within one line, and so is all that it looks at. So a closing tag can't be broken across lines.
+- A byte that's part of no UTF-8 character counts as a character by itself.
 - The delimiter that starts first wins. At one position, a closer comes before an escape and an escape before an opener. The innermost closer wins, unless it's a string's that has `closes_last`. The longest opener wins.
 - Delimiters are found even inside a word, unless they have a `word_edge`.
 - A string or a comment starts right after its opener, even a heredoc.
@@ -40,10 +33,6 @@ None.
 - `max_styles` counts each opening, in all the embeds together, even of a style that's already on.
 - An opener beyond `max_styles` still wins over a shorter delimiter, or one that's listed later. It gets no style of its own, and the closer that was meant for it ends an earlier opening of its rule.
 - Where a page's language allows a byte order mark, its first line's checkpoint is unlike any other line's, even if the page has no mark. Only a mark that's pushed right after that checkpoint is the page's.
-- In the Rust caller, only wiki allows the mark. A page that starts in a template doesn't.
 - In the Rust caller, a fence closes only at exactly as many backticks as opened it, unlike Markdown's. Blanks may follow them.
 - In the Rust caller, a line with another backtick after its opening run isn't a fence, unless that's over `max_run` bytes past the run and the language's name.
-- In the Rust caller, a tag ends at its first `>`, even in quotes. One that ends in `/>` is ordinary text.
-- In the Rust caller, a comment in a template hides every closer but its own, even that of a tag or a fence around the template.
-- In the Rust caller, a template literal and its `${` each count toward `max_depth`. So 20 literals inside one another, each with its `${` open, put a page over the limit, and then nothing ends their sample.
 - A checkpoint has a checksum and no signature. One that's forged to fit the grammar is accepted, and can only give wrong colors.

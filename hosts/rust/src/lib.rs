@@ -2,3 +2,8 @@
 pub mod html;
 pub mod languages;
 pub mod page;
+
+/// Has `cargo test` run the programs in the library's README.
+#[cfg(doctest)]
+#[doc = include_str!("../../../README.md")]
+struct Readme;
