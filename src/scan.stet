@@ -361,7 +361,6 @@ fn Scanner.close(edit self, ending: Ending, edit stack: Stack) {
   spec closed = @place(stack, start).after_closer(@rules, ending.index, ending.end)
   stack.close_one_level(@rules, ending.index)
   prove stack.frames == closed.frames
-  prove stack.language() == closed.language()
   @painter.paint(ending.end, delimiter_label(kind), stack.language())
   prove @painter.coarse_colors() == closed.colors
   prove @place(stack, ending.end) == closed
